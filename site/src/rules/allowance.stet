@@ -1,0 +1,124 @@
+// What the technician intends for one span of the seam, and how far the pieces are from that. A
+// span runs from one mark to the next, where a mark is a notch or an end of the seam.
+import ./units { Microns, Mm, microns_per_tenth, to_mm }
+
+pub type Side = first | second
+
+pub fn Side.other(self) -> Side {
+  if self == :first { :second } else { :first }
+}
+
+pub type Unit = percent | mm
+pub type Amount = Decimal(1) where 0 <= it <= 200, "Enter a number from 0 to 200."
+
+// Marks are moved by tenths of a millimeter, which can leave a span 0.2 mm from its intent.
+pub type Tolerance = Mm where 0.2 <= it <= 10, "Enter a tolerance from 0.2 to 10 mm."
+
+// A piece that's gathered is cut longer than its partner, and one that's pulled is cut shorter.
+pub type Handling = flat | gathered | pulled
+
+// A percentage is always of the shorter piece. So 100 mm of elastic that's pulled by 10% covers
+// 110 mm, and 110 mm that's gathered by 10% fits onto 100 mm.
+pub data Allowance {
+  handling: Handling = :flat,
+  side: Side = :first,
+  amount: Amount = 0,
+  unit: Unit = :percent,
+}
+
+// The piece that's meant to be the longer. In a flat span neither is, and either will do.
+pub fn Allowance.longer_side(self) -> Side {
+  claim if @handling == :gathered { result == @side }
+  claim if @handling == :pulled { result != @side }
+
+  match @handling {
+    :flat => :first
+    :gathered => @side
+    :pulled => @side.other()
+  }
+}
+
+// What the longer piece should measure, given the shorter.
+pub fn Allowance.longer_for(self, shorter: Length) -> Microns {
+  if @handling == :flat { return shorter }
+  match @unit {
+    :percent => shorter + shorter * @amount.units / 1000
+    :mm => shorter + @amount.units * microns_per_tenth
+  }
+}
+
+// What the shorter piece should measure, given the longer. It's zero or less if the allowance
+// would take up the whole span.
+pub fn Allowance.shorter_for(self, longer: Length) -> Microns {
+  if @handling == :flat { return longer }
+  match @unit {
+    :percent => longer * 1000 / (1000 + @amount.units)
+    :mm => longer - @amount.units * microns_per_tenth
+  }
+}
+
+// The upper limit is a kilometer. It's only there so that no sum can overflow.
+pub type Length = Microns where 1 <= it <= 1_000_000_000
+
+// One span in one size, with the length of each piece's stitching line over it.
+pub data Span { first: Length, second: Length, allowance: Allowance }
+
+pub fn Span.length(self, side: Side) -> Length {
+  if side == :first { @first } else { @second }
+}
+
+// How much longer the first piece is meant to be than the second. It's negative if it's meant to
+// be shorter.
+pub fn Span.intended(self) -> Microns {
+  match @allowance.longer_side() {
+    :first => @allowance.longer_for(@second) - @second
+    :second => @first - @allowance.longer_for(@first)
+  }
+}
+
+// How much of the first piece is left over once the allowance has been used. It's negative if
+// that's the second piece.
+pub fn Span.miss(self) -> Mm { to_mm(@first - @second - @intended()) }
+
+// The verdict goes by the rounded figure, so it never disagrees with what the page shows.
+pub fn Span.is_off(self, tolerance: Tolerance) -> Bool {
+  @miss() > tolerance or @miss() < -tolerance
+}
+
+// The allowance again, without rounding or any of the code above. It's how far the span is from
+// its intent, in thousandths of a micrometer.
+spec fn exact_error(span: Span) -> Int {
+  allowance = span.allowance
+  if allowance.handling == :flat { return (span.first - span.second) * 1000 }
+
+  (handled, partner) = if allowance.side == :first {
+    (span.first, span.second)
+  } else {
+    (span.second, span.first)
+  }
+
+  (longer, shorter) = if allowance.handling == :gathered {
+    (handled, partner)
+  } else {
+    (partner, handled)
+  }
+
+  extra = if allowance.unit == :percent {
+    shorter * allowance.amount.units
+  } else {
+    allowance.amount.units * 100_000
+  }
+
+  (longer - shorter) * 1000 - extra
+}
+
+pub proof fn verdicts_are_fair(span: Span, tolerance: Tolerance) {
+  spec error = exact_error(span)
+  spec limit = tolerance.units * 100_000
+
+  // Gathering and pull that are as intended, or within the tolerance of that, are never an error.
+  claim if -limit <= error <= limit { not span.is_off(tolerance) }
+
+  // No allowance can hide a real error. Rounding lets through 0.051 mm at most.
+  claim if error > limit + 51_000 or error < -limit - 51_000 { span.is_off(tolerance) }
+}

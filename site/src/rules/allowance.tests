@@ -1,0 +1,41 @@
+import ./units { to_microns }
+
+fn span(first_mm: Mm, second_mm: Mm, allowance: Allowance) -> Span {
+  Span { first: to_microns(first_mm), second: to_microns(second_mm), allowance }
+}
+
+test "a flat span is off by the plain difference, once that's past the tolerance" {
+  expect span(102.4, 100, Allowance {}).miss() == 2.4
+  expect span(100, 102.4, Allowance {}).miss() == -2.4
+  expect not span(101, 100, Allowance {}).is_off(1.0)
+  expect span(101.1, 100, Allowance {}).is_off(1.0)
+  expect span(100, 101.1, Allowance {}).is_off(1.0)
+}
+
+test "a flat span ignores an amount that was left over from gathering" {
+  expect span(100, 100, Allowance { amount: 10 }).miss() == 0
+}
+
+test "intended gathering isn't an error, but missing or misplaced gathering is" {
+  gathered = Allowance { handling: :gathered, side: :second, amount: 25 }
+  expect span(80, 100, gathered).miss() == 0
+  expect span(80, 80, gathered).miss() == 20
+  expect span(100, 80, gathered).miss() == 45
+}
+
+test "elastic is cut short by its pull" {
+  pulled = Allowance { handling: :pulled, side: :second, amount: 10 }
+  expect span(110, 100, pulled).miss() == 0
+  expect span(100, 90, pulled).miss() == 1
+}
+
+test "an allowance in millimeters is the same however long the span is" {
+  eased = Allowance { handling: :gathered, side: :first, amount: 3, unit: :mm }
+  expect span(53, 50, eased).miss() == 0
+  expect span(503, 500, eased).miss() == 0
+}
+
+test "working back from the longer piece gives the shorter" (allowance: Allowance, length: u16) {
+  shorter = Int(length) * 100 + 1
+  expect (allowance.shorter_for(allowance.longer_for(shorter)) - shorter).abs() <= 1
+}
