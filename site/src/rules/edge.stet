@@ -1,0 +1,97 @@
+// One piece's edge in one size. Its stitching line never changes shape. A correction only slides
+// its marks along that line, and an end that slides past the last point carries straight on.
+import ./allowance { Length }
+import ./line { Point, distance_to, distances }
+import ./units { Microns, Mm, to_microns }
+
+pub const max_line_length = 100_000_000
+pub const max_move: Mm = 1000
+
+// A correction may not squeeze a span below this, since its two notches couldn't be cut apart.
+pub const min_span = 1000
+
+pub type Distance = Microns where 0 <= it <= max_line_length
+pub type Move = Mm where -max_move <= it <= max_move
+
+// `drafted` is how far along the line the mark was when it was loaded, and `moved` is how far
+// corrections have slid it since, toward the end.
+pub data Mark { drafted: Distance, moved: Move = 0 }
+
+pub fn Mark.position(self) -> Microns { @drafted + to_microns(@moved) }
+
+// The marks are the start, then each notch, and then the end.
+pub type Edge { pub readonly points: List<Point>, pub readonly marks: List<Mark> }
+  claim @points.size >= 2 and @marks.size >= 2
+  // The marks are always in order, and no two are in the same place.
+  claim every i in 1..@marks.size { @marks[i - 1].position() < @marks[i].position() }
+
+// `mark` is the later of two marks that are in the same place.
+pub type Unmeasurable = too_long | coincident(mark: Int)
+
+// Measures an edge whose marks are at the given points.
+pub fn Edge.measure(points: [Point], marked: [Size]) -> Edge {
+  require points.size >= 2 and marked.size >= 2 and every index in marked { index < points.size }
+  claim if succeeds { result.points == points and result.marks.size == marked.size }
+  claim if succeeds {
+    every i, index in marked { result.marks[i].position() == distance_to(points, index) }
+  }
+
+  along = distances(points)
+  var marks = List<Mark>()
+  for i, index in marked {
+    drafted = Distance.of(along[index]) else fail Unmeasurable.too_long
+    if i > 0 and drafted <= marks[i - 1].drafted { fail Unmeasurable.coincident(i) }
+    marks.push(Mark { drafted })
+  }
+
+  Edge { points, marks }
+}
+
+// The length of the stitching line from the mark `span` to the next.
+pub fn Edge.span_length(self, span: Size) -> Length {
+  require span + 1 < @marks.size
+
+  @marks[span + 1].position() - @marks[span].position()
+}
+
+pub type Obstacle = too_far(mark: Int) | crowded(span: Int)
+
+// Whether each mark can slide by its move. A span that was drafted shorter than `min_span` may stay
+// so, but may not shrink.
+pub spec fn Edge.has_room_for(self, moves: [Mm]) -> Bool {
+  (every i, mark in @marks { -10_000 <= mark.moved.units + moves[i].units <= 10_000 })
+    and every i in 1..@marks.size {
+      length = @marks[i].position() - @marks[i - 1].position()
+      length + (moves[i].units - moves[i - 1].units) * 100 >= min(length, min_span)
+    }
+}
+
+// Whether this is the same line as `before`, with each mark slid by exactly its move.
+pub spec fn Edge.is_slid_from(self, before: Edge, moves: [Mm]) -> Bool {
+  @points == before.points and @marks.size == before.marks.size and every i, mark in @marks {
+    mark.drafted == before.marks[i].drafted
+      and mark.moved.units == before.marks[i].moved.units + moves[i].units
+  }
+}
+
+// Returns this edge with each mark slid by its move.
+pub fn Edge.slid(self, moves: [Mm]) -> Edge {
+  require moves.size == @marks.size
+  claim succeeds == @has_room_for(moves)
+  claim if succeeds { result.is_slid_from(self, moves) }
+
+  var marks = List<Mark>()
+  for i, mark in @marks {
+    if not (-max_move - mark.moved <= moves[i] <= max_move - mark.moved) {
+      fail Obstacle.too_far(i)
+    }
+
+    marks.push(Mark { ..mark, moved: mark.moved + moves[i] })
+    if i > 0
+        and marks[i].position() - marks[i - 1].position() < min(@span_length(i - 1), min_span) {
+      fail Obstacle.crowded(i - 1)
+    }
+  }
+
+  Edge { points: @points, marks }
+}
