@@ -1,6 +1,7 @@
 // Two pieces that are sewn together, in every size.
 import ./allowance { Allowance, Side, Span, Tolerance }
-import ./edge { Edge }
+import ./edge { Edge, Obstacle }
+import ./units { Mm }
 
 // `edges` has one edge for each of the seam's sizes.
 pub data Piece { name: Text, edges: List<Edge>, is_locked: Bool = false }
@@ -79,4 +80,61 @@ pub fn Seam.set_locked(edit self, side: Side, is_locked: Bool) {
     :first => @first.is_locked = is_locked
     :second => @second.is_locked = is_locked
   }
+}
+
+// `moves` says, for each size, how far each mark of the piece on `side` slides toward the end.
+pub data Correction { side: Side, moves: List<List<Mm>> }
+
+pub type Refusal = locked | blocked(size: Size, obstacle: Obstacle)
+
+pub fn Correction.fits(self, seam: Seam) -> Bool {
+  @moves.size == seam.sizes.size and @moves.all(row => row.size == seam.mark_names.size)
+}
+
+pub fn Correction.is_empty(self) -> Bool { @moves.all(row => row.all(move => move == 0)) }
+
+// Whether this is `before` with the correction made exactly, and with nothing else changed.
+pub spec fn Seam.is_corrected_from(self, before: Seam, correction: Correction) -> Bool {
+  (now, was) = (@piece(correction.side), before.piece(correction.side))
+  @sizes == before.sizes
+    and @mark_names == before.mark_names
+    and @allowances == before.allowances
+    and @tolerance == before.tolerance
+    and @piece(correction.side.other()) == before.piece(correction.side.other())
+    and now.name == was.name
+    and now.is_locked == was.is_locked
+    and every size, edge in now.edges { edge.is_slid_from(was.edges[size], correction.moves[size]) }
+}
+
+// Makes the correction in every size, or else in none.
+pub fn Seam.correct(edit self, correction: Correction) {
+  require correction.fits(self)
+  spec yielding = old @piece(correction.side)
+  claim succeeds
+    == (not yielding.is_locked
+      and every size, edge in yielding.edges { edge.has_room_for(correction.moves[size]) })
+  claim if fails { identical(self, old self) } else { @is_corrected_from(old self, correction) }
+
+  // Whatever is asked for, a locked piece stays as it is.
+  claim if old @first.is_locked { @first == old @first }
+  claim if old @second.is_locked { @second == old @second }
+
+  if @piece(correction.side).is_locked { fail Refusal.locked }
+
+  var edges = List<Edge>()
+  for size, edge in @piece(correction.side).edges {
+    edges.push(edge.slid(correction.moves[size]) catch obstacle {
+      fail Refusal.blocked(size, obstacle)
+    })
+  }
+
+  match correction.side {
+    :first => @first.edges = edges
+    :second => @second.edges = edges
+  }
+}
+
+// The correction that would put one piece's marks back where they were drafted.
+pub fn Seam.reversal(self, side: Side) -> Correction {
+  Correction { side, moves: @piece(side).edges.map(edge => edge.marks.map(mark => -mark.moved)) }
 }

@@ -16,3 +16,33 @@ test "each size is walked with its own lengths and the seam's allowances" {
 test "errors that cancel out over the whole seam are still found" {
   expect straight_seam([[53, 47]], [[50, 50]]).count_off(0) == 2
 }
+
+fn two_sizes() -> Seam { straight_seam([[52, 60], [62, 5]], [[50, 60], [60, 5]]) }
+
+test "a correction slides one piece's marks, and its reversal puts them back" {
+  var seam = two_sizes()
+  seam.correct(Correction { side: :first, moves: [[0, -2, -2], [2, 0, 0]] })
+  expect seam.walk(0).map(span => span.first) == [50_000, 60_000]
+  expect seam.walk(1).map(span => span.first) == [60_000, 5000]
+  expect seam.second == two_sizes().second
+
+  seam.correct(seam.reversal(:first))
+  expect seam == two_sizes()
+}
+
+test "a locked piece refuses a correction, and its partner takes one" {
+  var seam = two_sizes()
+  seam.set_locked(:first, true)
+  moves: List<List<Mm>> = [[0, 2, 2], [0, 2, 2]]
+  expect seam.correct(Correction { side: :first, moves }) fails Refusal.locked
+
+  seam.correct(Correction { side: :second, moves })
+  expect seam.count_off(0) == 0 and seam.first.edges == two_sizes().first.edges
+}
+
+test "a correction that would reorder the notches of one size is made in none" {
+  var seam = two_sizes()
+  correction = Correction { side: :second, moves: [[0, 6, 0], [0, 6, 0]] }
+  expect seam.correct(correction) fails Refusal.blocked(1, :crowded(1))
+  expect seam == two_sizes()
+}

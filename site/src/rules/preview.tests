@@ -1,0 +1,16 @@
+import ./fixtures { straight_seam }
+
+test "moves that settle one size are found to spoil another, and to fall short in a third" {
+  seam = straight_seam([[52, 60], [60, 70], [75, 80]], [[50, 60], [60, 70], [70, 80]])
+  preview = Preview(seam, Correction { side: :first, moves: List.filled(3, [0, -2, -2]) })
+
+  expect preview.rechecks.map(recheck => recheck.after[0].miss()) == [0, -2, 3]
+  expect preview.rechecks.map(recheck => recheck.is_settled()) == [true, false, false]
+  expect preview.rechecks.map(recheck => recheck.is_spoiled()) == [false, true, false]
+}
+
+test "a size in which nothing moves is checked too" {
+  seam = straight_seam([[52], [64]], [[50], [60]])
+  preview = Preview(seam, Correction { side: :second, moves: [[0, 2], [0, 0]] })
+  expect preview.rechecks.map(recheck => recheck.is_settled()) == [true, false]
+}
