@@ -1,0 +1,119 @@
+// Works out how to slide the yielding piece's marks in one size, so that its spans match.
+import ./allowance { Length, Side, Span, Tolerance }
+import ./units { Microns, Mm, to_microns, to_mm }
+
+// This is in tenths of a millimeter. No span is longer, so none can change by more.
+const max_change = 10_000_000
+
+// What stays in place on the piece that yields.
+pub type Hold = both_ends | mark(Size)
+
+// What the piece on `side` should measure, given its partner.
+fn wanted_length(span: Span, side: Side) -> Microns {
+  partner = span.length(side.other())
+  if side == span.allowance.longer_side() {
+    span.allowance.longer_for(partner)
+  } else {
+    span.allowance.shorter_for(partner)
+  }
+}
+
+fn exact_change(span: Span, side: Side) -> Mm {
+  to_mm(wanted_length(span, side) - span.length(side))
+}
+
+// Returns the span as it would be if one piece grew by `change`, or none if that can't be.
+fn resized(span: Span, side: Side, change: Mm) -> Span? {
+  if not (-max_change <= change.units <= max_change) { return none }
+  length = try Length.of(span.length(side) + to_microns(change))
+  if side == :first { Span { ..span, first: length } } else { Span { ..span, second: length } }
+}
+
+// Whether the span would be within tolerance. A change that would leave nothing of it is refused
+// when the correction is made, so it's passed over here.
+spec fn is_settled_by(span: Span, side: Side, change: Int, tolerance: Tolerance) -> Bool {
+  if not (-max_change <= change <= max_change) { return true }
+  changed = resized(span, side, Mm.units(change)) else return true
+  not changed.is_off(tolerance)
+}
+
+// Returns the move of a span's far mark, given that of its near one. A mark is left alone if it can
+// be, so that one misplaced notch doesn't disturb the rest.
+fn next_move(span: Span, side: Side, tolerance: Tolerance, near_move: Mm) -> Mm {
+  claim is_settled_by(span, side, result.units - near_move.units, tolerance)
+  claim if near_move == 0 and not span.is_off(tolerance) { result == 0 }
+
+  if resized(span, side, -near_move) is some(left_alone) and not left_alone.is_off(tolerance) {
+    return 0
+  }
+
+  near_move + exact_change(span, side)
+}
+
+// Walks outward from the mark that's held, toward each end.
+pub fn moves_around(spans: [Span], side: Side, tolerance: Tolerance, held: Size) -> List<Mm> {
+  require held <= spans.size
+  claim result.size == spans.size + 1 and result[held] == 0
+  claim every i, span in spans {
+    is_settled_by(span, side, result[i + 1].units - result[i].units, tolerance)
+  }
+
+  claim if spans.all(span => not span.is_off(tolerance)) {
+    every move in result { move == 0 }
+  }
+
+  var moves = List.filled(spans.size + 1, Mm.units(0))
+  for i in held..spans.size {
+    moves[i + 1] = next_move(spans[i], side, tolerance, moves[i])
+  }
+
+  // Toward the start, a span grows when its far mark moves backward, so the signs are turned over.
+  for i in reverse 0..held {
+    moves[i] = -next_move(spans[i], side, tolerance, -moves[i + 1])
+  }
+
+  moves
+}
+
+// With both ends held, the piece's whole length can't change. So whatever is left over is shared
+// evenly among the spans, which may or may not bring them within tolerance.
+fn moves_that_share(spans: [Span], side: Side) -> List<Mm> {
+  claim result.size == spans.size + 1 and result[0] == 0 and result[spans.size] == 0
+
+  left_over = spans.sum(span => exact_change(span, side).units)
+  var moves = List.filled(spans.size + 1, Mm.units(0)), change = 0
+  for i in 1..spans.size {
+    change += exact_change(spans[i - 1], side).units
+    moves[i] =
+      to_mm(to_microns(Mm.units(change)) - to_microns(Mm.units(left_over)) * i / spans.size)
+  }
+
+  moves
+}
+
+// Returns a move for each mark of the piece on `side`.
+pub fn suggest(spans: [Span], side: Side, tolerance: Tolerance, hold: Hold) -> List<Mm> {
+  require if hold is :mark(held) { held <= spans.size }
+  claim result.size == spans.size + 1
+  claim match hold {
+    :both_ends => result[0] == 0 and result[spans.size] == 0
+    :mark(held) => result[held] == 0 and every i, span in spans {
+      is_settled_by(span, side, result[i + 1].units - result[i].units, tolerance)
+    }
+  }
+
+  // A size that already matches is left alone, so its gathering is never "corrected" away.
+  claim if spans.all(span => not span.is_off(tolerance)) {
+    every move in result { move == 0 }
+  }
+
+  if hold is :mark(held) { return moves_around(spans, side, tolerance, held) }
+
+  from_start = moves_around(spans, side, tolerance, 0)
+  if from_start[spans.size] == 0 { return from_start }
+
+  from_end = moves_around(spans, side, tolerance, spans.size)
+  if from_end[0] == 0 { return from_end }
+
+  moves_that_share(spans, side)
+}
