@@ -2,7 +2,9 @@
 import ./units { Microns }
 
 // Ten meters each way is far more than a marker is wide, and keeps a step's square within an Int.
-pub type Coordinate = Int where -10_000_000 <= it <= 10_000_000
+pub const max_coordinate = 10_000_000
+
+pub type Coordinate = Microns where -max_coordinate <= it <= max_coordinate
 
 pub data Point { x: Coordinate, y: Coordinate }
 

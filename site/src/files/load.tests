@@ -1,0 +1,69 @@
+// Writes a straight trace from stops such as "0 30:a 100", which has the notch "a" at 30 mm.
+fn rows(piece: Str, size: Str, stops: Str) -> Text {
+  stops.words()
+    .list()
+    .map(stop => {
+      (x, label) = stop.cut(':')
+      "{piece},{size},{x},0,{label else ""}\n"
+    })
+    .join("")
+}
+
+fn source(body: Str) -> Source {
+  Source { name: "a.csv", text: "piece,size,x,y,notch\n{body}" }
+}
+
+fn pair(cup: Str, band: Str) -> Source { source(rows("Cup", "S", cup) + rows("Band", "S", band)) }
+
+fn band_lengths(loaded: Loaded) -> List<Int> { loaded.seam.walk(0).map(span => span.second / 1000) }
+
+fn refusal(sources: [Source]) -> Text {
+  _ = load(sources) catch problem { return problem.message }
+  "It was loaded."
+}
+
+test "each piece can come from its own file, with its sizes in any order" {
+  cup = source(rows("Cup", "S", "0 30:a 100") + rows("Cup", "M", "0 35:a 110"))
+  band = source(rows("Band", "M", "0 36:A 110") + rows("Band", "S", "0 32:A 100"))
+  seam = load([cup, band]).seam
+  expect seam.sizes == ["S", "M"] and seam.mark_names == ["Start", "a", "End"]
+  expect seam.walk(0).map(span => span.miss()) == [-2, 2]
+  expect seam.walk(1).map(span => span.miss()) == [-1, 1]
+}
+
+test "a piece that was digitized from the other end is turned round by its names" (turns: Bool) {
+  options = Options { turns_second: turns }
+  by_notches = load([pair("0 10:a 30:b 100", "0 70:b 90:a 100")], options)
+  expect band_lengths(by_notches) == [10, 20, 70] and by_notches.is_direction_known
+
+  by_ends = load([pair("0:front 10:a 100:back", "0:back 90:a 100:front")], options)
+  expect band_lengths(by_ends) == [10, 90] and by_ends.is_direction_known
+}
+
+test "where the names don't tell, the technician says which way it runs" {
+  unnamed = pair("0 10:x 30:x 100", "0 70:x 90:x 100")
+  expect not load([unnamed]).is_direction_known
+  expect load([unnamed]).seam.mark_names == ["Start", "Notch 1", "Notch 2", "End"]
+  expect band_lengths(load([unnamed])) == [70, 20, 10]
+  expect band_lengths(load([unnamed], Options { turns_second: true })) == [10, 20, 70]
+}
+
+test "notches that can't be paired one to one, in order, are refused" {
+  rule = "Notches must pair one to one, in order."
+  expect refusal([pair("0 10:a 100", "0 100")])
+    == "{rule} Cup in size S has 1 (a), but Band in size S has none."
+  expect refusal([pair("0 1:a 2:b 3:c 9", "0 1:a 2:c 3:b 9")])
+    == "{rule} Cup in size S has 3 (a, b, c), but Band in size S has 3 (a, c, b)."
+}
+
+test "what isn't two pieces in every size is refused" {
+  good = pair("0 100", "0 100")
+  expect refusal([source(rows("Cup", "S", "0 9"))])
+    == "A seam needs two pieces, and this has 1: Cup."
+  expect refusal([good, source(rows("Wing", "S", "0 9"))]).ends_with("has 3: Cup, Band, Wing.")
+  expect refusal([good, source(rows("Cup", "M", "0 9"))]) == "Band has no points in size M."
+  expect refusal([good, good]) == "Cup in size S is given twice."
+  expect refusal([pair("0", "0 100")]) == "Cup in size S has only one point."
+  expect refusal([pair("5 5", "0 100")]).ends_with("has two notches or ends in the same place.")
+  expect refusal([source("")]) == "a.csv: There are no points under the first row."
+}

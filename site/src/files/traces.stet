@@ -1,0 +1,92 @@
+// Reads a table of points into traces, each of which is one piece's stitching line in one size.
+import csv
+import ../rules/line { Coordinate, Point, max_coordinate }
+
+pub const column_names: List<Text> = ["piece", "size", "x", "y", "notch"]
+
+// Some CAD systems fill the notch column of every row, and these mean that there isn't one.
+const not_a_notch: List<Text> = ["0", "no", "false"]
+
+pub table FileUnit | label: Str    | microns: F64 {
+  mm               | "Millimeters" | 1000.0
+  cm               | "Centimeters" | 10_000.0
+  inch             | "Inches"      | 25_400.0
+}
+
+// `message` says what to mend, in a whole sentence.
+pub data Unusable { message: Text }
+
+// `labels` has each point's notch, or "" if it has none.
+pub data Trace { piece: Text, size: Text, points: List<Point> = [], labels: List<Text> = [] }
+
+pub fn Trace.title(self) -> Text { "{@piece} in size {@size}" }
+
+// A trace's rows needn't be together, since graded tables often list each point in every size.
+pub fn read_traces(text: Str, unit: FileUnit) -> List<Trace> fails Unusable {
+  read_rows(text, unit) catch problem {
+    match problem {
+      csv.ParseError(error) => fail Unusable {
+        message: "Line {error.line}: {error.kind.message()}.",
+      }
+      Unusable(unusable) => fail unusable
+    }
+  }
+}
+
+fn read_rows(text: Str, unit: FileUnit) -> List<Trace> {
+  separator = csv.guess_separator(text)
+  repaired = csv.repair(text, separator)
+  var reader = csv.named_reader(repaired, separator)
+  reader.rename_columns(name => name.trim().lower_ascii())
+  if column_names.first_where(name => not reader.names.has(name)) is some(missing) {
+    fail Unusable {
+      message: "There's no “{missing}” column. The first row must name piece, size, x, y and notch.",
+    }
+  }
+
+  // Spreadsheets separate cells by semicolons in countries that write a decimal comma.
+  decimal_mark = if separator == ';' { "," } else { "." }
+  var traces = Map<(Text, Text), Trace>()
+  while reader.next() {
+    if reader.row.all(cell => cell.is_blank()) { continue }
+    (piece, size) = (name_in(reader, "piece"), name_in(reader, "size"))
+    edit trace = traces.get_or_insert((piece, size), Trace { piece, size })
+    trace.points.push(Point {
+      x: coordinate_in(reader, "x", unit, decimal_mark),
+      y: coordinate_in(reader, "y", unit, decimal_mark),
+    })
+
+    label = cell_in(reader, "notch")
+    trace.labels.push(if not_a_notch.has(label.lower_ascii()) { "" } else { label })
+  }
+
+  if traces.is_empty() {
+    fail Unusable { message: "There are no points under the first row." }
+  }
+
+  traces.values()
+}
+
+fn cell_in(reader: csv.Reader, column: Str) -> Text {
+  csv.unescape_formula(reader.get(column) else panic("the columns were checked")).trim()
+}
+
+fn name_in(reader: csv.Reader, column: Str) -> Text {
+  name = cell_in(reader, column)
+  if name.is_empty() {
+    fail Unusable { message: "Line {reader.line} doesn't name its {column}." }
+  }
+
+  name
+}
+
+fn coordinate_in(reader: csv.Reader, column: Str, unit: FileUnit, decimal_mark: Str) -> Coordinate {
+  cell = cell_in(reader, column)
+  number = cell.replace(decimal_mark, ".").to_float() else fail Unusable {
+    message: "Line {reader.line}: {column} should be a number, but is “{cell}”.",
+  }
+
+  (number * unit.microns).round().to_int(-max_coordinate, max_coordinate) else fail Unusable {
+    message: "Line {reader.line}: {column} is over 10 m from zero. Check the unit.",
+  }
+}
