@@ -1,0 +1,28 @@
+import icons { Icon }
+import widgets/tabs
+import ../state/walker
+import ../state/work
+
+// A tab for each size, which says how many of its spans are off.
+pub view SizeTabs() {
+  live sizes = List.filled_by(work.seam.sizes.size, size => Size(size))
+
+  <tabs.Tabs
+    id="sizes"
+    aria-label="Sizes"
+    items={@sizes}
+    selected={walker.size}
+    on.select={walker.choose_size(value)}
+  >
+    view label(size) {
+      name = work.seam.sizes.get(size) else return
+      off = work.seam.count_off(size)
+      <span class="size-name">{name}</span>
+      if off == 0 {
+        <span class="tally" role="img" aria-label="meets"><Icon name={icons.check}/></span>
+      } else {
+        <span class="tally off">"{off}"<span class="sr-only">" off"</span></span>
+      }
+    }
+  </tabs.Tabs>
+}

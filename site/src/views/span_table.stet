@@ -1,0 +1,42 @@
+// The spans of the size that's on the table, with their lengths and verdicts.
+import fields
+import extra/data_table
+import ../rules/units { to_mm }
+import ../state/walker
+import ../state/work
+import ./words
+
+data Row { index: Size }
+Row is fields.Fields
+
+pub view SpanTable() {
+  live rows = List.filled_by(walker.spans.size, index => Row { index })
+  live columns = [
+    data_table.column("span", "Span", has_data: false),
+    data_table.column("intent", "Intended", has_data: false),
+    data_table.column("first", work.seam.first.name, numeric: true, has_data: false),
+    data_table.column("second", work.seam.second.name, numeric: true, has_data: false),
+    data_table.column("allowance", "Allowance", numeric: true, has_data: false),
+    data_table.column("verdict", "Result", has_data: false),
+  ]
+  live table = data_table.table(@rows, row => "{row.index}", @columns, is_paged: false)
+
+  <data_table.Table table={@table} label="Spans" id="spans">
+    view cell(row, field) { <Cell index={row.index} field={field}/> }
+  </data_table.Table>
+}
+
+view Cell(index: Size, field: Str) {
+  span = walker.spans.get(index) else return
+
+  match field {
+    "span" => "{work.seam.span_name(index)}"
+    "intent" => "{words.intent(span.allowance, work.seam)}"
+    "first" => <span class="first-length">"{to_mm(span.first)}"</span>
+    "second" => <span class="second-length">"{to_mm(span.second)}"</span>
+    "allowance" => <span class="allowed">"{to_mm(span.intended()).abs()}"</span>
+    else => <span class="verdict" class.off={span.is_off(work.seam.tolerance)}>
+      {words.verdict(span, work.seam)}
+    </span>
+  }
+}

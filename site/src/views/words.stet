@@ -1,0 +1,28 @@
+// How the page words its figures.
+import ../rules/allowance { Allowance, Side, Span }
+import ../rules/seam { Seam }
+import ../rules/units { Mm }
+
+pub fn signed(length: Mm) -> Text {
+  if length > 0 { "+{length}" } else if length < 0 { "−{length.abs()}" } else { "0.0" }
+}
+
+pub fn verdict(span: Span, seam: Seam) -> Text {
+  if span.miss() == 0 { return "Meets exactly" }
+  if not span.is_off(seam.tolerance) { return "Meets, {span.miss().abs()} mm apart" }
+  longer: Side = if span.miss() > 0 { :first } else { :second }
+  "{span.miss().abs()} mm extra on {seam.piece(longer).name}"
+}
+
+pub fn intent(allowance: Allowance, seam: Seam) -> Text {
+  if allowance.handling == :flat { return "Sewn flat" }
+  unit = if allowance.unit == :percent { "%" } else { " mm" }
+  amount = "{allowance.amount}"
+  "{seam.piece(allowance.side).name} {allowance.handling.name} {amount.strip_suffix(".0") else amount}{unit}"
+}
+
+pub fn summary(seam: Seam) -> Text {
+  counts = List.filled_by(seam.sizes.size, size => seam.count_off(size)).filter(count => count > 0)
+  if counts.is_empty() { return "Every span meets, in every size" }
+  "{counts.sum().with_noun("span is", "spans are")} off, in {counts.size} of {seam.sizes.size.with_noun("size")}"
+}
