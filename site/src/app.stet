@@ -1,7 +1,10 @@
 import widgets/tabs
 import ./state/work
+import ./views/close_up { CloseUp }
 import ./views/size_tabs { SizeTabs }
 import ./views/span_table { SpanTable }
+import ./views/stage { Stage }
+import ./views/transport { Transport }
 import ./views/words
 
 view Page() {
@@ -16,7 +19,11 @@ view Page() {
     </hgroup>
     <section class="bench sheet" aria-label="The walk">
       <SizeTabs/>
-      <tabs.Panel id="sizes"><SpanTable/></tabs.Panel>
+      <tabs.Panel id="sizes">
+        <div class="tabletop"><Stage/><CloseUp/></div>
+        <Transport/>
+        <SpanTable/>
+      </tabs.Panel>
     </section>
   </main>
 }

@@ -7,6 +7,8 @@ test "the first screen walks a sample, and finds its mistakes but not its gather
   expect tab.texts(css("h1")) == ["Upper cup along Lower cup"]
   expect tab.texts(css("#summary")) == ["8 spans are off, in 5 of 6 sizes"]
   expect tab.texts(css(".tally.off")) == ["2 off", "3 off", "1 off", "1 off", "1 off"]
+
+  tab.click(css(".size-name", text: "36B"))
   expect tab.texts(css(".first-length")) == ["50.0", "45.0", "45.0", "60.0"]
   expect tab.texts(css(".second-length")) == ["50.0", "51.8", "45.5", "61.8"]
   expect tab.texts(css(".allowed")) == ["0.0", "3.6", "3.6", "0.0"]

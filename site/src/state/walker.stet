@@ -1,10 +1,51 @@
-// Which size is on the table.
+// Which size is on the table, and how far its pieces have been walked.
+import ../drawing/rolling { Place, contact_at }
 import ./work
 
-// The first sample has most to show in its third size.
-var chosen_size: Size = 2
+const time_per_span = 1600.0
 
+// The page opens at the first sample's first problem.
+var chosen_size: Size = 1
+var chosen_progress = 2.0
+
+// These are limited, since the seam can be replaced by one with fewer sizes or spans.
 pub live size: Size = min(@chosen_size, work.seam.sizes.size - 1)
+pub live progress = min(@chosen_progress, F64(work.seam.span_count()))
+
+pub live place = Place.at(@progress, work.seam.span_count())
 pub live spans = work.seam.walk(@size)
+pub live contact = contact_at(work.seam, @size, @place)
 
 pub fn choose_size(size: Size) { @chosen_size = size }
+
+pub fn go_to(progress: F64) {
+  play.stop()
+  @chosen_progress = progress.clamp(0.0, F64(work.seam.span_count()))
+}
+
+pub fn go_to_next_mark() { go_to(@progress.floor() + 1.0) }
+
+pub fn go_to_previous_mark() { go_to(@progress.ceil() - 1.0) }
+
+// Walks to the end of the seam, with a pause at each mark to see how it meets.
+pub action play() {
+  skip if running
+
+  if @progress >= F64(work.seam.span_count()) { @chosen_progress = 0.0 }
+  loop {
+    await roll_to(@progress.floor() + 1.0)
+    if @progress >= F64(work.seam.span_count()) { return }
+    await sleep(if @spans[@place.span].is_off(work.seam.tolerance) { 1500ms } else { 600ms })
+  }
+}
+
+fn roll_to(mark: F64) {
+  var last_frame = await Window.next_frame()
+  while @chosen_progress < mark {
+    now = await Window.next_frame()
+
+    // A hidden tab gets no frames, so the gap is limited.
+    @chosen_progress = min(mark, @chosen_progress + min(now - last_frame, 100.0) / time_per_span)
+    last_frame = now
+  }
+}

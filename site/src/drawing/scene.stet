@@ -1,0 +1,138 @@
+// Lays out the picture of one size, in the pixels of its SVG. None of it changes during a walk,
+// which only moves the first piece as a whole.
+import ../rules/allowance { Handling, Side }
+import ../rules/seam { Seam }
+import ./curve { Curve, Spot }
+import ./rolling { Pair, Place, contact_at, mark_distances }
+
+pub const width = 760.0
+pub const height = 380.0
+
+// The margin leaves room for the cloth and the marks' names.
+const margin = 70.0
+const cloth_depth = 56.0
+
+// `handling` is a path that shows gathers or elastic, and is empty if there's neither.
+pub data SpanArt { stitches: Text, handling: Text, is_off: Bool }
+
+// `heading` is in degrees.
+pub data MarkArt { spot: Spot, heading: F64, name_spot: Spot }
+
+pub data PieceArt { cloth: Text, spans: List<SpanArt>, marks: List<MarkArt> }
+
+// `scale` is in pixels to the millimeter, and `origin` is where the pair's own origin is drawn.
+pub data Scene { pair: Pair, scale: F64, origin: Spot }
+
+// The view holds still while the piece rolls. It has room for all of the second piece, and for the
+// part of the first that's near the contact. The far end may swing out of sight.
+pub fn Scene.new(seam: Seam, size: Size) -> Scene {
+  pair = Pair(seam, size)
+  marks = mark_distances(seam, :second, size)
+  var swept = outline(pair.second, marks[0], marks[marks.size - 1])
+  reach = pair.first.length() / 3.0
+  for step in 0..=12 {
+    place = Place.at(F64(seam.span_count() * step) / 12.0, seam.span_count())
+    contact = contact_at(seam, size, place)
+    pose = pair.pose(contact)
+    (from, to) = (max(contact.first - reach, 0.0), min(contact.first + reach, pair.first.length()))
+    swept.append(outline(pair.first, from, to).map(spot => pose.place(spot)))
+  }
+
+  (left, right) = extent(swept.map(spot => spot.x))
+  (top, bottom) = extent(swept.map(spot => spot.y))
+  scale = min(
+    (width - 2.0 * margin) / max(right - left, 1.0),
+    (height - 2.0 * margin) / max(bottom - top, 1.0),
+  )
+  origin = Spot {
+    x: (width - (left + right) * scale) / 2.0,
+    y: (height - (top + bottom) * scale) / 2.0,
+  }
+
+  Scene { pair, scale, origin }
+}
+
+fn outline(curve: Curve, from: F64, to: F64) -> List<Spot> {
+  evenly(from, to, 16).map(distance => curve.at(distance))
+}
+
+fn extent(values: [F64]) -> (F64, F64) {
+  var low = values[0], high = values[0]
+  for value in values { (low, high) = (min(low, value), max(high, value)) }
+  (low, high)
+}
+
+fn evenly(from: F64, to: F64, steps: Size) -> List<F64> {
+  List.filled_by(steps + 1, i => from + (to - from) * F64(i) / F64(steps))
+}
+
+pub fn Scene.in_pixels(self, spot: Spot) -> Spot { Spot { x: spot.x * @scale, y: spot.y * @scale } }
+
+// The spot that's `depth` pixels into a piece's cloth.
+fn Scene.inside(self, side: Side, distance: F64, depth: F64) -> Spot {
+  inward = if side == :first { -depth } else { depth }
+  @in_pixels(@pair.curve(side).beside(distance, inward / @scale))
+}
+
+fn path_through(spots: [Spot]) -> Text {
+  "M" + spots.map(spot => "{spot.x.to_fixed(1)} {spot.y.to_fixed(1)}").join("L")
+}
+
+fn Scene.stitches(self, side: Side, from: F64, to: F64) -> List<Spot> {
+  @pair.curve(side).part(from, to).map(spot => @in_pixels(spot))
+}
+
+// Only the edge is known, so the cloth ends in a wavy line, as a part of a pattern is drawn.
+fn Scene.cloth(self, side: Side, from: F64, to: F64) -> Text {
+  torn = evenly(to, from, 160).map(distance => {
+    @inside(side, distance, cloth_depth + 2.0 * ((distance - from) * @scale / 5.0).sin())
+  })
+
+  path_through(@stitches(side, from, to) + torn) + "Z"
+}
+
+// Gathers are drawn as short creases, and elastic as a zigzag.
+fn Scene.handling(self, side: Side, from: F64, to: F64, handling: Handling) -> Text {
+  stops = evenly(from, to, ((to - from) * @scale / 5.0).to_int_clamped(2, 200))
+  inner = stops[1..stops.size - 1]
+  match handling {
+    :flat => ""
+    :gathered => List
+      .filled_by(inner.size, i => {
+        depth = if i % 2 == 0 { 17.0 } else { 11.0 }
+        path_through([@inside(side, inner[i], 4.0), @inside(side, inner[i], depth)])
+      })
+      .join("")
+    :pulled => path_through(List.filled_by(inner.size, i => {
+      @inside(side, inner[i], if i % 2 == 0 { 5.0 } else { 13.0 })
+    }))
+  }
+}
+
+pub fn Scene.mark(self, side: Side, distance: F64) -> MarkArt {
+  MarkArt {
+    spot: @inside(side, distance, 0.0),
+    heading: @pair.curve(side).heading(distance).to_degrees(),
+    name_spot: @inside(side, distance, 35.0),
+  }
+}
+
+pub fn Scene.piece(self, seam: Seam, size: Size, side: Side) -> PieceArt {
+  marks = mark_distances(seam, side, size)
+  walk = seam.walk(size)
+  spans = List.filled_by(walk.size, i => {
+    allowance = walk[i].allowance
+    handling = if allowance.side == side { allowance.handling } else { :flat }
+    SpanArt {
+      stitches: path_through(@stitches(side, marks[i], marks[i + 1])),
+      handling: @handling(side, marks[i], marks[i + 1], handling),
+      is_off: walk[i].is_off(seam.tolerance),
+    }
+  })
+
+  PieceArt {
+    cloth: @cloth(side, marks[0], marks[marks.size - 1]),
+    spans,
+    marks: marks.map(distance => @mark(side, distance)),
+  }
+}

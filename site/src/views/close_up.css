@@ -1,0 +1,15 @@
+.close-up { display: grid; align-content: center; gap: 0.3rem; margin: 0; padding: 1rem; }
+.piece-name { margin: 0; color: var(--piece); font-size: 0.8rem; font-weight: 600; }
+
+svg { width: 100%; border: 1px solid var(--border); border-radius: 0.5rem; background: var(--paper); }
+.cloth { fill: var(--piece); opacity: 0.15; }
+.ticks { fill: none; stroke: var(--piece); }
+.notch { fill: var(--piece); }
+.slack { fill: var(--foreground); opacity: 0.1; }
+.needle { stroke: var(--foreground); stroke-dasharray: 2 3; }
+
+figcaption { display: grid; gap: 0.15rem; align-content: start; min-height: 6rem; margin-top: 0.75rem; }
+small { color: var(--muted-foreground); font-size: 0.85rem; }
+strong { color: var(--meets); font-size: 1.1rem; line-height: 1.25; }
+strong.off { color: var(--off); }
+strong.ahead { color: var(--muted-foreground); }

@@ -1,0 +1,54 @@
+// A few millimeters can't be seen at the scale of a whole piece, so this magnifies the contact.
+import ../drawing/rolling { mark_distances }
+import ../drawing/rulers { half_width, magnification, ticks }
+import ../rules/allowance { Side }
+import ../state/walker
+import ../state/work
+import ./words
+
+pub view CloseUp() {
+  live span = walker.spans[walker.place.span]
+  live scale = magnification(F64(@span.miss().units) / 10.0)
+  live slack = F64(work.seam.tolerance.units) / 10.0 * @scale
+  live has_arrived = walker.place.share == 1.0
+  live mark_name = work.seam.mark_names[walker.place.span + 1]
+
+  <figure class="close-up">
+    <p class="piece-name first">{work.seam.first.name}</p>
+    <svg viewBox="{-half_width} -52 {2.0 * half_width} 104" role="img" aria-label="Close-up">
+      if @has_arrived {
+        <rect class="slack" x={-@slack} y="-52" width={2.0 * @slack} height="104"/>
+      }
+      <g class="first" transform="scale(1 -1)"><Ruler side={:first} scale={@scale}/></g>
+      <g class="second"><Ruler side={:second} scale={@scale}/></g>
+      <path class="needle" d="M0 -52V52"/>
+    </svg>
+    <p class="piece-name second">{work.seam.second.name}</p>
+    <figcaption>
+      <small>
+        if @has_arrived { "At {@mark_name}" } else { "Walking to {@mark_name}" }
+      </small>
+      <strong class.off={@span.is_off(work.seam.tolerance)} class.ahead={not @has_arrived}>
+        {words.verdict(@span, work.seam)}
+      </strong>
+      <small>{words.intent(@span.allowance, work.seam)}</small>
+    </figcaption>
+  </figure>
+}
+
+view Ruler(side: Side, scale: F64) {
+  live marks = mark_distances(work.seam, side, walker.size)
+    .map(distance => { (distance - walker.contact.on(side)) * scale })
+  live from = max(@marks[0], -half_width)
+  live to = min(@marks[@marks.size - 1], half_width)
+
+  if @from < @to {
+    <rect class="cloth" x={@from} y="0" width={@to - @from} height="52"/>
+    <path class="ticks" d="M{@from} 1H{@to}{ticks(@marks[walker.place.span], @from, @to, scale)}"/>
+  }
+  for i, x in @marks key i {
+    if x.abs() < half_width + 10.0 {
+      <path class="notch" transform="translate({x.to_fixed(1)})" d="M0 0L9 32H-9Z"/>
+    }
+  }
+}
