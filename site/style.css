@@ -4,6 +4,8 @@
 
 :root {
   --font-heading: "Iowan Old Style", "Palatino Linotype", Palatino, Georgia, serif;
+  --page-width: 92rem;
+  --gutter: clamp(0.6rem, 2vw, 1.5rem);
   --desk: light-dark(#f4efe8, #171413);
   --paper: light-dark(#fffcf5, #1e1a18);
   --paper-dot: light-dark(#d5c9b6, #453d37);
@@ -13,13 +15,13 @@
   --meets: light-dark(#2b7336, #7fcf8b);
 }
 
-body { background: var(--desk); }
+html, body { background: var(--desk); }
 
 /* Each piece keeps one color wherever it's drawn or named. */
 .first { --piece: var(--first); }
 .second { --piece: var(--second); }
 
-main { display: grid; gap: 1rem; max-width: 92rem; margin-inline: auto; padding: 1rem 1.5rem 3rem; }
+main { display: grid; gap: 1rem; max-width: var(--page-width); margin-inline: auto; padding: 1rem var(--gutter) 3rem; }
 
 .title { display: flex; flex-wrap: wrap; align-items: baseline; gap: 0 1rem; }
 .title h1 { margin: 0; font-size: 1.65rem; font-weight: 400; }
@@ -28,10 +30,12 @@ main { display: grid; gap: 1rem; max-width: 92rem; margin-inline: auto; padding:
 
 .sheet { min-width: 0; border: 1px solid var(--border); border-radius: 0.75rem; background: var(--card); }
 
-.bench [role="tablist"] { padding-inline: 1rem; }
-.bench [role="tabpanel"] { margin: 0; padding: 0; }
-.tabletop { display: grid; grid-template-columns: minmax(0, 1fr) 16rem; border-bottom: 1px solid var(--border); }
-.stage { background: var(--paper); border-right: 1px solid var(--border); }
+/* Tables lie directly on a sheet. */
+.sheet table { --row-background: var(--card); font-size: 0.875rem; }
+.sheet th { background: var(--card); }
+.sheet :is(th, td) { padding: 0.35rem 0.5rem; }
+.sheet :is(th, td):first-child { padding-inline-start: 1rem; }
+.sheet :is(th, td):last-child { padding-inline: 1rem; }
 
 .tally { display: inline-grid; place-items: center; grid-auto-flow: column; min-width: 1.15rem; height: 1.15rem; border-radius: 1rem; color: var(--meets); font-size: 0.75rem; font-weight: 650; }
 .tally.off { background: var(--off); color: var(--card); }

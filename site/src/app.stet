@@ -1,29 +1,49 @@
-import widgets/tabs
+import widgets/shortcuts { Command }
+import widgets/tooltips
 import ./state/work
-import ./views/close_up { CloseUp }
-import ./views/size_tabs { SizeTabs }
-import ./views/span_table { SpanTable }
-import ./views/stage { Stage }
-import ./views/transport { Transport }
+import ./views/bench { Bench }
+import ./views/top_bar { TopBar }
 import ./views/words
 
+type Shortcut = undo | redo
+
+const commands: List<Command<Shortcut>> = [
+  Command { id: :undo, label: "Undo", keys: "mod+z" },
+  Command { id: :redo, label: "Redo", keys: "mod+shift+z" },
+]
+
+fn run(shortcut: Shortcut) {
+  match shortcut {
+    :undo => work.undo_step()
+    :redo => work.redo_step()
+  }
+}
+
 view Page() {
-  <main>
-    <hgroup class="title">
-      <h1>
-        <span class="first">{work.seam.first.name}</span>
-        " along "
-        <span class="second">{work.seam.second.name}</span>
-      </h1>
-      <p id="summary" role="status">{words.summary(work.seam)}</p>
-    </hgroup>
-    <section class="bench sheet" aria-label="The walk">
-      <SizeTabs/>
-      <tabs.Panel id="sizes">
-        <div class="tabletop"><Stage/><CloseUp/></div>
-        <Transport/>
-        <SpanTable/>
-      </tabs.Panel>
-    </section>
-  </main>
+  var listener = shortcuts.Listener()
+
+  <div on.keydown={if @listener.press(event, commands) is some(shortcut) { run(shortcut) }}>
+    <TopBar/>
+    <main>
+      <Title/>
+      <Bench/>
+    </main>
+    <tooltips.Tooltips/>
+  </div>
+}
+
+view Title() {
+  <div class="title">
+    <h1>
+      <span class="first">{work.seam.first.name}</span>
+      " along "
+      <span class="second">{work.seam.second.name}</span>
+    </h1>
+    <p id="summary" role="status">{words.summary(work.seam)}</p>
+    if work.is_save_unreadable {
+      <p class="alert warning" role="alert">
+        "The saved seam couldn’t be read, so this is a sample."
+      </p>
+    }
+  </div>
 }

@@ -1,5 +1,6 @@
 // What the technician intends for one span of the seam, and how far the pieces are from that. A
 // span runs from one mark to the next, where a mark is a notch or an end of the seam.
+import json { Json }
 import ./units { Microns, Mm, microns_per_tenth, to_mm }
 
 pub type Side = first | second
@@ -25,6 +26,8 @@ pub data Allowance {
   amount: Amount = 0,
   unit: Unit = :percent,
 }
+
+Allowance is Json
 
 // The piece that's meant to be the longer. In a flat span neither is, and either will do.
 pub fn Allowance.longer_side(self) -> Side {

@@ -1,5 +1,6 @@
 // One piece's edge in one size. Its stitching line never changes shape. A correction only slides
 // its marks along that line, and an end that slides past the last point carries straight on.
+import json { Json }
 import ./allowance { Length }
 import ./line { Point, distance_to, distances }
 import ./units { Microns, Mm, to_microns }
@@ -16,6 +17,7 @@ pub type Move = Mm where -max_move <= it <= max_move
 // `drafted` is how far along the line the mark was when it was loaded, and `moved` is how far
 // corrections have slid it since, toward the end.
 pub data Mark { drafted: Distance, moved: Move = 0 }
+Mark is Json
 
 pub fn Mark.position(self) -> Microns { @drafted + to_microns(@moved) }
 
@@ -24,6 +26,8 @@ pub type Edge { pub readonly points: List<Point>, pub readonly marks: List<Mark>
   claim @points.size >= 2 and @marks.size >= 2
   // The marks are always in order, and no two are in the same place.
   claim every i in 1..@marks.size { @marks[i - 1].position() < @marks[i].position() }
+
+pub Edge is Json
 
 // `mark` is the later of two marks that are in the same place.
 pub type Unmeasurable = too_long | coincident(mark: Int)

@@ -1,4 +1,5 @@
 // A stitching line is a list of points, joined by straight steps.
+import json { Json }
 import ./units { Microns }
 
 // Ten meters each way is far more than a marker is wide, and keeps a step's square within an Int.
@@ -7,6 +8,7 @@ pub const max_coordinate = 10_000_000
 pub type Coordinate = Microns where -max_coordinate <= it <= max_coordinate
 
 pub data Point { x: Coordinate, y: Coordinate }
+Point is Json
 
 // Steps are measured in hundredths of a micrometer, so that thousands of them can be added up
 // before their rounding shows.

@@ -1,10 +1,12 @@
 // Two pieces that are sewn together, in every size.
+import json { Json }
 import ./allowance { Allowance, Side, Span, Tolerance }
 import ./edge { Edge, Obstacle }
 import ./units { Mm }
 
 // `edges` has one edge for each of the seam's sizes.
 pub data Piece { name: Text, edges: List<Edge>, is_locked: Bool = false }
+Piece is Json
 
 // Other files can't write the pieces, so the only ways to change one are in this file.
 pub type Seam {
@@ -18,6 +20,8 @@ pub type Seam {
   claim @sizes.size >= 1 and @mark_names.size >= 2 and @allowances.size == @mark_names.size - 1
   // Marks pair one to one: in every size, both pieces have exactly one for each name.
   claim @first.fits(@sizes.size, @mark_names.size) and @second.fits(@sizes.size, @mark_names.size)
+
+pub Seam is Json
 
 pub fn Piece.fits(self, size_count: Int, mark_count: Int) -> Bool {
   @edges.size == size_count and @edges.all(edge => edge.marks.size == mark_count)

@@ -1,4 +1,40 @@
-// The seam that's being worked on.
+// The seam that's being worked on. It's saved in the browser, and each change is a step to undo.
+import storage
+import extra/undo
 import ../files/samples { Sample }
+import ../rules/allowance { Allowance, Side, Tolerance }
+import ../rules/seam { Seam }
 
-pub var seam = Sample.cup_seam.seam()
+live store = storage.slot("seam", Sample.cup_seam.seam(), on.outside_change: forget_history())
+
+var history = undo.History<Seam>.new(max_steps: 100)
+
+pub live seam = @store.value
+pub live is_save_unreadable = @store.is_unreadable
+pub live can_undo = @history.can_undo()
+pub live can_redo = @history.can_redo()
+
+// Undoing after another tab's change would erase that tab's work.
+fn forget_history() { @history.clear() }
+
+fn change<E>(make_change: pure fn(edit Seam) fails E) fails E {
+  before = copy @seam
+  @store.change(make_change)
+  if @seam != before { @history.record(before) }
+}
+
+pub fn set_allowance(span: Size, allowance: Allowance) {
+  change(it => it.set_allowance(span, allowance))
+}
+
+pub fn set_tolerance(tolerance: Tolerance) { change(it => it.tolerance = tolerance) }
+
+pub fn undo_step() {
+  var earlier = copy @seam
+  if @history.undo(edit earlier) { @store.set(earlier) }
+}
+
+pub fn redo_step() {
+  var later = copy @seam
+  if @history.redo(edit later) { @store.set(later) }
+}

@@ -4,20 +4,25 @@ import extra/data_table
 import ../rules/units { to_mm }
 import ../state/walker
 import ../state/work
+import ./allowance_fields { AllowanceFields }
 import ./words
 
 data Row { index: Size }
 Row is fields.Fields
 
+fn length_column(field: Str, label: Str) -> data_table.Column {
+  data_table.column(field, label, width: 92, numeric: true, has_data: false)
+}
+
 pub view SpanTable() {
   live rows = List.filled_by(walker.spans.size, index => Row { index })
   live columns = [
-    data_table.column("span", "Span", has_data: false),
-    data_table.column("intent", "Intended", has_data: false),
-    data_table.column("first", work.seam.first.name, numeric: true, has_data: false),
-    data_table.column("second", work.seam.second.name, numeric: true, has_data: false),
-    data_table.column("allowance", "Allowance", numeric: true, has_data: false),
-    data_table.column("verdict", "Result", has_data: false),
+    data_table.column("span", "Span", cell_class: "wrap", has_data: false),
+    data_table.column("intent", "Intended", width: 300, has_data: false),
+    length_column("first", work.seam.first.name),
+    length_column("second", work.seam.second.name),
+    length_column("allowance", "Allowance"),
+    data_table.column("verdict", "Result", cell_class: "wrap", has_data: false),
   ]
   live table = data_table.table(@rows, row => "{row.index}", @columns, is_paged: false)
 
@@ -31,7 +36,7 @@ view Cell(index: Size, field: Str) {
 
   match field {
     "span" => "{work.seam.span_name(index)}"
-    "intent" => "{words.intent(span.allowance, work.seam)}"
+    "intent" => <AllowanceFields span={index} allowance={span.allowance}/>
     "first" => <span class="first-length">"{to_mm(span.first)}"</span>
     "second" => <span class="second-length">"{to_mm(span.second)}"</span>
     "allowance" => <span class="allowed">"{to_mm(span.intended()).abs()}"</span>

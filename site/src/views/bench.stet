@@ -1,0 +1,35 @@
+// The workbench, where one size at a time is walked.
+import widgets/tabs
+import ../state/work
+import ./close_up { CloseUp }
+import ./size_tabs { SizeTabs }
+import ./span_table { SpanTable }
+import ./stage { Stage }
+import ./transport { Transport }
+
+pub view Bench() {
+  <section class="bench sheet" aria-label="The walk">
+    <SizeTabs/>
+    <tabs.Panel id="sizes">
+      <div class="tabletop"><Stage/><CloseUp/></div>
+      <Transport/>
+      <SpanTable/>
+    </tabs.Panel>
+    <footer>
+      <p>
+        "Lengths are in millimeters, along the stitching line. An allowance holds for every size, "
+        "and a percentage is of the shorter piece."
+      </p>
+      <label>
+        "Tolerance ±"
+        <input
+          inputmode="decimal"
+          aria-label="Tolerance"
+          value={work.seam.tolerance}
+          on.change={work.set_tolerance(value)}
+        />
+        "mm"
+      </label>
+    </footer>
+  </section>
+}

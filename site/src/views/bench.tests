@@ -1,0 +1,74 @@
+import test_tabs { BrowserTab, css, open_tab }
+
+with test_tabs
+
+fn verdicts(tab: BrowserTab) -> List<Text> { tab.texts(css("#spans .verdict")) }
+
+fn summary(tab: BrowserTab) -> Text { tab.texts(css("#summary"))[0] }
+
+fn enter(tab: BrowserTab, field: Str, text: Str) {
+  tab.type(field, text)
+  tab.press_in(field, "enter")
+}
+
+test "a difference stops being an error once it's declared as gathering or pull" {
+  tab = open_tab("/")
+  tab.click(css(".size-name", text: "42B"))
+  expect verdicts(tab)[3] == "3.9 mm extra on Lower cup"
+
+  tab.type("Intent for Outer → Underarm", "Gather Lower cup")
+  enter(tab, "Amount for Outer → Underarm", "5")
+  expect verdicts(tab)[3] == "Meets, 0.3 mm apart"
+
+  tab.type("Unit for Outer → Underarm", "mm")
+  expect verdicts(tab)[3] == "1.1 mm extra on Upper cup"
+
+  tab.type("Intent for Outer → Underarm", "Pull Lower cup")
+  expect verdicts(tab)[3] == "8.9 mm extra on Lower cup"
+}
+
+test "the tolerance is applied in every size, and one that's out of range is turned down" {
+  tab = open_tab("/")
+  enter(tab, "Tolerance", "3.1")
+  expect summary(tab) == "2 spans are off, in 2 of 6 sizes"
+  for mistake in ["0", "-1", "11", "wide", ""] {
+    enter(tab, "Tolerance", mistake)
+    expect summary(tab) == "2 spans are off, in 2 of 6 sizes"
+  }
+
+  enter(tab, "Tolerance", "4")
+  expect summary(tab) == "Every span meets, in every size"
+}
+
+test "changes can be undone and redone, and outlast a reload" {
+  tab = open_tab("/")
+  expect tab.is_disabled("Undo")
+  enter(tab, "Tolerance", "4")
+  tab.click("Undo")
+  expect tab.value("Tolerance") == "1.0" and tab.is_disabled("Undo")
+  tab.press("control+shift+z")
+  expect tab.value("Tolerance") == "4.0"
+  tab.reload()
+  expect summary(tab) == "Every span meets, in every size"
+}
+
+test "another tab's change shows here, and can't be erased by Undo" {
+  tab = open_tab("/")
+  enter(tab, "Tolerance", "2")
+  enter(open_tab("/"), "Tolerance", "4")
+  expect tab.value("Tolerance") == "4.0" and tab.is_disabled("Undo")
+}
+
+test "a saved seam whose notches are out of order isn't opened" {
+  tab = open_tab("/")
+  enter(tab, "Tolerance", "4")
+  saved = tab.stored(:local, "seam") else panic("it was just saved")
+  tab.store(
+    :local,
+    "seam",
+    saved.replace(`"moved":0.0},{"drafted":4`, `"moved":90.0},{"drafted":4`),
+  )
+  tab.reload()
+  expect tab.is_visible("The saved seam couldn’t be read, so this is a sample.")
+  expect tab.value("Tolerance") == "1.0"
+}
