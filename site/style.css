@@ -28,7 +28,12 @@ main { display: grid; gap: 1rem; max-width: var(--page-width); margin-inline: au
 .title h1 span { color: var(--piece); font-weight: 600; }
 .title p { margin: 0; color: var(--muted-foreground); }
 
-.sheet { min-width: 0; border: 1px solid var(--border); border-radius: 0.75rem; background: var(--card); }
+.sheet { min-width: 0; overflow: clip; border: 1px solid var(--border); border-radius: 0.75rem; background: var(--card); }
+
+.sheet > header { display: flex; flex-wrap: wrap; align-items: baseline; gap: 0.25rem 1rem; padding: 0.85rem 1rem 0.5rem; }
+.sheet > header p { flex: 1 1 16rem; margin: 0; color: var(--muted-foreground); font-size: 0.85rem; }
+.sheet h2 { margin: 0; font-size: 1.15rem; }
+b:is(.first, .second) { color: var(--piece); }
 
 /* Tables lie directly on a sheet. */
 .sheet table { --row-background: var(--card); font-size: 0.875rem; }

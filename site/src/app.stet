@@ -2,6 +2,7 @@ import widgets/shortcuts { Command }
 import widgets/tooltips
 import ./state/work
 import ./views/bench { Bench }
+import ./views/size_grid { SizeGrid }
 import ./views/top_bar { TopBar }
 import ./views/words
 
@@ -27,6 +28,7 @@ view Page() {
     <main>
       <Title/>
       <Bench/>
+      <SizeGrid/>
     </main>
     <tooltips.Tooltips/>
   </div>

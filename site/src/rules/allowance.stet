@@ -81,7 +81,9 @@ pub fn Span.intended(self) -> Microns {
 
 // How much of the first piece is left over once the allowance has been used. It's negative if
 // that's the second piece.
-pub fn Span.miss(self) -> Mm { to_mm(@first - @second - @intended()) }
+pub fn Span.left_over(self) -> Microns { @first - @second - @intended() }
+
+pub fn Span.miss(self) -> Mm { to_mm(@left_over()) }
 
 // The verdict goes by the rounded figure, so it never disagrees with what the page shows.
 pub fn Span.is_off(self, tolerance: Tolerance) -> Bool {
