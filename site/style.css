@@ -23,6 +23,15 @@ html, body { background: var(--desk); }
 
 main { display: grid; gap: 1rem; max-width: var(--page-width); margin-inline: auto; padding: 1rem var(--gutter) 3rem; }
 
+aside { display: grid; align-content: start; gap: 1rem; min-width: 0; }
+
+@media (width >= 74rem) {
+  main { grid-template-columns: minmax(0, 1fr) 23.5rem; grid-template-rows: auto auto 1fr; align-items: start; }
+  .title { grid-column: 1 / -1; }
+  aside { grid-area: 2 / 2 / span 2; }
+}
+
+.title .badge { margin-inline-end: 0.5rem; }
 .title { display: flex; flex-wrap: wrap; align-items: baseline; gap: 0 1rem; }
 .title h1 { margin: 0; font-size: 1.65rem; font-weight: 400; }
 .title h1 span { color: var(--piece); font-weight: 600; }

@@ -1,7 +1,11 @@
+import widgets/dialog
 import widgets/shortcuts { Command }
+import widgets/toasts
 import widgets/tooltips
+import ./state/fitting
 import ./state/work
 import ./views/bench { Bench }
+import ./views/correction_panel { CorrectionPanel }
 import ./views/size_grid { SizeGrid }
 import ./views/top_bar { TopBar }
 import ./views/words
@@ -28,8 +32,11 @@ view Page() {
     <main>
       <Title/>
       <Bench/>
+      <aside><CorrectionPanel/></aside>
       <SizeGrid/>
     </main>
+    <dialog.ConfirmDialog/>
+    <toasts.ToastList/>
     <tooltips.Tooltips/>
   </div>
 }
@@ -41,7 +48,10 @@ view Title() {
       " along "
       <span class="second">{work.seam.second.name}</span>
     </h1>
-    <p id="summary" role="status">{words.summary(work.seam)}</p>
+    <p role="status">
+      if fitting.preview is not none { <span class="badge warning">"Preview, not applied"</span> }
+      <span id="summary">{words.summary(fitting.shown)}</span>
+    </p>
     if work.is_save_unreadable {
       <p class="alert warning" role="alert">
         "The saved seam couldn’t be read, so this is a sample."

@@ -32,6 +32,13 @@ pub fn Plan.fits(self, seam: Seam) -> Bool {
   }
 }
 
+pub fn Plan.holds(self, mark: Size, seam: Seam) -> Bool {
+  match @hold {
+    :both_ends => mark == 0 or mark == seam.span_count()
+    :mark(held) => mark == held
+  }
+}
+
 fn Plan.moves_in(self, seam: Seam, size: Size) -> List<Mm> {
   require @fits(seam) and size < seam.sizes.size
   claim result.size == seam.mark_names.size

@@ -1,5 +1,6 @@
 // Which size is on the table, and how far its pieces have been walked.
 import ../drawing/rolling { Place, contact_at }
+import ./fitting
 import ./work
 
 const time_per_span = 1600.0
@@ -13,8 +14,8 @@ pub live size: Size = min(@chosen_size, work.seam.sizes.size - 1)
 pub live progress = min(@chosen_progress, F64(work.seam.span_count()))
 
 pub live place = Place.at(@progress, work.seam.span_count())
-pub live spans = work.seam.walk(@size)
-pub live contact = contact_at(work.seam, @size, @place)
+pub live spans = fitting.shown.walk(@size)
+pub live contact = contact_at(fitting.shown, @size, @place)
 
 pub fn choose_size(size: Size) { @chosen_size = size }
 

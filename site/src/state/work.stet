@@ -3,11 +3,14 @@ import storage
 import extra/undo
 import ../files/samples { Sample }
 import ../rules/allowance { Allowance, Side, Tolerance }
-import ../rules/seam { Seam }
+import ../rules/seam { Correction, Seam }
 
 live store = storage.slot("seam", Sample.cup_seam.seam(), on.outside_change: forget_history())
 
 var history = undo.History<Seam>.new(max_steps: 100)
+
+// This counts the times that the pieces may have been moved or replaced.
+pub var edition = 0
 
 pub live seam = @store.value
 pub live is_save_unreadable = @store.is_unreadable
@@ -15,7 +18,10 @@ pub live can_undo = @history.can_undo()
 pub live can_redo = @history.can_redo()
 
 // Undoing after another tab's change would erase that tab's work.
-fn forget_history() { @history.clear() }
+fn forget_history() {
+  @history.clear()
+  @edition += 1
+}
 
 fn change<E>(make_change: pure fn(edit Seam) fails E) fails E {
   before = copy @seam
@@ -29,12 +35,24 @@ pub fn set_allowance(span: Size, allowance: Allowance) {
 
 pub fn set_tolerance(tolerance: Tolerance) { change(it => it.tolerance = tolerance) }
 
+pub fn set_locked(side: Side, is_locked: Bool) { change(it => it.set_locked(side, is_locked)) }
+
+pub fn correct(correction: Correction) {
+  change(it => it.correct(correction))
+  @edition += 1
+}
+
+fn restore(version: Seam) {
+  @store.set(version)
+  @edition += 1
+}
+
 pub fn undo_step() {
   var earlier = copy @seam
-  if @history.undo(edit earlier) { @store.set(earlier) }
+  if @history.undo(edit earlier) { restore(earlier) }
 }
 
 pub fn redo_step() {
   var later = copy @seam
-  if @history.redo(edit later) { @store.set(later) }
+  if @history.redo(edit later) { restore(later) }
 }

@@ -1,19 +1,11 @@
-import test_tabs { BrowserTab, css, open_tab }
+import test_tabs { open_tab }
+import ../page_steps { choose_size, enter, summary, verdicts }
 
 with test_tabs
 
-fn verdicts(tab: BrowserTab) -> List<Text> { tab.texts(css("#spans .verdict")) }
-
-fn summary(tab: BrowserTab) -> Text { tab.texts(css("#summary"))[0] }
-
-fn enter(tab: BrowserTab, field: Str, text: Str) {
-  tab.type(field, text)
-  tab.press_in(field, "enter")
-}
-
 test "a difference stops being an error once it's declared as gathering or pull" {
   tab = open_tab("/")
-  tab.click(css(".size-name", text: "42B"))
+  choose_size(tab, "42B")
   expect verdicts(tab)[3] == "3.9 mm extra on Lower cup"
 
   tab.type("Intent for Outer → Underarm", "Gather Lower cup")

@@ -2,6 +2,7 @@
 import ../drawing/rolling { mark_distances }
 import ../drawing/rulers { half_width, magnification, ticks }
 import ../rules/allowance { Side }
+import ../state/fitting
 import ../state/walker
 import ../state/work
 import ./words
@@ -37,7 +38,7 @@ pub view CloseUp() {
 }
 
 view Ruler(side: Side, scale: F64) {
-  live marks = mark_distances(work.seam, side, walker.size)
+  live marks = mark_distances(fitting.shown, side, walker.size)
     .map(distance => { (distance - walker.contact.on(side)) * scale })
   live from = max(@marks[0], -half_width)
   live to = min(@marks[@marks.size - 1], half_width)

@@ -2,6 +2,7 @@
 import fields
 import extra/data_table
 import ../rules/units { to_mm }
+import ../state/fitting
 import ../state/walker
 import ../state/work
 import ./words { signed }
@@ -51,7 +52,7 @@ pub view SizeGrid() {
 view Miss(size: Size, index: Size) {
   if size >= work.seam.sizes.size { return }
 
-  span = work.seam.walk(size).get(index) else return
+  span = fitting.shown.walk(size).get(index) else return
 
   <button
     class="plain miss"
@@ -70,5 +71,5 @@ view Miss(size: Size, index: Size) {
 
 view WholeSeam(size: Size) {
   if size >= work.seam.sizes.size { return }
-  <span class="whole">{signed(to_mm(work.seam.walk(size).sum(span => span.left_over())))}</span>
+  <span class="whole">{signed(to_mm(fitting.shown.walk(size).sum(span => span.left_over())))}</span>
 }

@@ -1,5 +1,6 @@
 import icons { Icon }
 import widgets/tabs
+import ../state/fitting
 import ../state/walker
 import ../state/work
 
@@ -16,7 +17,7 @@ pub view SizeTabs() {
   >
     view label(size) {
       name = work.seam.sizes.get(size) else return
-      off = work.seam.count_off(size)
+      off = fitting.shown.count_off(size)
       <span class="size-name">{name}</span>
       if off == 0 {
         <span class="tally" role="img" aria-label="meets"><Icon name={icons.check}/></span>

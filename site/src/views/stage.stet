@@ -1,13 +1,14 @@
 // The two pieces on pattern paper, with the first rolled along the second.
 import extra/zoomable { Zoomable }
 import ../drawing/scene { MarkArt, PieceArt, Scene, height, width }
+import ../state/fitting
 import ../state/walker
 import ../state/work
 
 pub view Stage() {
-  live scene = Scene(work.seam, walker.size)
-  live first = @scene.piece(work.seam, walker.size, :first)
-  live second = @scene.piece(work.seam, walker.size, :second)
+  live scene = Scene(fitting.shown, walker.size)
+  live first = @scene.piece(fitting.shown, walker.size, :first)
+  live second = @scene.piece(fitting.shown, walker.size, :second)
   live pose = @scene.pair.pose(walker.contact)
   live shift = @scene.in_pixels(@pose.shift)
   live touch = @scene.mark(:second, walker.contact.second)

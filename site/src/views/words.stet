@@ -1,6 +1,6 @@
 // How the page words its figures.
 import ../rules/allowance { Allowance, Side, Span }
-import ../rules/seam { Seam }
+import ../rules/seam { Refusal, Seam }
 import ../rules/units { Mm }
 
 pub fn signed(length: Mm) -> Text {
@@ -25,4 +25,24 @@ pub fn summary(seam: Seam) -> Text {
   counts = List.filled_by(seam.sizes.size, size => seam.count_off(size)).filter(count => count > 0)
   if counts.is_empty() { return "Every span meets, in every size" }
   "{counts.sum().with_noun("span is", "spans are")} off, in {counts.size} of {seam.sizes.size.with_noun("size")}"
+}
+
+// Says which way a mark moves, by its neighbor or by what happens to the edge.
+pub fn direction(seam: Seam, mark: Size, move: Mm) -> Text {
+  if move == 0 { return "stays" }
+  if mark == 0 or mark == seam.span_count() {
+    return if (move > 0) == (mark == 0) { "trims the edge" } else { "extends the edge" }
+  }
+
+  "toward {seam.mark_names[if move > 0 { mark + 1 } else { mark - 1 }]}"
+}
+
+pub fn refusal(reason: Refusal, seam: Seam) -> Text {
+  names = seam.mark_names
+  match reason {
+    :locked => "That piece is locked."
+    :blocked(size, :too_far(mark)) =>
+      "In {seam.sizes[size]}, {names[mark]} would be over a meter from where it was drafted."
+    :blocked(size, :crowded(span)) => "In {seam.sizes[size]}, {names[span]} and {names[span + 1]} would cross or come within 1 mm. Notches have to stay in order."
+  }
 }

@@ -1,0 +1,87 @@
+// The correction that's being considered. It changes nothing until it's applied.
+import widgets/dialog
+import widgets/toasts
+import ../rules/allowance { Side }
+import ../rules/plan { Plan, Scope }
+import ../rules/preview { Preview }
+import ../rules/seam { Refusal, Seam }
+import ../rules/suggest { Hold }
+import ./work
+
+pub type Outcome = refused(Refusal) | ready(Preview)
+
+// A plan is only good for the edition of the pieces that it was made for.
+data Draft { plan: Plan, edition: Int }
+
+var draft: Draft? = none
+
+pub live plan: Plan? = if @draft is some(draft) and draft.edition == work.edition {
+  draft.plan
+} else {
+  none
+}
+
+pub live correction = @plan.map(it => it.correction(work.seam))
+
+pub live outcome: Outcome? = @correction.map(it => {
+  Outcome.ready(Preview(work.seam, it)) catch refusal { Outcome.refused(refusal) }
+})
+
+// This is none unless the correction can be made and would move something.
+pub live preview: Preview? = if @outcome is some(:ready(found))
+    and @correction?.is_empty() == false {
+  found
+} else {
+  none
+}
+
+// The seam that the page draws and measures.
+pub live shown: Seam = @preview?.corrected else work.seam
+
+fn propose(proposed: Plan) { @draft = Draft { plan: proposed, edition: work.edition } }
+
+pub fn discard() { @draft = none }
+
+// Moves that were typed by hand went with the earlier suggestion, so each new choice drops them.
+pub fn choose_side(side: Side) {
+  propose(Plan { ..(@plan else Plan { side }), side, by_hand: Map() })
+}
+
+pub fn choose_hold(hold: Hold) {
+  propose(Plan { ..(@plan else return), hold, by_hand: Map() })
+}
+
+pub fn choose_scope(scope: Scope) {
+  propose(Plan { ..(@plan else return), scope, by_hand: Map() })
+}
+
+pub fn toggle_lock(side: Side) {
+  if @plan?.side == side { discard() }
+  work.set_locked(side, not work.seam.piece(side).is_locked)
+}
+
+pub action apply() {
+  skip if running
+
+  chosen = copy @correction else return
+  spoiled = (@preview else return).rechecks.count(recheck => recheck.is_spoiled())
+  if spoiled > 0 {
+    is_sure = await dialog.confirm(
+      "Apply this anyway?",
+      detail: "In {spoiled.with_noun("size")}, it puts a span out of tolerance that meets now.",
+      accept: "Apply anyway",
+    )
+    if not is_sure { return }
+  }
+
+  // Another tab may have changed the seam while the question was open.
+  if @correction != chosen {
+    return toasts.show("The seam has changed, so nothing was applied.", kind: :warning)
+  }
+
+  work.correct(chosen) catch _ {
+    return toasts.show("That correction can no longer be made.", kind: :error)
+  }
+
+  toasts.show("{work.seam.piece(chosen.side).name} is corrected.", kind: :success)
+}

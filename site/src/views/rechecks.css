@@ -1,0 +1,11 @@
+h3 small { color: var(--muted-foreground); font-weight: 400; }
+p { margin: 0; font-size: 0.85rem; }
+#advice { margin-top: 0.5rem; color: var(--muted-foreground); }
+
+.sizes { display: grid; grid-template-columns: repeat(auto-fill, minmax(6.5rem, 1fr)); gap: 0.35rem; }
+
+.recheck { --tone: var(--meets); display: flex; flex-wrap: wrap; align-items: baseline; justify-content: space-between; gap: 0 0.25rem; padding: 0.35rem 0.5rem; border-radius: 0.4rem; background: color-mix(in srgb, var(--tone) 11%, transparent); font-size: 0.85rem; text-align: start; }
+.recheck.off { --tone: var(--off); }
+.recheck[aria-current="true"] { box-shadow: inset 0 0 0 1.5px var(--tone); }
+.state { color: var(--tone); font-size: 0.75rem; font-weight: 600; }
+.worst { width: 100%; color: var(--muted-foreground); font-variant-numeric: tabular-nums; }
