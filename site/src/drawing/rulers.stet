@@ -22,5 +22,11 @@ pub fn ticks(zero: F64, from: F64, to: F64, scale: F64) -> Text {
   path
 }
 
+// An arrow that runs behind the notches, from where a mark was to where it's going.
+pub fn arrow(from: F64, to: F64) -> Text {
+  barb = (from - to).sign() * 5.0
+  "M{from} 42H{to}m{barb} -4L{to} 42l{barb} 4"
+}
+
 expect ticks(5.0, -10.0, 20.0, 10.0) == "M-5.0 0v6M5.0 0v11M15.0 0v6"
 expect ticks(0.0, 200.0, 300.0, 10.0) == ""

@@ -1,14 +1,19 @@
 // The correction that's being considered. It changes nothing until it's applied.
 import widgets/dialog
 import widgets/toasts
+import ../drawing/rolling { mark_distances }
 import ../rules/allowance { Side }
 import ../rules/plan { Plan, Scope }
 import ../rules/preview { Preview }
 import ../rules/seam { Refusal, Seam }
 import ../rules/suggest { Hold }
+import ../rules/units { Mm }
 import ./work
 
 pub type Outcome = refused(Refusal) | ready(Preview)
+
+// `from` and `to` are in millimeters along the stitching line.
+pub data Slide { key mark: Int, from: F64, to: F64 }
 
 // A plan is only good for the edition of the pieces that it was made for.
 data Draft { plan: Plan, edition: Int }
@@ -53,6 +58,22 @@ pub fn choose_hold(hold: Hold) {
 
 pub fn choose_scope(scope: Scope) {
   propose(Plan { ..(@plan else return), scope, by_hand: Map() })
+}
+
+pub fn move_by_hand(size: Size, mark: Size, move: Mm) {
+  var changed = copy @plan else return
+  changed.by_hand[(changed.scope.source_for(size) else return, mark)] = move
+  propose(changed)
+}
+
+pub fn drop_hand_moves() { propose(Plan { ..(@plan else return), by_hand: Map() }) }
+
+// Returns the marks that the preview slides on one piece in one size.
+pub fn slides(side: Side, size: Size) -> List<Slide> {
+  (before, after) = (mark_distances(work.seam, side, size), mark_distances(@shown, side, size))
+  List
+    .filled_by(before.size, mark => Slide { mark, from: before[mark], to: after[mark] })
+    .filter(slide => slide.from != slide.to)
 }
 
 pub fn toggle_lock(side: Side) {

@@ -5,6 +5,8 @@ svg { width: 100%; border: 1px solid var(--border); border-radius: 0.5rem; backg
 .cloth { fill: var(--piece); opacity: 0.15; }
 .ticks { fill: none; stroke: var(--piece); }
 .notch { fill: var(--piece); }
+.ghost { fill: none; stroke: var(--piece); stroke-dasharray: 3 2; }
+.arrow { fill: none; stroke: var(--piece); stroke-width: 1.6; }
 .slack { fill: var(--foreground); opacity: 0.1; }
 .needle { stroke: var(--foreground); stroke-dasharray: 2 3; }
 

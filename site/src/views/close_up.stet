@@ -1,6 +1,6 @@
 // A few millimeters can't be seen at the scale of a whole piece, so this magnifies the contact.
 import ../drawing/rolling { mark_distances }
-import ../drawing/rulers { half_width, magnification, ticks }
+import ../drawing/rulers { half_width, arrow, magnification, ticks }
 import ../rules/allowance { Side }
 import ../state/fitting
 import ../state/walker
@@ -9,7 +9,7 @@ import ./words
 
 pub view CloseUp() {
   live span = walker.spans[walker.place.span]
-  live scale = magnification(F64(@span.miss().units) / 10.0)
+  live scale = magnification(max(F64(@span.miss().units).abs() / 10.0, next_slide()))
   live slack = F64(work.seam.tolerance.units) / 10.0 * @scale
   live has_arrived = walker.place.share == 1.0
   live mark_name = work.seam.mark_names[walker.place.span + 1]
@@ -37,6 +37,13 @@ pub view CloseUp() {
   </figure>
 }
 
+// The view has room for where the next mark was, as well as for where it's going.
+fn next_slide() -> F64 {
+  slides = Side.all.flat_map(side => fitting.slides(side, walker.size))
+  slide = slides.first_where(it => it.mark == walker.place.span + 1) else return 0.0
+  (slide.to - slide.from).abs()
+}
+
 view Ruler(side: Side, scale: F64) {
   live marks = mark_distances(fitting.shown, side, walker.size)
     .map(distance => { (distance - walker.contact.on(side)) * scale })
@@ -51,5 +58,11 @@ view Ruler(side: Side, scale: F64) {
     if x.abs() < half_width + 10.0 {
       <path class="notch" transform="translate({x.to_fixed(1)})" d="M0 0L9 32H-9Z"/>
     }
+  }
+  for slide in fitting.slides(side, walker.size) {
+    was = (slide.from - walker.contact.on(side)) * scale
+    now = (slide.to - walker.contact.on(side)) * scale
+    <path class="ghost" transform="translate({was.to_fixed(1)})" d="M0 0L9 32H-9Z"/>
+    <path class="arrow" d={arrow(was, now)}/>
   }
 }

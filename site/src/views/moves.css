@@ -3,3 +3,5 @@ li { display: grid; grid-template-columns: minmax(0, 6.5rem) 5rem minmax(0, 1fr)
 .direction { color: var(--muted-foreground); }
 .moved { font-weight: 600; }
 .moved .direction { color: var(--foreground); font-weight: 400; }
+input { width: 100%; min-height: 1.9rem; height: 1.9rem; padding: 0 0.4rem; font-size: 0.85rem; }
+.link { margin-top: 0.4rem; font-size: 0.85rem; }

@@ -1,4 +1,4 @@
-// How far each mark would move in the size that's on the table.
+// How far each mark would move in the size that's on the table. She can type over any move.
 import ../rules/plan { Plan }
 import ../state/fitting
 import ../state/walker
@@ -9,12 +9,23 @@ pub view Moves(plan: Plan) {
   live moves = fitting.correction?.moves.get(walker.size) else []
 
   <div>
-    <h3>"Moves in {work.seam.sizes[walker.size]}, in mm"</h3>
+    <h3>
+      "Moves in {work.seam.sizes[walker.size]} "
+      <small>"mm, toward {work.seam.mark_names[work.seam.span_count()]}"</small>
+    </h3>
     <ul>
       for mark, move in @moves key mark {
         <li class.moved={move != 0}>
           <span>{work.seam.mark_names[mark]}</span>
-          <span class="move">{words.signed(move)}</span>
+          <input
+            type="number"
+            step="0.1"
+            key={walker.size}
+            aria-label="Move {work.seam.mark_names[mark]}"
+            disabled={plan.holds(mark, work.seam) or plan.scope.source_for(walker.size) is none}
+            value={move}
+            on.change={fitting.move_by_hand(walker.size, mark, value)}
+          />
           <small class="direction">
             if plan.holds(mark, work.seam) {
               "kept in place"
@@ -25,5 +36,10 @@ pub view Moves(plan: Plan) {
         </li>
       }
     </ul>
+    if not plan.by_hand.is_empty() {
+      <button class="link" on.click={fitting.drop_hand_moves()}>
+        "Go back to the suggested moves"
+      </button>
+    }
   </div>
 }

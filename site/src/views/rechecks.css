@@ -1,4 +1,3 @@
-h3 small { color: var(--muted-foreground); font-weight: 400; }
 p { margin: 0; font-size: 0.85rem; }
 #advice { margin-top: 0.5rem; color: var(--muted-foreground); }
 

@@ -54,6 +54,8 @@ view Miss(size: Size, index: Size) {
 
   span = fitting.shown.walk(size).get(index) else return
 
+  before = work.seam.walk(size)[index]
+
   <button
     class="plain miss"
     class.off={span.is_off(work.seam.tolerance)}
@@ -65,6 +67,7 @@ view Miss(size: Size, index: Size) {
       Window.scroll_into_view("sizes")
     }
   >
+    if before.miss() != span.miss() { <s>{signed(before.miss())}</s> }
     <span class="now">{signed(span.miss())}</span>
   </button>
 }

@@ -1,6 +1,7 @@
 // The spans of the size that's on the table, with their lengths and verdicts.
 import fields
 import extra/data_table
+import ../rules/allowance { Side }
 import ../rules/units { to_mm }
 import ../state/walker
 import ../state/work
@@ -11,7 +12,7 @@ data Row { index: Size }
 Row is fields.Fields
 
 fn length_column(field: Str, label: Str) -> data_table.Column {
-  data_table.column(field, label, width: 92, numeric: true, has_data: false)
+  data_table.column(field, label, width: 100, numeric: true, has_data: false)
 }
 
 pub view SpanTable() {
@@ -37,11 +38,21 @@ view Cell(index: Size, field: Str) {
   match field {
     "span" => "{work.seam.span_name(index)}"
     "intent" => <AllowanceFields span={index} allowance={span.allowance}/>
-    "first" => <span class="first-length">"{to_mm(span.first)}"</span>
-    "second" => <span class="second-length">"{to_mm(span.second)}"</span>
+    "first" => <Length index={index} side={:first}/>
+    "second" => <Length index={index} side={:second}/>
     "allowance" => <span class="allowed">"{to_mm(span.intended()).abs()}"</span>
     else => <span class="verdict" class.off={span.is_off(work.seam.tolerance)}>
       {words.verdict(span, work.seam)}
     </span>
   }
+}
+
+// During a preview, a length that would change has its present figure struck out beside it.
+view Length(index: Size, side: Side) {
+  span = walker.spans.get(index) else return
+  after = to_mm(span.length(side))
+  before = to_mm(work.seam.walk(walker.size)[index].length(side))
+
+  if before != after { <s class="muted">"{before}"</s>" " }
+  <span class="{side.name}-length">"{after}"</span>
 }

@@ -12,6 +12,7 @@ svg { display: block; width: 100%; }
 .pucker { fill: none; stroke: var(--off); stroke-width: 7; opacity: 0.3; }
 
 .notch path { fill: var(--piece); }
+.ghost path { fill: none; stroke: var(--foreground); stroke-dasharray: 2 1.5; }
 .first .notch path { scale: 1 -1; }
 
 .pin { fill: none; stroke: var(--foreground); stroke-width: 1.2; }

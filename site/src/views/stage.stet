@@ -1,6 +1,7 @@
 // The two pieces on pattern paper, with the first rolled along the second.
 import extra/zoomable { Zoomable }
 import ../drawing/scene { MarkArt, PieceArt, Scene, height, width }
+import ../rules/allowance { Side }
 import ../state/fitting
 import ../state/walker
 import ../state/work
@@ -21,12 +22,13 @@ pub view Stage() {
     >
       <Paper scale={@scene.scale}/>
       <g transform="translate({@scene.origin.x} {@scene.origin.y})">
-        <g class="piece second"><Piece art={@second}/></g>
+        <g class="piece second"><Piece art={@second}/><Ghosts scene={@scene} side={:second}/></g>
         <g
           class="piece first"
           transform="translate({@shift.x} {@shift.y}) rotate({@pose.angle.to_degrees()})"
         >
           <Piece art={@first}/>
+          <Ghosts scene={@scene} side={:first}/>
         </g>
         for i, mark in @second.marks key i {
           <text class="mark-name" x={mark.name_spot.x} y={mark.name_spot.y}>
@@ -55,6 +57,13 @@ view Piece(art: PieceArt) {
     <path class="stitches" d={span.stitches}/>
   }
   for i, mark in art.marks key i { <g class="notch"><Notch mark={mark}/></g> }
+}
+
+// During a preview, an outline is left where each mark is now.
+view Ghosts(scene: Scene, side: Side) {
+  for slide in fitting.slides(side, walker.size) {
+    <g class="notch ghost"><Notch mark={scene.mark(side, slide.from)}/></g>
+  }
 }
 
 // The style sheet turns the first piece's notches over, so that each opens into its own cloth.

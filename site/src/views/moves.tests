@@ -1,0 +1,82 @@
+import test_tabs { BrowserTab, css, open_tab }
+import ../page_steps { choose_size, enter, summary, verdicts }
+
+with test_tabs
+
+fn moves(tab: BrowserTab) -> List<Text> {
+  ["Center front", "Inner", "Apex", "Outer", "Underarm"].map(mark => tab.value("Move {mark}"))
+}
+
+fn previewing(piece: Str) -> BrowserTab {
+  tab = open_tab("/")
+  tab.click("Let {piece} yield")
+  tab
+}
+
+test "a preview draws where a notch was, and strikes out the figures that would change" {
+  tab = previewing("Lower cup")
+  expect moves(tab) == ["0.0", "0.0", "-2.4", "0.0", "0.0"]
+  expect tab.count(css(".piece.second .ghost")) == 1 and tab.count(css(".piece.first .ghost")) == 0
+  expect tab.attribute(css(".close-up .second .notch"), "transform") is "translate(0.0)"
+    | "translate(-0.0)"
+  expect tab.attribute(css(".close-up .ghost"), "transform") == "translate(28.5)"
+  expect tab.texts(css("#spans s")) == ["48.3", "43.6"]
+  expect tab.texts(css("#grid s"))
+    == ["−2.4", "+2.3", "−3.2", "+3.1", "−1.8", "−2.4", "−3.1", "−3.9"]
+}
+
+test "the other piece yields the other way, by less where its partner is gathered" {
+  tab = previewing("Upper cup")
+  choose_size(tab, "36B")
+
+  // 51.8 mm is gathered onto 48.0, which is 3.0 more than the upper cup has.
+  expect moves(tab) == ["0.0", "0.0", "3.0", "0.0", "1.8"]
+  tab.type("Keep in place", "Apex")
+  expect moves(tab) == ["-3.0", "-3.0", "0.0", "-2.9", "-1.1"]
+  expect tab.texts(css(".direction"))
+    == ["extends the edge", "toward Center front", "kept in place", "toward Apex", "trims the edge"]
+  expect tab.is_disabled("Move Apex")
+}
+
+test "a move that's typed by hand is rechecked, and stays with its own size" {
+  tab = previewing("Lower cup")
+  enter(tab, "Move Apex", "-1")
+  expect verdicts(tab)[1] == "1.4 mm extra on Lower cup"
+  expect tab.is_visible("1 size would be off. Check the moves that you typed.")
+
+  choose_size(tab, "36B")
+  expect tab.value("Move Apex") == "-3.2"
+
+  tab.click("Go back to the suggested moves")
+  expect summary(tab) == "Every span meets, in every size"
+}
+
+test "a move that's still being typed stays with its size when another is chosen" {
+  tab = previewing("Lower cup")
+  tab.type("Move Apex", "-2")
+  choose_size(tab, "36B")
+  expect tab.value("Move Apex") == "-3.2"
+  choose_size(tab, "34B")
+  expect tab.value("Move Apex") == "-2.0"
+}
+
+test "a notch can't be typed past its neighbor, however large the number" {
+  tab = previewing("Lower cup")
+  enter(tab, "Move Apex", "50")
+  expect tab.has_text(css(".panel .alert"), "In 34B, Apex and Outer would cross")
+  expect tab.is_disabled("Apply correction")
+
+  enter(tab, "Move Apex", "-900000000000000000")
+  expect tab.has_text(css(".panel .alert"), "In 34B, Apex would be over a meter")
+
+  enter(tab, "Move Apex", "-2")
+  expect tab.is_enabled("Apply correction")
+}
+
+test "a correction for one size leaves the others' fields shut" {
+  tab = previewing("Lower cup")
+  tab.type("Sizes", "Only 36B")
+  expect tab.is_disabled("Move Apex") and tab.value("Move Apex") == "0.0"
+  tab.click("Apply correction")
+  expect summary(tab) == "5 spans are off, in 4 of 6 sizes"
+}
