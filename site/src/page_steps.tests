@@ -11,3 +11,13 @@ pub fn choose_size(tab: BrowserTab, size: Str) { tab.click(css(".size-name", tex
 pub fn summary(tab: BrowserTab) -> Text { tab.texts(css("#summary"))[0] }
 
 pub fn verdicts(tab: BrowserTab) -> List<Text> { tab.texts(css("#spans .verdict")) }
+
+pub fn open_sample(tab: BrowserTab, label: Str) {
+  tab.click("Samples")
+  tab.click(label)
+}
+
+pub fn paste_table(tab: BrowserTab, table: Str) {
+  tab.click("Load pieces")
+  tab.paste("Or paste the table", table)
+}

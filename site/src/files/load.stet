@@ -134,12 +134,13 @@ fn measure(trace: Trace) -> Edge {
   }
 }
 
-// A label that's repeated, such as an x for every notch, doesn't name anything.
+// A label that's repeated, or is just a tick such as x, doesn't name anything.
 fn mark_names(model: Trace) -> List<Text> {
   labels = mark_labels(model)
   List.filled_by(labels.size, i => {
     label = labels[i]
-    is_unique = not label.is_empty() and labels.count(other => other == label) == 1
+    is_tick = label.lower_ascii() is "" | "x" | "y" | "yes" | "true"
+    is_unique = not is_tick and labels.count(other => other == label) == 1
     is_number = label.to_int() is not none
     if is_unique and not is_number {
       label

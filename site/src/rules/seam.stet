@@ -69,6 +69,39 @@ pub fn Seam.count_off(self, size: Size) -> Int {
   @walk(size).count(span => span.is_off(@tolerance))
 }
 
+// Returns the size and the span of the first error, going size by size.
+pub fn Seam.first_off(self) -> (Size, Size)? {
+  for size in 0..@sizes.size {
+    if @walk(size).find_where(span => span.is_off(@tolerance)) is some(span) { return (size, span) }
+  }
+
+  none
+}
+
+pub fn Piece.is_corrected(self) -> Bool {
+  @edges.any(edge => edge.marks.any(mark => mark.moved != 0))
+}
+
+pub fn Seam.is_corrected(self) -> Bool { @first.is_corrected() or @second.is_corrected() }
+
+// Whether two seams name the same pieces and marks, as a pattern and its revision do.
+pub fn Seam.is_revision_of(self, other: Seam) -> Bool {
+  @first.name == other.first.name
+    and @second.name == other.second.name
+    and @mark_names == other.mark_names
+}
+
+// Takes over an earlier revision's allowances, tolerance and locks.
+pub fn Seam.inherit(edit self, earlier: Seam) {
+  require @is_revision_of(earlier)
+  claim @first.edges == old @first.edges and @second.edges == old @second.edges
+
+  @allowances = earlier.allowances
+  @tolerance = earlier.tolerance
+  @first.is_locked = earlier.first.is_locked
+  @second.is_locked = earlier.second.is_locked
+}
+
 pub fn Seam.set_allowance(edit self, span: Size, allowance: Allowance) {
   require span < @allowances.size
   claim @first == old @first and @second == old @second

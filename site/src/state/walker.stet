@@ -5,9 +5,8 @@ import ./work
 
 const time_per_span = 1600.0
 
-// The page opens at the first sample's first problem.
-var chosen_size: Size = 1
-var chosen_progress = 2.0
+var chosen_size: Size = opening_stop().0
+var chosen_progress = opening_stop().1
 
 // These are limited, since the seam can be replaced by one with fewer sizes or spans.
 pub live size: Size = min(@chosen_size, work.seam.sizes.size - 1)
@@ -16,6 +15,17 @@ pub live progress = min(@chosen_progress, F64(work.seam.span_count()))
 pub live place = Place.at(@progress, work.seam.span_count())
 pub live spans = fitting.shown.walk(@size)
 pub live contact = contact_at(fitting.shown, @size, @place)
+
+// A seam opens at its first error, or else at the start of its first size.
+fn opening_stop() -> (Size, F64) {
+  (off_size, off_span) = work.seam.first_off() else return (0, 0.0)
+  (off_size, F64(off_span + 1))
+}
+
+pub fn start_over() {
+  play.stop()
+  (@chosen_size, @chosen_progress) = opening_stop()
+}
 
 pub fn choose_size(size: Size) { @chosen_size = size }
 

@@ -42,6 +42,11 @@ pub fn correct(correction: Correction) {
   @edition += 1
 }
 
+pub fn open(opened: Seam) {
+  change(it => it = copy opened)
+  @edition += 1
+}
+
 fn restore(version: Seam) {
   @store.set(version)
   @edition += 1

@@ -1,7 +1,35 @@
 import icons { Icon }
+import widgets/dialog
+import widgets/menus
+import ../files/samples { Sample }
+import ../rules/seam { Seam }
+import ../state/walker
 import ../state/work
+import ./load_dialog { LoadDialog }
+
+fn open_seam(seam: Seam) {
+  work.open(seam)
+  walker.start_over()
+}
+
+action open_sample(sample: Sample) {
+  skip if running
+
+  if work.seam.is_corrected() {
+    is_sure = await dialog.confirm(
+      "Replace this seam with a sample?",
+      detail: "It has corrections, so export them first if you need them.",
+      accept: "Replace",
+    )
+    if not is_sure { return }
+  }
+
+  open_seam(sample.seam())
+}
 
 pub view TopBar() {
+  var is_loading = false
+
   <header class="top-bar">
     <span class="name"><Icon name={icons.spool}/>"Seam Walk"</span>
     <button
@@ -22,5 +50,21 @@ pub view TopBar() {
     >
       <Icon name={icons.redo_2}/>
     </button>
+    <menus.Menu class="ghost">
+      view label() { "Samples" <Icon name={icons.chevron_down}/> }
+      for sample in Sample.all {
+        <menus.MenuItem on.click={open_sample(sample)}>{sample.label}</menus.MenuItem>
+      }
+    </menus.Menu>
+    <button on.click={@is_loading = true}><Icon name={icons.folder_open}/>"Load pieces"</button>
   </header>
+  if @is_loading {
+    <LoadDialog
+      on.load={
+        open_seam(value)
+        @is_loading = false
+      }
+      on.close={@is_loading = false}
+    />
+  }
 }

@@ -1,0 +1,88 @@
+import test_tabs { css, open_tab, role }
+import ../page_steps { enter, open_sample, paste_table, summary, verdicts }
+
+with test_tabs
+
+// The wing goes round a corner in steps of 50 mm, so it's 100 mm long and only 60 mm across.
+const wing = "piece,size,x,y,notch\nWing,M,0,0,\nWing,M,30,40,x\nWing,M,60,0,\n"
+const band = "piece,size,x,y,notch\nBand,M,0,0,\nBand,M,47,0,x\nBand,M,97,0,\n"
+
+test "two files are loaded, and measured along their stitching lines" {
+  tab = open_tab("/")
+  tab.click("Let Lower cup yield")
+  tab.add_file("wing.csv", "text/csv", wing.bytes)
+  tab.add_file("band.csv", "text/csv", band.bytes)
+  tab.click("Load pieces")
+  tab.drop_files(css(".drop-zone"), ["wing.csv"])
+  expect tab.is_visible("A seam needs two pieces, and this has 1: Wing.")
+  expect tab.is_disabled("Walk these pieces")
+
+  tab.drop_files(css(".drop-zone"), ["band.csv", "wing.csv"])
+  expect tab.texts(css(".found p"))
+    == ["Wing along Band, in M", "Start → Notch 1 → End", "Wing is 100.0 mm long in M."]
+
+  tab.click("Walk these pieces")
+  expect verdicts(tab) == ["3.0 mm extra on Wing", "Meets exactly"]
+  expect summary(tab) == "1 span is off, in 1 of 1 size"
+  expect not tab.is_visible("Apply correction")
+
+  tab.click("Undo")
+  expect tab.texts(css("h1")) == ["Upper cup along Lower cup"]
+}
+
+test "the unit and the second piece's direction can be chosen" {
+  tab = open_tab("/")
+  paste_table(tab, wing + band.replace("piece,size,x,y,notch\n", ""))
+  tab.type("The points are in", "Centimeters")
+  tab.click("Band is listed from the other end")
+  tab.click("Walk these pieces")
+  expect verdicts(tab) == ["Meets exactly", "30.0 mm extra on Wing"]
+}
+
+test "a table or a file that can't be used is explained, and leaves the seam alone" {
+  tab = open_tab("/")
+  paste_table(tab, "{wing}Band,M,0,0,\nBand,M,97,0,\n")
+  expect tab.has_text(role(:alert), "Wing in size M has 1 (x), but Band in size M has none.")
+
+  tab.add_file("photo.csv", "text/csv", [0xff, 0xd8, 0xff])
+  tab.drop_files(css(".drop-zone"), ["photo.csv"])
+  expect tab.is_visible("photo.csv isn’t UTF-8 text. Save it as “CSV UTF-8”, and try again.")
+
+  tab.click("Cancel")
+  expect tab.is_disabled("Undo")
+  tab.click("Load pieces")
+  expect tab.value("Or paste the table") == ""
+}
+
+test "the example loads, and a revision keeps its settings unless that's turned off" (keeps: Bool) {
+  tab = open_tab("/")
+  enter(tab, "Tolerance", "4.0")
+  tab.click("Lock Upper cup")
+  tab.click("Load pieces")
+  tab.click("Download an example")
+  tab.paste("Or paste the table", tab.downloads()[0].text())
+  if not keeps { tab.click("Keep the allowances, tolerance and locks") }
+  tab.click("Walk these pieces")
+
+  expect tab.is_disabled("Let Upper cup yield") == keeps
+  expect tab.value("Tolerance") == if keeps { "4.0" } else { "1.0" }
+  expect tab.value("Intent for Inner → Apex") == if keeps { "gather_second" } else { "flat" }
+}
+
+test "a sample opens at its first error, and asks before it replaces corrections" {
+  tab = open_tab("/")
+  open_sample(tab, "Elastic on a brief’s leg")
+  expect tab.texts(css("[aria-selected=true] .size-name")) == ["L"]
+  expect tab.texts(css("figcaption > *"))
+    == ["At Side back", "4.6 mm extra on Leg opening", "Elastic pulled 15%"]
+
+  tab.click("Let Elastic yield")
+  tab.click("Apply correction")
+  open_sample(tab, "Cup into a locked cradle")
+  tab.press("escape")
+  expect tab.texts(css("h1")) == ["Elastic along Leg opening"]
+
+  open_sample(tab, "Cup into a locked cradle")
+  tab.click("Replace")
+  expect tab.is_disabled("Let Cradle yield")
+}
