@@ -6,9 +6,10 @@ import ./state/fitting
 import ./state/work
 import ./views/bench { Bench }
 import ./views/correction_panel { CorrectionPanel }
+import ./views/ledger { Ledger }
 import ./views/size_grid { SizeGrid }
 import ./views/top_bar { TopBar }
-import ./views/words
+import ./words
 
 type Shortcut = undo | redo
 
@@ -32,7 +33,7 @@ view Page() {
     <main>
       <Title/>
       <Bench/>
-      <aside><CorrectionPanel/></aside>
+      <aside><CorrectionPanel/><Ledger/></aside>
       <SizeGrid/>
     </main>
     <dialog.ConfirmDialog/>

@@ -68,7 +68,7 @@ fn read_rows(text: Str, unit: FileUnit) -> List<Trace> {
 }
 
 fn cell_in(reader: csv.Reader, column: Str) -> Text {
-  csv.unescape_formula(reader.get(column) else panic("the columns were checked")).trim()
+  (reader.get(column) else panic("the columns were checked")).trim()
 }
 
 fn name_in(reader: csv.Reader, column: Str) -> Text {

@@ -5,7 +5,7 @@ import ../rules/allowance { Side }
 import ../state/fitting
 import ../state/walker
 import ../state/work
-import ./words
+import ../words
 
 pub view CloseUp() {
   live span = walker.spans[walker.place.span]

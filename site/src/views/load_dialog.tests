@@ -54,7 +54,8 @@ test "a table or a file that can't be used is explained, and leaves the seam alo
   expect tab.value("Or paste the table") == ""
 }
 
-test "the example loads, and a revision keeps its settings unless that's turned off" (keeps: Bool) {
+test "the example loads, and a revision keeps its settings unless that's turned off" {
+  keeps = each(true, false)
   tab = open_tab("/")
   enter(tab, "Tolerance", "4.0")
   tab.click("Lock Upper cup")

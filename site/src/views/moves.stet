@@ -3,16 +3,28 @@ import ../rules/plan { Plan }
 import ../state/fitting
 import ../state/walker
 import ../state/work
-import ./words
+import ../words
 
 pub view Moves(plan: Plan) {
   live moves = fitting.correction?.moves.get(walker.size) else []
 
   <div>
-    <h3>
-      "Moves in {work.seam.sizes[walker.size]} "
-      <small>"mm, toward {work.seam.mark_names[work.seam.span_count()]}"</small>
-    </h3>
+    <header>
+      <h3>
+        "Moves in {work.seam.sizes[walker.size]} "
+        <small>"mm, toward {work.seam.mark_names[work.seam.span_count()]}"</small>
+      </h3>
+      // This always has its place, so that Apply doesn't shift under the pointer when a field is
+      // left.
+      <button
+        class="link"
+        aria-label="Reset to the suggested moves"
+        disabled={plan.by_hand.is_empty()}
+        on.click={fitting.drop_hand_moves()}
+      >
+        "Reset"
+      </button>
+    </header>
     <ul>
       for mark, move in @moves key mark {
         <li class.moved={move != 0}>
@@ -36,10 +48,5 @@ pub view Moves(plan: Plan) {
         </li>
       }
     </ul>
-    if not plan.by_hand.is_empty() {
-      <button class="link" on.click={fitting.drop_hand_moves()}>
-        "Go back to the suggested moves"
-      </button>
-    }
   </div>
 }

@@ -47,7 +47,7 @@ test "a move that's typed by hand is rechecked, and stays with its own size" {
   choose_size(tab, "36B")
   expect tab.value("Move Apex") == "-3.2"
 
-  tab.click("Go back to the suggested moves")
+  tab.click("Reset to the suggested moves")
   expect summary(tab) == "Every span meets, in every size"
 }
 

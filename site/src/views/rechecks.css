@@ -1,5 +1,7 @@
 p { margin: 0; font-size: 0.85rem; }
-#advice { margin-top: 0.5rem; color: var(--muted-foreground); }
+
+/* There's room for two lines, so that Apply stays put when the advice changes. */
+#advice { min-height: 2lh; margin-top: 0.5rem; color: var(--muted-foreground); }
 
 .sizes { display: grid; grid-template-columns: repeat(auto-fill, minmax(6.5rem, 1fr)); gap: 0.35rem; }
 

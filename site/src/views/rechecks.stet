@@ -6,7 +6,7 @@ import ../rules/units { Mm }
 import ../state/fitting
 import ../state/walker
 import ../state/work
-import ./words
+import ../words
 
 pub view Rechecks(plan: Plan) {
   outcome = fitting.outcome else return

@@ -5,7 +5,7 @@ import ../rules/units { to_mm }
 import ../state/fitting
 import ../state/walker
 import ../state/work
-import ./words { signed }
+import ../words { signed }
 
 data Row { index: Size, name: Text }
 Row is fields.Fields

@@ -6,7 +6,7 @@ import ../rules/units { to_mm }
 import ../state/walker
 import ../state/work
 import ./allowance_fields { AllowanceFields }
-import ./words
+import ../words
 
 data Row { index: Size }
 Row is fields.Fields

@@ -1,7 +1,7 @@
 // How the page words its figures.
-import ../rules/allowance { Allowance, Side, Span }
-import ../rules/seam { Refusal, Seam }
-import ../rules/units { Mm }
+import ./rules/allowance { Allowance, Side, Span }
+import ./rules/seam { Refusal, Seam }
+import ./rules/units { Mm }
 
 pub fn signed(length: Mm) -> Text {
   if length > 0 { "+{length}" } else if length < 0 { "−{length.abs()}" } else { "0.0" }

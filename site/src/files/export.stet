@@ -1,0 +1,97 @@
+// Writes out the corrections that have been applied. Coordinates are in millimeters, on the axes
+// of the table that was loaded.
+import csv
+import ../drawing/curve { Curve, Spot, in_mm }
+import ../rules/allowance { Side }
+import ../rules/edge { Edge }
+import ../rules/seam { Seam }
+import ../rules/units { Mm }
+import ../words
+import ./traces { column_names }
+
+// One mark that's no longer where it was drafted.
+pub data Change { side: Side, mark: Size, move: Mm }
+
+pub fn changes_in(seam: Seam, size: Size) -> List<Change> {
+  var changes = List<Change>()
+  for side in Side.all {
+    for i, mark in seam.piece(side).edges[size].marks {
+      if mark.moved != 0 { changes.push(Change { side, mark: i, move: mark.moved }) }
+    }
+  }
+
+  changes
+}
+
+const correction_columns: List<Text> = [
+  "size", "piece", "mark", "move_mm", "direction", "old_x_mm", "old_y_mm", "new_x_mm", "new_y_mm",
+  "recheck",
+]
+
+// A size with nothing to change gets a row too, so that it's plain that it wasn't forgotten.
+pub fn corrections_table(seam: Seam, sizes: [Size]) -> Text {
+  var out = csv.Writer.for_people(',', [:words, :words, :words])
+  out.write_row(correction_columns)
+  for size in sizes {
+    off = seam.count_off(size)
+    recheck = if off == 0 { "meets" } else { "{off.with_noun("span")} off" }
+    changes = changes_in(seam, size)
+    if changes.is_empty() {
+      out.write_row([seam.sizes[size], "", "", "", "no change", "", "", "", "", recheck])
+    }
+
+    for change in changes { out.write_row(describe(seam, size, change) + [recheck]) }
+  }
+
+  // Without this mark, Excel misreads names in Sinhala or Tamil.
+  "\u{feff}{out.take_text()}"
+}
+
+fn describe(seam: Seam, size: Size, change: Change) -> List<Text> {
+  piece = seam.piece(change.side)
+  curve = Curve(piece.edges[size].points)
+  mark = piece.edges[size].marks[change.mark]
+  names: List<Text> = [
+    seam.sizes[size],
+    piece.name,
+    seam.mark_names[change.mark],
+    "{change.move.abs()}",
+    words.direction(seam, change.mark, change.move),
+  ]
+
+  names + cells_of(curve.at(in_mm(mark.drafted))) + cells_of(curve.at(in_mm(mark.position())))
+}
+
+fn cells_of(spot: Spot) -> List<Text> {
+  // Adding zero turns -0.0 into 0.0.
+  [spot.x, spot.y].map(value => (value.round_to(3) + 0.0).to_fixed(3))
+}
+
+// Both stitching lines in every size, as a table that this page can load again.
+pub fn points_table(seam: Seam) -> Text {
+  var out = csv.Writer.for_programs(',')
+  out.write_row(column_names)
+  for side in Side.all {
+    for size, edge in seam.piece(side).edges {
+      for (spot, label) in labeled_spots(edge, seam.mark_names) {
+        out.write_row([seam.piece(side).name, seam.sizes[size]] + cells_of(spot) + [label])
+      }
+    }
+  }
+
+  out.take_text()
+}
+
+// The line from its start to its end as they are now, with a point at each mark.
+fn labeled_spots(edge: Edge, names: [Text]) -> List<(Spot, Text)> {
+  curve = Curve(edge.points)
+  marks = edge.marks.map(mark => in_mm(mark.position()))
+  var spots: List<(Spot, Text)> = [(curve.at(marks[0]), names[0])]
+  for i in 1..marks.size {
+    part = curve.part(marks[i - 1], marks[i])
+    for spot in part[1..part.size - 1] { spots.push((spot, "")) }
+    spots.push((part[part.size - 1], names[i]))
+  }
+
+  spots
+}

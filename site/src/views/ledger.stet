@@ -1,0 +1,85 @@
+// The corrections that have been applied, by size, and the buttons that export them.
+import browser
+import icons { Icon }
+import widgets/toasts
+import ../files/export { changes_in, corrections_table, points_table }
+import ../rules/allowance { Side }
+import ../state/fitting
+import ../state/work
+import ../words
+
+fn download(table: Text, what: Str) {
+  Files.download(File([table], "{work.seam.first.name} - {work.seam.second.name} - {what}.csv"))
+}
+
+fn put_back(side: Side) {
+  work.correct(work.seam.reversal(side)) catch refusal {
+    toasts.show(words.refusal(refusal, work.seam), kind: :error)
+  }
+}
+
+pub view Ledger() {
+  live sizes = List.filled_by(work.seam.sizes.size, size => Size(size))
+
+  <section class="sheet ledger" aria-labelledby="ledger-title" tabindex="-1">
+    <h2 id="ledger-title">"Corrections"</h2>
+    if not work.seam.is_corrected() {
+      <p class="muted">"None yet. What you apply is listed here by size, ready to export."</p>
+    } else {
+      <ul>
+        for size in @sizes { <SizeEntry size={size}/> }
+      </ul>
+      if fitting.preview is not none {
+        <p class="warning">"The preview isn’t exported until you apply it."</p>
+      }
+      <div class="exports">
+        <button
+          class.primary={fitting.plan is none}
+          on.click={download(corrections_table(work.seam, @sizes), "corrections")}
+        >
+          <Icon name={icons.download}/>"Export all sizes"
+        </button>
+        <button on.click={download(points_table(work.seam), "points in mm")}>
+          <Icon name={icons.spline}/>"Export points"
+        </button>
+      </div>
+      for side in Side.all {
+        piece = work.seam.piece(side)
+        if piece.is_corrected() {
+          <button class="link" disabled={piece.is_locked} on.click={put_back(side)}>
+            "Put {piece.name} back as it was loaded"
+          </button>
+        }
+      }
+    }
+  </section>
+}
+
+view SizeEntry(size: Size) {
+  name = work.seam.sizes.get(size) else return
+  changes = changes_in(work.seam, size)
+  off = work.seam.count_off(size)
+
+  <li>
+    <b>{name}</b>
+    <div class="changes">
+      if changes.is_empty() { <p class="muted">"No change"</p> }
+      for i, change in changes key i {
+        <p>
+          <b class={change.side.name}>{work.seam.piece(change.side).name}</b>
+          " {work.seam.mark_names[change.mark]}: {change.move.abs()} mm, "
+          {words.direction(work.seam, change.mark, change.move)}
+        </p>
+      }
+      if off > 0 { <p class="verdict off">"{off.with_noun("span")} off"</p> }
+    </div>
+    <button
+      class="ghost icon small"
+      aria-label="Export {name}"
+      data-tip="Export {name}"
+      on.click={download(corrections_table(work.seam, [size]), "corrections {name}")}
+    >
+      <Icon name={icons.download}/>
+    </button>
+  </li>
+}
