@@ -26,6 +26,7 @@ pub type Edge { pub readonly points: List<Point>, pub readonly marks: List<Mark>
   claim @points.size >= 2 and @marks.size >= 2
   // The marks are always in order, and no two are in the same place.
   claim every i in 1..@marks.size { @marks[i - 1].position() < @marks[i].position() }
+  claim every i in 1..@marks.size { @marks[i - 1].drafted < @marks[i].drafted }
 
 pub Edge is Json
 
@@ -61,12 +62,13 @@ pub fn Edge.span_length(self, span: Size) -> Length {
 pub type Obstacle = too_far(mark: Int) | crowded(span: Int)
 
 // Whether each mark can slide by its move. A span that was drafted shorter than `min_span` may stay
-// so, but may not shrink.
+// so, which lets any correction be taken back.
 pub spec fn Edge.has_room_for(self, moves: [Mm]) -> Bool {
   (every i, mark in @marks { -10_000 <= mark.moved.units + moves[i].units <= 10_000 })
     and every i in 1..@marks.size {
       length = @marks[i].position() - @marks[i - 1].position()
-      length + (moves[i].units - moves[i - 1].units) * 100 >= min(length, min_span)
+      drafted = @marks[i].drafted - @marks[i - 1].drafted
+      length + (moves[i].units - moves[i - 1].units) * 100 >= min(drafted, min_span)
     }
 }
 
@@ -76,6 +78,10 @@ pub spec fn Edge.is_slid_from(self, before: Edge, moves: [Mm]) -> Bool {
     mark.drafted == before.marks[i].drafted
       and mark.moved.units == before.marks[i].moved.units + moves[i].units
   }
+}
+
+fn are_crowded(earlier: Mark, later: Mark) -> Bool {
+  later.position() - earlier.position() < min(later.drafted - earlier.drafted, min_span)
 }
 
 // Returns this edge with each mark slid by its move.
@@ -91,10 +97,7 @@ pub fn Edge.slid(self, moves: [Mm]) -> Edge {
     }
 
     marks.push(Mark { ..mark, moved: mark.moved + moves[i] })
-    if i > 0
-        and marks[i].position() - marks[i - 1].position() < min(@span_length(i - 1), min_span) {
-      fail Obstacle.crowded(i - 1)
-    }
+    if i > 0 and are_crowded(marks[i - 1], marks[i]) { fail Obstacle.crowded(i - 1) }
   }
 
   Edge { points: @points, marks }

@@ -27,6 +27,12 @@ test "a notch can't pass its neighbor, or come within a millimeter of it" {
   expect corner().slid([0, -35, 0]) fails Obstacle.crowded(0)
 }
 
+test "a span that was drafted very short can be widened, and then put back" {
+  close = Edge.measure([Point { x: 0, y: 0 }, Point { x: 500, y: 0 }], [0, 1])
+  expect close.slid([0, 5]).slid([0, -5]) == close
+  expect close.slid([0, -0.1]) fails Obstacle.crowded(0)
+}
+
 test "a mark can't go more than a meter from where it was drafted" {
   expect corner().slid([0, 0, 1000]).slid([0, 0, 0.1]) fails Obstacle.too_far(2)
 }

@@ -173,5 +173,8 @@ pub fn Seam.correct(edit self, correction: Correction) {
 
 // The correction that would put one piece's marks back where they were drafted.
 pub fn Seam.reversal(self, side: Side) -> Correction {
+  claim result.fits(self)
+  claim every size, edge in @piece(side).edges { edge.has_room_for(result.moves[size]) }
+
   Correction { side, moves: @piece(side).edges.map(edge => edge.marks.map(mark => -mark.moved)) }
 }
