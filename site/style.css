@@ -47,12 +47,24 @@ b:is(.first, .second) { color: var(--piece); }
 /* Tables lie directly on a sheet. */
 .sheet table { --row-background: var(--card); font-size: 0.875rem; }
 .sheet th { background: var(--card); }
-.sheet :is(th, td) { padding: 0.35rem 0.5rem; }
-.sheet :is(th, td):first-child { padding-inline-start: 1rem; }
-.sheet :is(th, td):last-child { padding-inline: 1rem; }
+.sheet th, .sheet th * { white-space: normal; }
+#grid :is(th, td):first-child { padding-inline-start: 1rem; }
+
+@media (width >= 40rem) {
+  .sheet :is(th, td) { padding: 0.15rem 0.5rem; line-height: 1.25; }
+  .sheet :is(th, td):first-child { padding-inline-start: 1rem; }
+  .sheet :is(th, td):last-child { padding-inline-end: 1rem; }
+}
 
 .tally { display: inline-grid; place-items: center; grid-auto-flow: column; min-width: 1.15rem; height: 1.15rem; border-radius: 1rem; color: var(--meets); font-size: 0.75rem; font-weight: 650; }
 .tally.off { background: var(--off); color: var(--card); }
 
 .verdict { color: var(--meets); }
 .verdict.off { color: var(--off); font-weight: 600; }
+
+/* A figure as it stands, which is followed by what the preview would make it. */
+.was { color: var(--muted-foreground); font-size: 0.9em; font-weight: 400; }
+.was::after { content: " →"; }
+
+/* The panel's buttons are at the right, so toasts keep to the left. */
+.toasts { --toasts-inset: auto auto 1rem 1rem; }

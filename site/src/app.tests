@@ -1,11 +1,13 @@
 import test_tabs { css, open_tab }
+import ./files/sketch { Sketch, table_of }
+import ./page_steps { summary }
 
 with test_tabs
 
 test "the first screen walks a sample, and finds its mistakes but not its gathering" {
   tab = open_tab("/")
   expect tab.texts(css("h1")) == ["Upper cup along Lower cup"]
-  expect tab.texts(css("#summary")) == ["8 spans are off, in 5 of 6 sizes"]
+  expect summary(tab) == "8 spans are off, in 5 of 6 sizes"
   expect tab.texts(css(".tally.off")) == ["2 off", "3 off", "1 off", "1 off", "1 off"]
 
   tab.click(css(".size-name", text: "36B"))
@@ -23,4 +25,56 @@ test "the first screen walks a sample, and finds its mistakes but not its gather
   expect tab.texts(css(".second-length")) == ["44.2", "43.2", "43.3", "52.0"]
   expect tab.texts(css("#spans .verdict"))
     == ["Meets, 0.2 mm apart", "Meets exactly", "Meets, 0.1 mm apart", "Meets exactly"]
+}
+
+test "the page fits a phone, even in the middle of a correction" {
+  tab = open_tab("/")
+  tab.resize(360, 740)
+  tab.click("Let Lower cup yield")
+  expect not tab.overflows_horizontally(css("html"))
+  tab.click("Apply correction")
+  expect not tab.overflows_horizontally(css("html"))
+}
+
+test "nothing that's clicked or typed makes the page panic" {
+  set_time_limit(120s)
+  tab = open_tab("/")
+  tab.set_frame_rate(5)
+  tab.click("Let Lower cup yield")
+  tab.run_random_steps(120)
+}
+
+// Every third size of the side panel has 2 mm too much in its fourth span.
+fn full_range() -> Text {
+  front = List.filled_by(24, size => List.filled(12, 30.0 + F64(size)))
+  side = List.filled_by(24, size => {
+    List.filled_by(
+      12,
+      span => front[size][span] + if size % 3 == 0 and span == 3 { 2.0 } else { 0.0 },
+    )
+  })
+
+  table_of(
+    [
+      Sketch { name: "Front panel, outer layer", turn: 80.0, tightness: 0.2, lengths: front },
+      Sketch { name: "Side panel", turn: -30.0, tightness: 0.2, lengths: side },
+    ],
+    List.filled_by(24, size => "{30 + size / 4 * 2}{["B", "C", "D", "DD"][size % 4]}"),
+    List.filled_by(13, mark => "{mark}"),
+  )
+}
+
+test "a range of 24 sizes with 11 notches is loaded and corrected" {
+  set_time_limit(120s)
+  tab = open_tab("/")
+  tab.add_file("range.csv", "text/csv", full_range().bytes)
+  tab.click("Load pieces")
+  tab.drop_files(css(".drop-zone"), ["range.csv"])
+  tab.click("Walk these pieces")
+  expect summary(tab) == "8 spans are off, in 8 of 24 sizes"
+
+  tab.click("Let Side panel yield")
+  tab.click("Apply correction")
+  expect summary(tab) == "Every span meets, in every size"
+  expect not tab.overflows_horizontally(css("html"))
 }

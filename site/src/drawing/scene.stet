@@ -11,12 +11,14 @@ pub const height = 380.0
 // The margin leaves room for the cloth and the marks' names.
 const margin = 70.0
 const cloth_depth = 56.0
+const name_width = 100.0
+const name_height = 21.0
 
 // `handling` is a path that shows gathers or elastic, and is empty if there's neither.
 pub data SpanArt { stitches: Text, handling: Text, is_off: Bool }
 
 // `heading` is in degrees.
-pub data MarkArt { spot: Spot, heading: F64, name_spot: Spot }
+pub data MarkArt { spot: Spot, heading: F64 }
 
 pub data PieceArt { cloth: Text, spans: List<SpanArt>, marks: List<MarkArt> }
 
@@ -113,8 +115,25 @@ pub fn Scene.mark(self, side: Side, distance: F64) -> MarkArt {
   MarkArt {
     spot: @inside(side, distance, 0.0),
     heading: @pair.curve(side).heading(distance).to_degrees(),
-    name_spot: @inside(side, distance, 35.0),
   }
+}
+
+// The marks are named on the piece that lies still. A name that would run into the one before it
+// drops to a second line.
+pub fn Scene.name_spots(self, seam: Seam, size: Size) -> List<Spot> {
+  var spots = List<Spot>()
+  for distance in mark_distances(seam, :second, size) {
+    var spot = @inside(:second, distance, 35.0)
+    if spots.last() is some(last)
+        and (spot.x - last.x).abs() < name_width
+        and (spot.y - last.y).abs() < name_height {
+      spot.y = last.y + name_height
+    }
+
+    spots.push(spot)
+  }
+
+  spots
 }
 
 pub fn Scene.piece(self, seam: Seam, size: Size, side: Side) -> PieceArt {

@@ -104,5 +104,5 @@ pub action apply() {
     return toasts.show("That correction can no longer be made.", kind: :error)
   }
 
-  toasts.show("{work.seam.piece(chosen.side).name} is corrected.", kind: :success)
+  toasts.show("The correction to {work.seam.piece(chosen.side).name} is applied.", kind: :success)
 }

@@ -1,4 +1,4 @@
-.bench :global([role="tablist"]) { padding-inline: 1rem; }
+.bench :global([role="tablist"]) { flex-wrap: wrap; row-gap: 0; padding-inline: 1rem; }
 .bench :global([role="tabpanel"]) { margin: 0; padding: 0; }
 
 .tabletop { display: grid; grid-template-columns: minmax(0, 1fr) 15rem; border-bottom: 1px solid var(--border); }

@@ -15,3 +15,10 @@ small { color: var(--muted-foreground); font-size: 0.85rem; }
 strong { color: var(--meets); font-size: 1.1rem; line-height: 1.25; }
 strong.off { color: var(--off); }
 strong.ahead { color: var(--muted-foreground); }
+
+@media (width < 44rem) {
+  .close-up { grid-template-columns: 3fr 2fr; gap: 0.2rem 0.75rem; padding-block: 0.6rem; }
+  .close-up > * { grid-column: 1; }
+  .close-up > figcaption { grid-area: 1 / 2 / span 3; align-content: center; margin: 0; }
+  strong { font-size: 1rem; }
+}

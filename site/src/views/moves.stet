@@ -12,7 +12,7 @@ pub view Moves(plan: Plan) {
     <header>
       <h3>
         "Moves in {work.seam.sizes[walker.size]} "
-        <small>"mm, toward {work.seam.mark_names[work.seam.span_count()]}"</small>
+        <small>"mm, + is toward {work.seam.mark_names[work.seam.span_count()]}"</small>
       </h3>
       // This always has its place, so that Apply doesn't shift under the pointer when a field is
       // left.

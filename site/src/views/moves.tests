@@ -13,15 +13,15 @@ fn previewing(piece: Str) -> BrowserTab {
   tab
 }
 
-test "a preview draws where a notch was, and strikes out the figures that would change" {
+test "a preview draws where a notch was, and keeps the old figures beside the new" {
   tab = previewing("Lower cup")
   expect moves(tab) == ["0.0", "0.0", "-2.4", "0.0", "0.0"]
   expect tab.count(css(".piece.second .ghost")) == 1 and tab.count(css(".piece.first .ghost")) == 0
   expect tab.attribute(css(".close-up .second .notch"), "transform") is "translate(0.0)"
     | "translate(-0.0)"
   expect tab.attribute(css(".close-up .ghost"), "transform") == "translate(28.5)"
-  expect tab.texts(css("#spans s")) == ["48.3", "43.6"]
-  expect tab.texts(css("#grid s"))
+  expect tab.texts(css("#spans .was")) == ["48.3", "43.6"]
+  expect tab.texts(css("#grid .was"))
     == ["−2.4", "+2.3", "−3.2", "+3.1", "−1.8", "−2.4", "−3.1", "−3.9"]
 }
 

@@ -2,6 +2,5 @@
 .miss:hover { background: var(--muted); }
 .miss.off { background: color-mix(in srgb, var(--off) 12%, transparent); color: var(--off); font-weight: 650; }
 .miss[aria-current="true"] { box-shadow: inset 0 0 0 1.5px var(--foreground); }
-.miss:has(s) .now { font-weight: 650; }
-.miss:has(s):not(.off) .now { color: var(--meets); }
-s { color: var(--muted-foreground); font-weight: 400; }
+.miss:has(.was) .now { font-weight: 650; }
+.miss:has(.was):not(.off) .now { color: var(--meets); }

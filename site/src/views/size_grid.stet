@@ -19,7 +19,7 @@ pub view SizeGrid() {
     data_table.column("{span}", work.seam.span_name(span), numeric: true, has_data: false)
   })
 
-  live columns = [data_table.column("name", "Size", sortable: false)]
+  live columns = [data_table.column("name", "Size", sortable: false, width: 88)]
     + @span_columns
     + [data_table.column("whole", "Whole seam", numeric: true, has_data: false)]
   live table = data_table.table(@rows, row => row.name, @columns, is_paged: false)
@@ -67,7 +67,7 @@ view Miss(size: Size, index: Size) {
       Window.scroll_into_view("sizes")
     }
   >
-    if before.miss() != span.miss() { <s>{signed(before.miss())}</s> }
+    if before.miss() != span.miss() { <span class="was">{signed(before.miss())}</span> }
     <span class="now">{signed(span.miss())}</span>
   </button>
 }

@@ -12,14 +12,14 @@ data Row { index: Size }
 Row is fields.Fields
 
 fn length_column(field: Str, label: Str) -> data_table.Column {
-  data_table.column(field, label, width: 100, numeric: true, has_data: false)
+  data_table.column(field, label, width: 108, numeric: true, has_data: false)
 }
 
 pub view SpanTable() {
   live rows = List.filled_by(walker.spans.size, index => Row { index })
   live columns = [
     data_table.column("span", "Span", cell_class: "wrap", has_data: false),
-    data_table.column("intent", "Intended", width: 300, has_data: false),
+    data_table.column("intent", "Intended", width: 290, has_data: false),
     length_column("first", work.seam.first.name),
     length_column("second", work.seam.second.name),
     length_column("allowance", "Allowance"),
@@ -27,7 +27,7 @@ pub view SpanTable() {
   ]
   live table = data_table.table(@rows, row => "{row.index}", @columns, is_paged: false)
 
-  <data_table.Table table={@table} label="Spans" id="spans">
+  <data_table.Table table={@table} label="Spans" id="spans" class="spans">
     view cell(row, field) { <Cell index={row.index} field={field}/> }
   </data_table.Table>
 }
@@ -36,7 +36,7 @@ view Cell(index: Size, field: Str) {
   span = walker.spans.get(index) else return
 
   match field {
-    "span" => "{work.seam.span_name(index)}"
+    "span" => <span class.walked={index == walker.place.span}>{work.seam.span_name(index)}</span>
     "intent" => <AllowanceFields span={index} allowance={span.allowance}/>
     "first" => <Length index={index} side={:first}/>
     "second" => <Length index={index} side={:second}/>
@@ -47,12 +47,12 @@ view Cell(index: Size, field: Str) {
   }
 }
 
-// During a preview, a length that would change has its present figure struck out beside it.
+// During a preview, a length that would change has its present figure before it.
 view Length(index: Size, side: Side) {
   span = walker.spans.get(index) else return
   after = to_mm(span.length(side))
   before = to_mm(work.seam.walk(walker.size)[index].length(side))
 
-  if before != after { <s class="muted">"{before}"</s>" " }
+  if before != after { <span class="was">"{before}"</span>" " }
   <span class="{side.name}-length">"{after}"</span>
 }

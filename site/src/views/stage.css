@@ -19,12 +19,18 @@ svg { display: block; width: 100%; }
 
 .mark-name {
   fill: var(--foreground);
-  font-size: 12px;
+  stroke: var(--paper);
+  stroke-width: 3px;
+  stroke-opacity: 0.6;
+  stroke-linejoin: round;
+  paint-order: stroke;
+  font-size: 13px;
   font-weight: 550;
   text-anchor: middle;
   dominant-baseline: middle;
 }
 
 @media (width < 40rem) {
+  svg { margin-bottom: 2rem; }
   .mark-name { font-size: 18px; }
 }

@@ -10,6 +10,7 @@ pub view Stage() {
   live scene = Scene(fitting.shown, walker.size)
   live first = @scene.piece(fitting.shown, walker.size, :first)
   live second = @scene.piece(fitting.shown, walker.size, :second)
+  live names = @scene.name_spots(fitting.shown, walker.size)
   live pose = @scene.pair.pose(walker.contact)
   live shift = @scene.in_pixels(@pose.shift)
   live touch = @scene.mark(:second, walker.contact.second)
@@ -30,10 +31,8 @@ pub view Stage() {
           <Piece art={@first}/>
           <Ghosts scene={@scene} side={:first}/>
         </g>
-        for i, mark in @second.marks key i {
-          <text class="mark-name" x={mark.name_spot.x} y={mark.name_spot.y}>
-            {work.seam.mark_names.get(i) else ""}
-          </text>
+        for i, spot in @names key i {
+          <text class="mark-name" x={spot.x} y={spot.y}>{work.seam.mark_names.get(i) else ""}</text>
         }
         <circle class="pin" cx={@touch.spot.x} cy={@touch.spot.y} r="15"/>
       </g>

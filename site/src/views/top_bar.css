@@ -8,3 +8,9 @@
 }
 
 .name { display: flex; align-items: center; gap: 0.45rem; margin-inline-end: auto; color: var(--first); font: 600 1.15rem var(--font-heading); white-space: nowrap; }
+.tagline { flex: 1; margin: 0 0.75rem; color: var(--muted-foreground); font-size: 0.875rem; }
+
+@media (width < 58rem) {
+  .top-bar { gap: 0.1rem; }
+  .tagline { display: none; }
+}

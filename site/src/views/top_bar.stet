@@ -32,6 +32,7 @@ pub view TopBar() {
 
   <header class="top-bar">
     <span class="name"><Icon name={icons.spool}/>"Seam Walk"</span>
+    <p class="tagline">"Walk two pattern edges together, notch by notch, in every size."</p>
     <button
       class="ghost icon"
       aria-label="Undo"
@@ -56,7 +57,9 @@ pub view TopBar() {
         <menus.MenuItem on.click={open_sample(sample)}>{sample.label}</menus.MenuItem>
       }
     </menus.Menu>
-    <button on.click={@is_loading = true}><Icon name={icons.folder_open}/>"Load pieces"</button>
+    <button aria-label="Load pieces" on.click={@is_loading = true}>
+      <Icon name={icons.folder_open}/><span class="wide-only">"Load pieces"</span>
+    </button>
   </header>
   if @is_loading {
     <LoadDialog

@@ -1,5 +1,5 @@
 .transport { display: flex; align-items: center; gap: 0.25rem; padding: 0.5rem 1rem; }
-.walk { min-width: 5.75rem; }
+.walk { min-width: 5.75rem; background: var(--foreground); color: var(--card); }
 
 .track { --thumb: 18px; position: relative; flex: 1; display: grid; align-items: center; margin-inline-start: 0.5rem; }
 .track > * { grid-area: 1 / 1; }
