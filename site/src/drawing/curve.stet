@@ -20,6 +20,8 @@ pub fn Spot.turned(self, angle: F64) -> Spot {
   Spot { x: @x * angle.cos() - @y * angle.sin(), y: @x * angle.sin() + @y * angle.cos() }
 }
 
+fn Spot.distance_to(self, other: Spot) -> F64 { (other.x - @x).hypot(other.y - @y) }
+
 pub fn Spot.angle_to(self, other: Spot) -> F64 { (other.y - @y).atan2(other.x - @x) }
 
 // `along` has each spot's distance from the first. No two spots in a row are the same.
@@ -40,10 +42,22 @@ pub fn Curve.length(self) -> F64 { @along[@along.size - 1] }
 
 // Past either end, the line carries straight on.
 pub fn Curve.at(self, distance: F64) -> Spot {
+  if distance < 0.0 { return past_end(@spots.reversed(), -distance) }
+  if distance > @length() { return past_end(@spots, distance - @length()) }
+
   next = @along.partition_point(it => it < distance).clamp(1, @along.size - 1)
   (from, to) = (@spots[next - 1], @spots[next])
   share = (distance - @along[next - 1]) / (@along[next] - @along[next - 1])
   Spot { x: from.x + (to.x - from.x) * share, y: from.y + (to.y - from.y) * share }
+}
+
+// A digitizer often records an end twice, a hair apart, and that last step could point anywhere. So
+// the direction is taken from a point that's at least a millimeter back.
+fn past_end(spots: [Spot], distance: F64) -> Spot {
+  end = spots[spots.size - 1]
+  back = spots.last_where(spot => spot.distance_to(end) >= 1.0) else spots[spots.size - 2]
+  share = distance / back.distance_to(end)
+  Spot { x: end.x + (end.x - back.x) * share, y: end.y + (end.y - back.y) * share }
 }
 
 pub fn Curve.heading(self, distance: F64) -> F64 {

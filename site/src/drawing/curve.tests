@@ -11,6 +11,12 @@ test "a distance is followed round corners, and straight on past the ends" {
   expect corner().at(80.0) == Spot { x: 30.0, y: 50.0 }
 }
 
+test "an end that was recorded twice doesn't send an extension off sideways" {
+  curve = Curve([Point { x: 0, y: 0 }, Point { x: 50_000, y: 0 }, Point { x: 50_000, y: 10 }])
+  extended = curve.at(curve.length() + 3.0)
+  expect extended.x.is_near(53.0, 0.001) and extended.y.abs() < 0.02
+}
+
 test "a part keeps the line's own points, once each" {
   expect corner().part(15.0, 40.0).map(spot => (spot.x, spot.y))
     == [(15.0, 0.0), (30.0, 0.0), (30.0, 10.0)]
