@@ -33,3 +33,10 @@ test "at each mark the lines touch, and the gap between the marks is the error t
     expect (rolled.x - fixed.x).hypot(rolled.y - fixed.y) < 0.001
   }
 }
+
+test "the first piece lifts away above the second, and doesn't cut into it" (sample: Sample) {
+  seam = sample.seam()
+  pair = Pair(seam, 0)
+  pose = pair.pose(contact_at(seam, 0, Place.at(0.0, seam.span_count())))
+  expect pose.place(pair.first.at(100.0)).y < pair.second.at(100.0).y
+}

@@ -1,6 +1,6 @@
 import csv
 import test_tabs { BrowserTab, css, open_tab }
-import ../page_steps { open_sample, paste_table, summary }
+import ../page_steps { enter, open_sample, paste_table, summary }
 
 with test_tabs
 
@@ -72,4 +72,13 @@ test "a piece can be put back after a reload, unless it's locked" {
   tab.click("Lock Lower cup")
   tab.click("Put Lower cup back as it was loaded")
   expect summary(tab) == "8 spans are off, in 5 of 6 sizes"
+}
+
+test "a preview doesn't change the points that are exported" {
+  tab = corrected()
+  tab.click("Export points")
+  tab.click("Let Upper cup yield")
+  enter(tab, "Move Apex", "0.5")
+  tab.click("Export points")
+  expect tab.downloads()[1].text() == tab.downloads()[0].text()
 }

@@ -80,3 +80,22 @@ test "a correction for one size leaves the others' fields shut" {
   tab.click("Apply correction")
   expect summary(tab) == "5 spans are off, in 4 of 6 sizes"
 }
+
+test "under one set of moves, a move typed in any size goes to all, until a new choice drops it" {
+  tab = previewing("Lower cup")
+  tab.type("Sizes", "All by 34B’s moves")
+  choose_size(tab, "40B")
+  enter(tab, "Move Underarm", "-0.5")
+  choose_size(tab, "32B")
+  expect moves(tab) == ["0.0", "0.0", "-2.4", "0.0", "-0.5"]
+
+  // From this end, the apex is placed by the span after it, which is 2.3 mm short in 34B.
+  tab.type("Keep in place", "Underarm")
+  expect moves(tab) == ["0.0", "0.0", "-2.3", "0.0", "0.0"]
+}
+
+test "the size tabs count what would be off after the preview" {
+  tab = previewing("Lower cup")
+  tab.type("Sizes", "Only 36B")
+  expect tab.texts(css(".tally.off")) == ["2 off", "1 off", "1 off", "1 off"]
+}

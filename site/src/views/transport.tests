@@ -53,3 +53,18 @@ test "taking hold of the slider stops a walk" {
   wait(1s)
   expect tab.value("Position along the seam") == "50" and tab.is_visible("Walk")
 }
+
+test "the rolled piece's notch is drawn at the point of contact, with its partner just past it" {
+  tab = open_tab("/")
+  middles = [
+    ".pin",
+    ".piece.first .notch:nth-of-type(3)",
+    ".piece.second .notch:nth-of-type(3)",
+  ].map(part => {
+    box = tab.bounding_box(css(part))
+    box.x + box.width / 2.0
+  })
+
+  expect (middles[1] - middles[0]).abs() < 1.0
+  expect middles[2] - middles[0] > 3.0
+}
