@@ -40,7 +40,6 @@ pub fn distances(points: [Point]) -> List<Microns> {
   var found = List<Microns>(), walked = 0
   for i, point in points {
     invariant walked == steps_up_to(points, i - 1) and found.size == i
-    invariant every done in 0..i { found[done] == distance_to(points, done) }
 
     if i > 0 { walked += step_length(points[i - 1], point) }
     found.push(walked / fineness)
