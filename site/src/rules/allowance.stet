@@ -53,6 +53,11 @@ pub fn Allowance.longer_for(self, shorter: Length) -> Microns {
 // What the shorter piece should measure, given the longer. It's zero or less if the allowance
 // would take up the whole span.
 pub fn Allowance.shorter_for(self, longer: Length) -> Microns {
+  // Adding the allowance back gives the longer piece again, to within three micrometers.
+  claim if result > 0 {
+    result <= longer and longer - 3 <= @longer_for(result) <= longer
+  }
+
   if @handling == :flat { return longer }
   match @unit {
     :percent => longer * 1000 / (1000 + @amount.units)
