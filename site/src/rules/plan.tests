@@ -24,6 +24,15 @@ test "a move that's typed by hand replaces just that one, and follows the grade"
   expect plan.correction(three_sizes()).moves[2] == [0, -2, -1.5]
 }
 
+test "a move that's typed for a kept mark, or for a size that's left alone, moves nothing" {
+  for plan in [Plan { side: :first }, Plan { side: :first, hold: :both_ends }] {
+    expect plan.with_typed(0, 0, 3).correction(three_sizes()) == plan.correction(three_sizes())
+  }
+
+  only_last = Plan { side: :first, scope: :only(2) }
+  expect only_last.with_typed(0, 1, 3) == only_last
+}
+
 // These are longer than any allowance in millimeters, and too short to need a move of a meter.
 type SpanLength = Mm where 205 <= it <= 230
 

@@ -61,9 +61,7 @@ pub fn choose_scope(scope: Scope) {
 }
 
 pub fn move_by_hand(size: Size, mark: Size, move: Mm) {
-  var changed = copy @plan else return
-  changed.by_hand[(changed.scope.source_for(size) else return, mark)] = move
-  propose(changed)
+  propose((@plan else return).with_typed(size, mark, move))
 }
 
 pub fn drop_hand_moves() { propose(Plan { ..(@plan else return), by_hand: Map() }) }
