@@ -122,13 +122,30 @@ spec fn exact_error(span: Span) -> Int {
   (longer - shorter) * 1000 - extra
 }
 
+pub spec fn is_as_intended(span: Span, tolerance: Tolerance) -> Bool {
+  -tolerance.units * 100_000 <= exact_error(span) <= tolerance.units * 100_000
+}
+
+// Rounding lets through 0.051 mm at most.
+pub spec fn is_plainly_wrong(span: Span, tolerance: Tolerance) -> Bool {
+  limit = tolerance.units * 100_000 + 51_000
+  exact_error(span) > limit or exact_error(span) < -limit
+}
+
 pub proof fn verdicts_are_fair(span: Span, tolerance: Tolerance) {
-  spec error = exact_error(span)
-  spec limit = tolerance.units * 100_000
-
   // Gathering and pull that are as intended, or within the tolerance of that, are never an error.
-  claim if -limit <= error <= limit { not span.is_off(tolerance) }
+  claim if is_as_intended(span, tolerance) { not span.is_off(tolerance) }
 
-  // No allowance can hide a real error. Rounding lets through 0.051 mm at most.
-  claim if error > limit + 51_000 or error < -limit - 51_000 { span.is_off(tolerance) }
+  // No allowance can hide a real error.
+  claim if is_plainly_wrong(span, tolerance) { span.is_off(tolerance) }
+}
+
+// The figure that's shown is the true error to within 0.051 mm, and its sign names the piece that
+// has the extra length.
+pub proof fn figures_are_true(span: Span) {
+  spec allowance = span.allowance
+  spec is_first_cut_longer =
+    allowance.handling == :flat or (allowance.handling == :gathered) == (allowance.side == :first)
+  spec extra_on_first = if is_first_cut_longer { exact_error(span) } else { -exact_error(span) }
+  claim -51_000 <= span.miss().units * 100_000 - extra_on_first <= 51_000
 }

@@ -5,12 +5,18 @@ test "moves that settle one size are found to spoil another, and to fall short i
   preview = Preview(seam, Correction { side: :first, moves: List.filled(3, [0, -2, -2]) })
 
   expect preview.rechecks.map(recheck => recheck.after[0].miss()) == [0, -2, 3]
-  expect preview.rechecks.map(recheck => recheck.is_settled()) == [true, false, false]
-  expect preview.rechecks.map(recheck => recheck.is_spoiled()) == [false, true, false]
+  expect preview.rechecks.map(recheck => recheck.verdict()) == [:meets, :newly_off, :still_off]
 }
 
 test "a size in which nothing moves is checked too" {
   seam = straight_seam([[52], [64]], [[50], [60]])
   preview = Preview(seam, Correction { side: :second, moves: [[0, 2], [0, 0]] })
-  expect preview.rechecks.map(recheck => recheck.is_settled()) == [true, false]
+  expect preview.rechecks.map(recheck => recheck.verdict()) == [:meets, :still_off]
+}
+
+test "an error that's pushed into another span is new, though its size was already off" {
+  seam = straight_seam([[53, 60]], [[50, 60]])
+  preview = Preview(seam, Correction { side: :first, moves: [[0, -3, 0]] })
+  expect preview.rechecks[0].verdict() == :newly_off
+  expect Verdict.all.map(verdict => preview.count(verdict)) == [0, 0, 1]
 }

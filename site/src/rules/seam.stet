@@ -65,6 +65,7 @@ pub fn Seam.walk(self, size: Size) -> List<Span> {
 // How many of one size's spans are out of tolerance.
 pub fn Seam.count_off(self, size: Size) -> Int {
   require size < @sizes.size
+  claim (result == 0) == every span in @walk(size) { not span.is_off(@tolerance) }
 
   @walk(size).count(span => span.is_off(@tolerance))
 }
@@ -143,13 +144,16 @@ pub spec fn Seam.is_corrected_from(self, before: Seam, correction: Correction) -
     and every size, edge in now.edges { edge.is_slid_from(was.edges[size], correction.moves[size]) }
 }
 
+pub spec fn Seam.accepts(self, correction: Correction) -> Bool {
+  yielding = @piece(correction.side)
+  not yielding.is_locked
+    and every size, edge in yielding.edges { edge.has_room_for(correction.moves[size]) }
+}
+
 // Makes the correction in every size, or else in none.
 pub fn Seam.correct(edit self, correction: Correction) {
   require correction.fits(self)
-  spec yielding = old @piece(correction.side)
-  claim succeeds
-    == (not yielding.is_locked
-      and every size, edge in yielding.edges { edge.has_room_for(correction.moves[size]) })
+  claim succeeds == (old self).accepts(correction)
   claim if fails { identical(self, old self) } else { @is_corrected_from(old self, correction) }
 
   // Whatever is asked for, a locked piece stays as it is.

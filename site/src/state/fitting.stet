@@ -83,7 +83,7 @@ pub action apply() {
   skip if running
 
   chosen = copy @correction else return
-  spoiled = (@preview else return).rechecks.count(recheck => recheck.is_spoiled())
+  spoiled = (@preview else return).count(:newly_off)
   if spoiled > 0 {
     is_sure = await dialog.confirm(
       "Apply this anyway?",

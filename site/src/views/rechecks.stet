@@ -1,8 +1,6 @@
 // What the correction would do in every size, or why it can't be made.
-import ../rules/allowance { Span }
 import ../rules/plan { Plan }
-import ../rules/preview { Recheck }
-import ../rules/units { Mm }
+import ../rules/preview { Preview, Recheck, worst }
 import ../state/fitting
 import ../state/walker
 import ../state/work
@@ -22,7 +20,7 @@ pub view Rechecks(plan: Plan) {
           <SizeRecheck size={size} recheck={recheck}/>
         }
       </div>
-      <p id="advice" role="status">{advice(plan, preview.rechecks)}</p>
+      <p id="advice" role="status">{advice(plan, preview)}</p>
     </div>
   }
 }
@@ -30,30 +28,20 @@ pub view Rechecks(plan: Plan) {
 view SizeRecheck(size: Size, recheck: Recheck) {
   <button
     class="plain recheck"
-    class.off={not recheck.is_settled()}
+    class.off={recheck.verdict() != :meets}
     aria-current={size == walker.size}
     on.click={walker.choose_size(size)}
   >
     <b>{work.seam.sizes.get(size) else ""}</b>
-    <span class="state">
-      if recheck.is_spoiled() {
-        "Newly off"
-      } else if recheck.is_settled() {
-        "Meets"
-      } else {
-        "Still off"
-      }
-    </span>
+    <span class="state">{recheck.verdict().label}</span>
     <small class="worst">"{worst(recheck.before)} → {worst(recheck.after)}"</small>
   </button>
 }
 
-fn worst(spans: [Span]) -> Mm { spans.map(span => span.miss().abs()).max() else 0 }
-
-fn advice(plan: Plan, rechecks: [Recheck]) -> Text {
-  unsettled = rechecks.count(recheck => not recheck.is_settled())
+fn advice(plan: Plan, preview: Preview) -> Text {
+  unsettled = preview.count(:still_off) + preview.count(:newly_off)
   if unsettled == 0 {
-    is_unchanged = rechecks.all(recheck => recheck.before == recheck.after)
+    is_unchanged = preview.rechecks.all(recheck => recheck.before == recheck.after)
     return if is_unchanged { "Every size already meets." } else { "Every size would meet." }
   }
 
