@@ -41,6 +41,10 @@ pub fn Edge.measure(points: [Point], marked: [Size]) -> Edge {
     every i, index in marked { result.marks[i].position() == distance_to(points, index) }
   }
 
+  claim if succeeds {
+    every mark in result.marks { mark.moved == 0 }
+  }
+
   along = distances(points)
   var marks = List<Mark>()
   for i, index in marked {
@@ -61,14 +65,14 @@ pub fn Edge.span_length(self, span: Size) -> Length {
 
 pub type Obstacle = too_far(mark: Int) | crowded(span: Int)
 
-// Whether each mark can slide by its move. A span that was drafted shorter than `min_span` may stay
+// Whether each mark can slide by its move. A span that was drafted under a millimeter may stay
 // so, which lets any correction be taken back.
 pub spec fn Edge.has_room_for(self, moves: [Mm]) -> Bool {
   (every i, mark in @marks { -10_000 <= mark.moved.units + moves[i].units <= 10_000 })
     and every i in 1..@marks.size {
       length = @marks[i].position() - @marks[i - 1].position()
       drafted = @marks[i].drafted - @marks[i - 1].drafted
-      length + (moves[i].units - moves[i - 1].units) * 100 >= min(drafted, min_span)
+      length + (moves[i].units - moves[i - 1].units) * 100 >= min(drafted, 1000)
     }
 }
 

@@ -20,11 +20,25 @@ pub type Seam {
   claim @sizes.size >= 1 and @mark_names.size >= 2 and @allowances.size == @mark_names.size - 1
   // Marks pair one to one: in every size, both pieces have exactly one for each name.
   claim @first.fits(@sizes.size, @mark_names.size) and @second.fits(@sizes.size, @mark_names.size)
+  // Whatever is done to a seam, its lines and their marks stay as they were loaded.
+  claim every method {
+    @first.is_drafted_as(old @first) and @second.is_drafted_as(old @second)
+  }
 
 pub Seam is Json
 
 pub fn Piece.fits(self, size_count: Int, mark_count: Int) -> Bool {
   @edges.size == size_count and @edges.all(edge => edge.marks.size == mark_count)
+}
+
+// Whether two pieces are the same pattern, apart from their corrections and their locks.
+pub spec fn Piece.is_drafted_as(self, other: Piece) -> Bool {
+  @name == other.name and @edges.size == other.edges.size and every size, edge in @edges {
+    twin = other.edges[size]
+    edge.points == twin.points
+      and edge.marks.size == twin.marks.size
+      and every i, mark in edge.marks { mark.drafted == twin.marks[i].drafted }
+  }
 }
 
 // Makes a seam whose spans are all flat.
@@ -80,6 +94,10 @@ pub fn Seam.first_off(self) -> (Size, Size)? {
 }
 
 pub fn Piece.is_corrected(self) -> Bool {
+  claim result == any edge in @edges {
+    any mark in edge.marks { mark.position() != mark.drafted }
+  }
+
   @edges.any(edge => edge.marks.any(mark => mark.moved != 0))
 }
 
@@ -175,10 +193,22 @@ pub fn Seam.correct(edit self, correction: Correction) {
   }
 }
 
-// The correction that would put one piece's marks back where they were drafted.
-pub fn Seam.reversal(self, side: Side) -> Correction {
-  claim result.fits(self)
-  claim every size, edge in @piece(side).edges { edge.has_room_for(result.moves[size]) }
+// Takes back every correction that has been made to one piece.
+pub fn Seam.put_back(edit self, side: Side) {
+  spec was = old @piece(side)
+  claim succeeds == not was.is_locked
+  claim if fails { identical(self, old self) }
+  claim @piece(side.other()) == old @piece(side.other())
+  claim @allowances == old @allowances and @tolerance == old @tolerance
+  claim if succeeds {
+    every size, edge in @piece(side).edges {
+      edge.points == was.edges[size].points
+        and every i, mark in edge.marks { mark.position() == was.edges[size].marks[i].drafted }
+    }
+  }
 
-  Correction { side, moves: @piece(side).edges.map(edge => edge.marks.map(mark => -mark.moved)) }
+  claim if succeeds { not @piece(side).is_corrected() }
+
+  moves = @piece(side).edges.map(edge => edge.marks.map(mark => -mark.moved))
+  @correct(Correction { side, moves })
 }

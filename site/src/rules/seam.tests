@@ -19,14 +19,14 @@ test "errors that cancel out over the whole seam are still found" {
 
 fn two_sizes() -> Seam { straight_seam([[52, 60], [62, 5]], [[50, 60], [60, 5]]) }
 
-test "a correction slides one piece's marks, and its reversal puts them back" {
+test "a correction slides one piece's marks, and they can be put back" {
   var seam = two_sizes()
   seam.correct(Correction { side: :first, moves: [[0, -2, -2], [2, 0, 0]] })
   expect seam.walk(0).map(span => span.first) == [50_000, 60_000]
   expect seam.walk(1).map(span => span.first) == [60_000, 5000]
   expect seam.second == two_sizes().second
 
-  seam.correct(seam.reversal(:first))
+  seam.put_back(:first)
   expect seam == two_sizes()
 }
 
@@ -45,4 +45,17 @@ test "a correction that would reorder the notches of one size is made in none" {
   correction = Correction { side: :second, moves: [[0, 6, 0], [0, 6, 0]] }
   expect seam.correct(correction) fails Refusal.blocked(1, :crowded(1))
   expect seam == two_sizes()
+}
+
+test "putting a piece back takes back all of its corrections, and none of its partner's" {
+  var seam = two_sizes()
+  seam.correct(Correction { side: :first, moves: [[0, 1, 0], [0, 0, 4]] })
+  with_first_corrected = copy seam
+  seam.correct(Correction { side: :second, moves: [[-3, 0, 0], [0, 4, 0]] })
+  seam.correct(Correction { side: :second, moves: [[-3, 0, 0], [0, 0, 0.1]] })
+  seam.put_back(:second)
+  expect seam == with_first_corrected
+
+  seam.set_locked(:first, true)
+  expect seam.put_back(:first) fails Refusal.locked
 }

@@ -42,6 +42,11 @@ pub fn correct(correction: Correction) {
   @edition += 1
 }
 
+pub fn put_back(side: Side) {
+  change(it => it.put_back(side))
+  @edition += 1
+}
+
 pub fn open(opened: Seam) {
   change(it => it = copy opened)
   @edition += 1

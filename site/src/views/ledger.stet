@@ -13,9 +13,7 @@ fn download(table: Text, what: Str) {
 }
 
 fn put_back(side: Side) {
-  work.correct(work.seam.reversal(side)) catch refusal {
-    toasts.show(words.refusal(refusal, work.seam), kind: :error)
-  }
+  work.put_back(side) catch refusal { toasts.show(words.refusal(refusal, work.seam), kind: :error) }
 }
 
 pub view Ledger() {
