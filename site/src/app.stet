@@ -2,6 +2,9 @@ import widgets/dialog
 import widgets/shortcuts { Command }
 import widgets/toasts
 import widgets/tooltips
+import ./files/samples { Sample }
+import ./rules/preview { spoils_nothing }
+import ./rules/seam { Seam, respects_lock }
 import ./state/fitting
 import ./state/work
 import ./views/bench { Bench }
@@ -10,6 +13,23 @@ import ./views/ledger { Ledger }
 import ./views/size_grid { SizeGrid }
 import ./views/top_bar { TopBar }
 import ./words
+
+// No control alters a locked piece, including any that's added later.
+claim before work.note_change(before, after) {
+  respects_lock(before.first, after.first) and respects_lock(before.second, after.second)
+}
+
+// The only ways round that are to load another seam from the top bar, and to undo or redo a step.
+claim never uses Storage.set except [work.change, work.open, work.undo_step, work.redo_step]
+claim never uses work.open except [TopBar]
+
+// Nothing unlocks a piece for the technician.
+claim never uses Seam.set_locked except [fitting.toggle_lock, Sample.seam]
+
+// A correction that would make any size "Newly off" is only made once she has said yes.
+claim before work.correct(correction) {
+  dialog.confirm returned true or spoils_nothing(work.seam, correction)
+}
 
 type Shortcut = undo | redo
 

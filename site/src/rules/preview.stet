@@ -71,6 +71,14 @@ pub fn Preview.count(self, verdict: Verdict) -> Int {
   @rechecks.count(recheck => recheck.verdict() == verdict)
 }
 
+// Whether the correction leaves every span that meets, in every size, still meeting.
+pub spec fn spoils_nothing(seam: Seam, correction: Correction) -> Bool {
+  correction.fits(seam)
+    and if Preview(seam, correction) returns preview {
+      every recheck in preview.rechecks { recheck.verdict() != :newly_off }
+    }
+}
+
 // What the technician reads of a size is true of the seam that she'd get, by its exact lengths.
 pub proof fn verdicts_never_mislead(before: Seam, after: Seam, correction: Correction, size: Size) {
   require correction.fits(before) and size < before.sizes.size

@@ -24,6 +24,12 @@ pub type Seam {
   claim every method {
     @first.is_drafted_as(old @first) and @second.is_drafted_as(old @second)
   }
+  claim every method {
+    respects_lock(old @first, @first) and respects_lock(old @second, @second)
+  }
+  claim every method except [set_locked, inherit] {
+    @first.is_locked == old @first.is_locked and @second.is_locked == old @second.is_locked
+  }
 
 pub Seam is Json
 
@@ -39,6 +45,12 @@ pub spec fn Piece.is_drafted_as(self, other: Piece) -> Bool {
       and edge.marks.size == twin.marks.size
       and every i, mark in edge.marks { mark.drafted == twin.marks[i].drafted }
   }
+}
+
+// Whether a piece that's locked before a change, or after it, has been left as it was. This reads
+// the same backward, so it's as true of undoing the change as of making it.
+pub spec fn respects_lock(before: Piece, after: Piece) -> Bool {
+  if before.is_locked or after.is_locked { after.edges == before.edges }
 }
 
 // Makes a seam whose spans are all flat.

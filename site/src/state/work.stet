@@ -23,11 +23,23 @@ fn forget_history() {
   @edition += 1
 }
 
-fn change<E>(make_change: pure fn(edit Seam) fails E) fails E {
+fn save<E>(make_change: pure fn(edit Seam) fails E) fails E {
   before = copy @seam
   @store.change(make_change)
   if @seam != before { @history.record(before) }
 }
+
+// Everything but loading, Undo and Redo changes the seam through here.
+fn change<E>(make_change: pure fn(edit Seam) fails E) fails E {
+  save(it => {
+    before = copy it
+    make_change(edit it)
+    note_change(before, it)
+  })
+}
+
+// This does nothing. It gives the claim in app.stet a call to be about.
+pub fn note_change(_before: Seam, _after: Seam) {}
 
 pub fn set_allowance(span: Size, allowance: Allowance) {
   change(it => it.set_allowance(span, allowance))
@@ -48,7 +60,7 @@ pub fn put_back(side: Side) {
 }
 
 pub fn open(opened: Seam) {
-  change(it => it = copy opened)
+  save(it => it = copy opened)
   @edition += 1
 }
 
