@@ -83,6 +83,7 @@ pub action apply() {
   skip if running
 
   chosen = copy @correction else return
+  rechecked = copy work.seam
   spoiled = (@preview else return).count(:newly_off)
   if spoiled > 0 {
     is_sure = await dialog.confirm(
@@ -93,8 +94,9 @@ pub action apply() {
     if not is_sure { return }
   }
 
-  // Another tab may have changed the seam while the question was open.
-  if @correction != chosen {
+  // Another tab may have changed the seam since it was rechecked, as while the question was open.
+  work.catch_up()
+  if @correction != chosen or work.seam != rechecked {
     return toasts.show("The seam has changed, so nothing was applied.", kind: :warning)
   }
 

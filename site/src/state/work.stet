@@ -23,7 +23,11 @@ fn forget_history() {
   @edition += 1
 }
 
+// Takes in what another tab has saved, since word of that can come late.
+pub fn catch_up() { @store.read_again() }
+
 fn save<E>(make_change: pure fn(edit Seam) fails E) fails E {
+  catch_up()
   before = copy @seam
   @store.change(make_change)
   if @seam != before { @history.record(before) }
@@ -70,11 +74,13 @@ fn restore(version: Seam) {
 }
 
 pub fn undo_step() {
+  catch_up()
   var earlier = copy @seam
   if @history.undo(edit earlier) { restore(earlier) }
 }
 
 pub fn redo_step() {
+  catch_up()
   var later = copy @seam
   if @history.redo(edit later) { restore(later) }
 }
