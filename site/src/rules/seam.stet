@@ -20,15 +20,17 @@ pub type Seam {
   claim @sizes.size >= 1 and @mark_names.size >= 2 and @allowances.size == @mark_names.size - 1
   // Marks pair one to one: in every size, both pieces have exactly one for each name.
   claim @first.fits(@sizes.size, @mark_names.size) and @second.fits(@sizes.size, @mark_names.size)
-  // Whatever is done to a seam, its lines and their marks stay as they were loaded.
+  // Whatever is done to a seam, what was drafted is kept, a locked piece isn't altered, and only
+  // `set_locked` unlocks one.
   claim every method {
     @first.is_drafted_as(old @first) and @second.is_drafted_as(old @second)
   }
   claim every method {
     respects_lock(old @first, @first) and respects_lock(old @second, @second)
   }
-  claim every method except [set_locked, inherit] {
-    @first.is_locked == old @first.is_locked and @second.is_locked == old @second.is_locked
+  claim every method except [set_locked] {
+    (if old @first.is_locked { @first.is_locked })
+      and if old @second.is_locked { @second.is_locked }
   }
 
 pub Seam is Json
@@ -122,20 +124,50 @@ pub fn Seam.is_revision_of(self, other: Seam) -> Bool {
     and @mark_names == other.mark_names
 }
 
-// Takes over an earlier revision's allowances, tolerance and locks.
+fn Seam.has_locked(self, name: Str) -> Bool {
+  (@first.is_locked and @first.name == name) or (@second.is_locked and @second.name == name)
+}
+
+// Whether either of these pieces was locked in an earlier seam.
+pub fn Seam.was_locked_in(self, earlier: Seam) -> Bool {
+  earlier.has_locked(@first.name) or earlier.has_locked(@second.name)
+}
+
+// Takes over the locks of the seam that this one replaces, and if it's a revision of that, the
+// allowances and the tolerance too.
 pub fn Seam.inherit(edit self, earlier: Seam) {
-  require @is_revision_of(earlier)
   claim @first.edges == old @first.edges and @second.edges == old @second.edges
 
-  @allowances = earlier.allowances
-  @tolerance = earlier.tolerance
-  @first.is_locked = earlier.first.is_locked
-  @second.is_locked = earlier.second.is_locked
+  // A lock follows its piece's name, even if the pieces come in the other order or have new
+  // notches.
+  claim every side: Side {
+    @piece(side).is_locked
+      == (old @piece(side).is_locked or any piece in [earlier.first, earlier.second] {
+        piece.is_locked and piece.name == @piece(side).name
+      })
+  }
+
+  // An allowance only goes to a span between the same marks of the same pieces.
+  spec is_revision = old @first.name == earlier.first.name
+    and old @second.name == earlier.second.name
+    and old @mark_names == earlier.mark_names
+  claim @allowances == if is_revision { earlier.allowances } else { old @allowances }
+  claim @tolerance == if is_revision { earlier.tolerance } else { old @tolerance }
+
+  if earlier.has_locked(@first.name) { @first.is_locked = true }
+  if earlier.has_locked(@second.name) { @second.is_locked = true }
+  if @is_revision_of(earlier) {
+    @allowances = earlier.allowances
+    @tolerance = earlier.tolerance
+  }
 }
 
 pub fn Seam.set_allowance(edit self, span: Size, allowance: Allowance) {
   require span < @allowances.size
   claim @first == old @first and @second == old @second
+  claim every i, now in @allowances {
+    now == if i == span { allowance } else { old @allowances[i] }
+  }
 
   @allowances[span] = allowance
 }

@@ -59,3 +59,14 @@ test "putting a piece back takes back all of its corrections, and none of its pa
   seam.set_locked(:first, true)
   expect seam.put_back(:first) fails Refusal.locked
 }
+
+test "a revision with another notch keeps its locks, but not the allowances of other spans" {
+  var earlier = two_sizes()
+  earlier.set_locked(:second, true)
+  earlier.set_allowance(1, Allowance { handling: :gathered, amount: 10 })
+
+  var renotched = straight_seam([[50, 30, 30]], [[50, 30, 30]])
+  renotched.inherit(earlier)
+  expect renotched.second.is_locked and not renotched.first.is_locked
+  expect renotched.allowances == List.filled(3, Allowance {})
+}

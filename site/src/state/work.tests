@@ -1,6 +1,6 @@
 import json
 import test_tabs { BrowserTab, open_tab }
-import ../page_steps { enter }
+import ../page_steps { enter, paste_table }
 
 with test_tabs
 
@@ -49,4 +49,12 @@ test "a correction isn't made on top of one that it wasn't rechecked against" {
   theirs = change_elsewhere(tab, locks: false)
   tab.click("Apply correction")
   expect saved(tab) == theirs and tab.is_visible("The seam has changed, so nothing was applied.")
+}
+
+test "a revision keeps a lock that another tab has just set" {
+  tab = open_tab("/")
+  paste_table(tab, Sample.cup_seam.table())
+  _ = change_elsewhere(tab, locks: true)
+  tab.click("Walk these pieces")
+  expect saved(tab).second.is_locked and not saved(tab).is_corrected()
 }

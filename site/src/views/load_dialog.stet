@@ -52,7 +52,8 @@ pub view LoadDialog(on.load: Seam, on.close) {
   fn finish() {
     :usable(loaded) = @reading else return
     var seam = copy loaded.seam
-    if @keeps_settings and seam.is_revision_of(work.seam) { seam.inherit(work.seam) }
+    work.catch_up()
+    if @keeps_settings { seam.inherit(work.seam) }
     on.load(seam)
   }
 
@@ -138,10 +139,14 @@ view Findings(loaded: Loaded, edit turns_second: Bool, edit keeps_settings: Bool
       "{@seam.second.name} is listed from the other end"
     </label>
   }
-  if @seam.is_revision_of(work.seam) {
+  if @seam.is_revision_of(work.seam) or @seam.was_locked_in(work.seam) {
     <label>
       <input type="checkbox" checked={edit @keeps_settings}/>
-      "Keep the allowances, tolerance and locks"
+      if @seam.is_revision_of(work.seam) {
+        "Keep the allowances, tolerance and locks"
+      } else {
+        "Keep the locks"
+      }
     </label>
   }
   if work.seam.is_corrected() {

@@ -70,6 +70,21 @@ test "the example loads, and a revision keeps its settings unless that's turned 
   expect tab.value("Intent for Inner → Apex") == if keeps { "gather_second" } else { "flat" }
 }
 
+test "a locked piece stays locked when it's loaded again in the other order, unless that's turned off" {
+  keeps = each(true, false)
+  tab = open_tab("/")
+  paste_table(tab, wing + band.replace("piece,size,x,y,notch\n", ""))
+  expect not tab.is_visible("Keep the locks")
+  tab.click("Walk these pieces")
+  tab.click("Lock Band")
+
+  paste_table(tab, band + wing.replace("piece,size,x,y,notch\n", ""))
+  if not keeps { tab.click("Keep the locks") }
+  tab.click("Walk these pieces")
+  expect tab.texts(css("h1")) == ["Band along Wing"]
+  expect tab.is_disabled("Let Band yield") == keeps and tab.is_enabled("Let Wing yield")
+}
+
 test "a sample opens at its first error, and asks before it replaces corrections" {
   tab = open_tab("/")
   open_sample(tab, "Elastic on a brief’s leg")
