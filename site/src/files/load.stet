@@ -1,7 +1,9 @@
 // Puts the traces from one or more tables together as a seam.
 import ../rules/edge { Edge }
+import ../rules/line { distance_to }
 import ../rules/seam { Piece, Seam }
-import ./traces { FileUnit, Trace, Unusable, read_traces }
+import ./pairing { Line, Pairing, mark_labels, marked_points }
+import ./traces { FileUnit, Unusable, read_traces }
 
 pub data Source { name: Text, text: Text }
 
@@ -13,129 +15,72 @@ pub data Options { unit: FileUnit = :mm, turns_second: Bool = false }
 pub data Loaded { seam: Seam, is_direction_known: Bool }
 
 pub fn load(sources: [Source], options: Options = Options {}) -> Loaded fails Unusable {
-  traces = gather(sources, options.unit)
-  names = distinct(traces.map(trace => trace.piece))
-  [first_name, second_name] = names else fail Unusable {
-    message: "A seam needs two pieces, and this has {names.size}: {names.join(", ")}.",
-  }
-
-  // The first trace sets the direction of the seam, and the names of its marks.
-  model = traces[0]
-  sizes = distinct(traces.map(trace => trace.size))
-  first = piece_from(traces, first_name, sizes, turns_if_unsure: false)
-  second = piece_from(traces, second_name, sizes, turns_if_unsure: options.turns_second)
-  Loaded {
-    seam: Seam(sizes, mark_names(model), first, second),
-    is_direction_known: traces.all(trace => {
-      trace.piece == first_name or runs_backward(trace, model) is not none
-    }),
-  }
+  pairing = Pairing(gather(sources, options.unit), options.turns_second)
+  Loaded { seam: seam_from(pairing), is_direction_known: pairing.is_direction_known }
 }
 
-fn distinct(names: [Text]) -> List<Text> {
-  var found = List<Text>()
-  for name in names {
-    if not found.has(name) { found.push(name) }
-  }
-
-  found
-}
-
-fn gather(sources: [Source], unit: FileUnit) -> List<Trace> fails Unusable {
-  var all = List<Trace>()
+fn gather(sources: [Source], unit: FileUnit) -> List<Line> fails Unusable {
+  var all = List<Line>()
   for source in sources {
     found = read_traces(source.text, unit) catch problem {
       fail Unusable { message: "{source.name}: {problem.message}" }
     }
 
     for trace in found {
-      if trace.points.size < 2 {
-        fail Unusable { message: "{trace.title()} has only one point." }
-      }
-
-      if all.any(other => other.piece == trace.piece and other.size == trace.size) {
-        fail Unusable { message: "{trace.title()} is given twice." }
-      }
-
-      all.push(trace)
+      all.push(Line.of(trace) else fail Unusable { message: "{trace.title()} has only one point." })
     }
   }
 
   all
 }
 
-fn piece_from(traces: [Trace], name: Str, sizes: [Text], turns_if_unsure: Bool) -> Piece {
-  var edges = List<Edge>()
-  for size in sizes {
-    trace = traces.first_where(it => it.piece == name and it.size == size)
-      else fail Unusable { message: "{name} has no points in size {size}." }
+// Whether the edge has the line's points, and a mark at each of its ends and notches and nowhere
+// else.
+spec fn is_measured_from(edge: Edge, line: Line) -> Bool {
+  marked = marked_points(line)
+  edge.points == line.points and edge.marks.size == marked.size and every k, mark in edge.marks {
+    mark.drafted == distance_to(line.points, marked[k]) and mark.moved == 0
+  }
+}
 
-    is_backward = runs_backward(trace, traces[0]) else turns_if_unsure
-    edges.push(measure(if is_backward { turned(trace) } else { trace }))
+fn seam_from(pairing: Pairing) -> Seam fails Unusable {
+  claim if succeeds {
+    result.sizes == pairing.first.map(line => line.size)
+      and result.first.name == pairing.first[0].piece
+      and result.second.name == pairing.second[0].piece
+      and result.mark_names == mark_names(pairing.first[0])
   }
 
-  Piece { name, edges }
-}
-
-fn turned(trace: Trace) -> Trace {
-  Trace { ..trace, points: trace.points.reversed(), labels: trace.labels.reversed() }
-}
-
-// The first and last points are always marks, whether or not they have labels.
-fn marked_points(trace: Trace) -> List<Size> {
-  List.filled_by(trace.points.size, i => Size(i)).filter(i => {
-    i == 0 or i == trace.points.size - 1 or not trace.labels[i].is_empty()
-  })
-}
-
-fn mark_labels(trace: Trace) -> List<Text> { marked_points(trace).map(i => trace.labels[i]) }
-
-fn notch_labels(trace: Trace) -> List<Text> {
-  labels = mark_labels(trace)
-  labels[1..labels.size - 1]
-}
-
-fn are_alike(labels: [Text], others: [Text]) -> Bool {
-  labels.map(label => label.lower_ascii()) == others.map(label => label.lower_ascii())
-}
-
-// Returns whether a trace runs the opposite way from the model, or none if the names don't tell.
-// Fails if its notches can't be paired with the model's in either direction.
-fn runs_backward(trace: Trace, model: Trace) -> Bool? {
-  fits_forward = are_alike(notch_labels(trace), notch_labels(model))
-  fits_backward = are_alike(notch_labels(trace).reversed(), notch_labels(model))
-  if not fits_forward and not fits_backward {
-    fail Unusable {
-      message: "Notches must pair one to one, in order. {describe_notches(model)}, but {describe_notches(trace)}.",
+  claim if succeeds {
+    every size in 0..result.sizes.size {
+      is_measured_from(result.first.edges[size], pairing.first[size])
+        and is_measured_from(result.second.edges[size], pairing.second[size])
     }
   }
 
-  if fits_forward != fits_backward { return fits_backward }
-
-  ends_fit_forward = are_alike(mark_labels(trace), mark_labels(model))
-  ends_fit_backward = are_alike(mark_labels(trace).reversed(), mark_labels(model))
-  if ends_fit_forward != ends_fit_backward { ends_fit_backward } else { none }
+  sizes = pairing.first.map(line => line.size)
+  Seam(sizes, mark_names(pairing.first[0]), piece_from(pairing.first), piece_from(pairing.second))
 }
 
-fn describe_notches(trace: Trace) -> Text {
-  labels = notch_labels(trace)
-  if labels.is_empty() { return "{trace.title()} has none" }
-  "{trace.title()} has {labels.size} ({labels.join(", ")})"
+fn piece_from(lines: [Line]) -> Piece {
+  Piece { name: lines[0].piece, edges: lines.map(line => measure(line)) }
 }
 
-fn measure(trace: Trace) -> Edge {
-  Edge.measure(trace.points, marked_points(trace)) catch problem {
+fn measure(line: Line) -> Edge {
+  claim if succeeds { is_measured_from(result, line) }
+
+  Edge.measure(line.points, marked_points(line)) catch problem {
     fail Unusable {
       message: match problem {
-        :too_long => "{trace.title()} is over 100 m long. Check the unit."
-        :coincident(_) => "{trace.title()} has two notches or ends in the same place."
+        :too_long => "{line.title()} is over 100 m long. Check the unit."
+        :coincident(_) => "{line.title()} has two notches or ends in the same place."
       },
     }
   }
 }
 
 // A label that's repeated, or is just a tick such as x, doesn't name anything.
-fn mark_names(model: Trace) -> List<Text> {
+fn mark_names(model: Line) -> List<Text> {
   labels = mark_labels(model)
   List.filled_by(labels.size, i => {
     label = labels[i]

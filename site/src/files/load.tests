@@ -40,6 +40,31 @@ test "a piece that was digitized from the other end is turned round by its names
   expect band_lengths(by_ends) == [10, 90] and by_ends.is_direction_known
 }
 
+test "one named end is enough to turn a piece round, but not if the other end disagrees" {
+  one_end = load([pair("0:front 10:x 100:back", "0 90:x 100:front")])
+  expect band_lengths(one_end) == [10, 90] and one_end.is_direction_known
+  expect not load([pair("0:1 10:x 100:25", "0:1 90:x 100:31")]).is_direction_known
+  expect not load([pair("0:front 10:x 100", "0:CF 10:x 100")]).is_direction_known
+}
+
+test "ends meet by name even if the first size doesn't name its own" {
+  named = rows("Cup", "M", "0:front 10:x 100:back")
+    + rows("Band", "M", "0:back 90:x 100:front")
+    + rows("Cup", "L", "0:back 90:x 100:front")
+    + rows("Band", "L", "0:front 10:x 100:back")
+  loaded = load([pair("0 10:x 100", "0 10:x 100"), source(named)])
+  expect not loaded.is_direction_known
+  for size in 0..3 {
+    expect loaded.seam.walk(size).map(span => (span.first, span.second))
+      == [(10_000, 10_000), (90_000, 90_000)]
+  }
+}
+
+test "the notches' names decide, when the ends are only named for how each line was drawn" {
+  loaded = load([pair("0:start 10:a 30:b 100:end", "0:start 70:b 90:a 100:end")])
+  expect band_lengths(loaded) == [10, 20, 70]
+}
+
 test "where the names don't tell, the technician says which way it runs" {
   unnamed = pair("0 10:x 30:x 100", "0 70:x 90:x 100")
   expect not load([unnamed]).is_direction_known
