@@ -48,7 +48,7 @@ fn seam_from(pairing: Pairing) -> Seam fails Unusable {
     result.sizes == pairing.first.map(line => line.size)
       and result.first.name == pairing.first[0].piece
       and result.second.name == pairing.second[0].piece
-      and result.mark_names == mark_names(pairing.first[0])
+      and result.mark_names == mark_names(mark_labels(pairing.first[0]))
   }
 
   claim if succeeds {
@@ -59,7 +59,12 @@ fn seam_from(pairing: Pairing) -> Seam fails Unusable {
   }
 
   sizes = pairing.first.map(line => line.size)
-  Seam(sizes, mark_names(pairing.first[0]), piece_from(pairing.first), piece_from(pairing.second))
+  Seam(
+    sizes,
+    mark_names(mark_labels(pairing.first[0])),
+    piece_from(pairing.first),
+    piece_from(pairing.second),
+  )
 }
 
 fn piece_from(lines: [Line]) -> Piece {
@@ -80,21 +85,64 @@ fn measure(line: Line) -> Edge {
 }
 
 // A label that's repeated, or is just a tick such as x, doesn't name anything.
-fn mark_names(model: Line) -> List<Text> {
-  labels = mark_labels(model)
-  List.filled_by(labels.size, i => {
-    label = labels[i]
-    is_tick = label.lower_ascii() is "" | "x" | "y" | "yes" | "true"
-    is_unique = not is_tick and labels.count(other => other == label) == 1
-    is_number = label.to_int() is not none
-    if is_unique and not is_number {
-      label
-    } else if i == 0 {
-      "Start"
-    } else if i == labels.size - 1 {
-      "End"
-    } else {
-      "Notch {if is_unique { label } else { "{i}" }}"
+fn is_telling(labels: [Text], mark: Size) -> Bool {
+  is_tick = labels[mark].lower_ascii() is "" | "x" | "y" | "yes" | "true"
+  not is_tick
+    and not labels.size.any_below(other => other != mark and labels[other] == labels[mark])
+}
+
+fn is_named(labels: [Text], mark: Size) -> Bool {
+  is_telling(labels, mark) and labels[mark].to_int() is none
+}
+
+// Makes up a name for a mark that has none, or only a number.
+fn stand_in(labels: [Text], mark: Size, taken: [Text]) -> Text {
+  claim not taken.has(result)
+
+  plain: Text = if mark == 0 {
+    "Start"
+  } else if mark == labels.size - 1 {
+    "End"
+  } else {
+    "Notch {if is_telling(labels, mark) { labels[mark] } else { "{mark}" }}"
+  }
+
+  var name = plain, uses = 1
+  while taken.has(name) {
+    uses += 1
+    name = "{plain} ({uses})"
+  }
+
+  name
+}
+
+fn mark_names(labels: [Text]) -> List<Text> {
+  claim result.size == labels.size
+  claim every mark, label in labels {
+    if is_named(labels, mark) { result[mark] == label }
+  }
+
+  // An export says which mark to move by its name, so no two may share one.
+  claim every i in 0..result.size {
+    every j in 0..i { result[j] != result[i] }
+  }
+
+  var names: List<Text> =
+    List.filled_by(labels.size, mark => if is_named(labels, mark) { labels[mark] } else { "" })
+  for mark in 0..labels.size {
+    invariant names.size == labels.size
+    invariant every i in 0..labels.size {
+      if is_named(labels, i) { names[i] == labels[i] }
     }
-  })
+
+    invariant every i in 0..mark {
+      every j in 0..labels.size {
+        if j != i and (j < mark or is_named(labels, j)) { names[j] != names[i] }
+      }
+    }
+
+    if not is_named(labels, mark) { names[mark] = stand_in(labels, mark, names) }
+  }
+
+  names
 }

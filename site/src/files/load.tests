@@ -73,6 +73,17 @@ test "where the names don't tell, the technician says which way it runs" {
   expect band_lengths(load([unnamed], Options { turns_second: true })) == [10, 20, 70]
 }
 
+test "a mark that has no name is never given another mark's" {
+  for (stops, names) in [
+    ("0 10:End 100", "Start|End|End (2)"),
+    ("0 10:a 100:Start", "Start (2)|a|Start"),
+    ("0 10:2 20:x 100", "Start|Notch 2|Notch 2 (2)|End"),
+    ("0:End 10:End 100", "Start|Notch 1|End"),
+  ] {
+    expect load([pair(stops, stops)]).seam.mark_names.join("|") == names
+  }
+}
+
 test "notches that can't be paired one to one, in order, are refused" {
   rule = "Notches must pair one to one, in order."
   expect refusal([pair("0 10:a 100", "0 100")])

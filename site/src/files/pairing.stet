@@ -35,7 +35,12 @@ pub fn marked_points(line: Line) -> List<Size> {
   marked
 }
 
-pub fn mark_labels(line: Line) -> List<Text> { marked_points(line).map(i => line.labels[i]) }
+pub fn mark_labels(line: Line) -> List<Text> {
+  claim result.size == marked_points(line).size
+  claim every k, index in marked_points(line) { result[k] == line.labels[index] }
+
+  marked_points(line).map(i => line.labels[i])
+}
 
 fn notch_labels(line: Line) -> List<Text> {
   labels = mark_labels(line)
