@@ -119,7 +119,10 @@ fn align(line: Line, partner: Line, others: [Ends], turns_if_unsure: Bool) -> Al
   // The technician's word only counts where the names don't tell.
   spec is_told_backward = fits_better(turned(line), line, partner, others)
   claim if succeeds { result.is_sure == (is_told_backward is not none) }
-  claim if succeeds { result.line == if (is_told_backward else turns_if_unsure) { turned(line) } else { line } }
+  claim if succeeds {
+    result.line == if is_told_backward else turns_if_unsure { turned(line) } else { line }
+  }
+
   claim if succeeds and meets_forward != meets_backward { result.is_sure }
 
   backward = turned(line)
@@ -130,7 +133,10 @@ fn align(line: Line, partner: Line, others: [Ends], turns_if_unsure: Bool) -> Al
   }
 
   is_backward = fits_better(backward, line, partner, others)
-  Aligned { line: if (is_backward else turns_if_unsure) { backward } else { line }, is_sure: is_backward is not none }
+  Aligned {
+    line: if is_backward else turns_if_unsure { backward } else { line },
+    is_sure: is_backward is not none,
+  }
 }
 
 // Returns none if the names don't tell.
@@ -144,7 +150,13 @@ fn fits_better(line: Line, rival: Line, partner: Line, others: [Ends]) -> Bool? 
 
 // Where the names tell, it makes no difference which end a line is listed from, or what the
 // technician says of it.
-pub proof fn listing_is_ignored(line: Line, partner: Line, others: [Ends], turns: Bool, turns_again: Bool) {
+pub proof fn listing_is_ignored(
+  line: Line,
+  partner: Line,
+  others: [Ends],
+  turns: Bool,
+  turns_again: Bool,
+) {
   claim if align(line, partner, others, turns) returns aligned {
     if aligned.is_sure { align(turned(line), partner, others, turns_again) == aligned }
   }

@@ -1,0 +1,117 @@
+import random
+import ./load { Options, Source, load }
+import ./patterns { Pattern, mm, random_pattern, table_from }
+
+type Naming = every_mark | notches_alone | ends_alone | one_end | nothing
+
+fn labels_for(pattern: Pattern, naming: Naming) -> List<Text> {
+  last = pattern.marks.size - 1
+  List.filled_by(pattern.marks.size, mark => {
+    is_end = mark == 0 or mark == last
+    is_named = match naming {
+      :every_mark => true
+      :notches_alone => not is_end
+      :ends_alone => is_end
+      :one_end => mark == last
+      :nothing => false
+    }
+
+    if is_named { pattern.marks[mark] } else if is_end { "" } else { "x" }
+  })
+}
+
+// Deals the lines' rows into one list at random, keeping each line's in order and the very first
+// row first.
+fn interleaved(edit rng: random.Rng, lines: [List<List<Text>>]) -> List<List<Text>> {
+  var turns = List<Int>(), dealt = List.filled(lines.size, 0), rows = List<List<Text>>()
+  for i, line in lines { turns.grow_by(line.size, i) }
+  rng.shuffle(edit turns[1..])
+  for i in turns {
+    rows.push(lines[i][dealt[i]])
+    dealt[i] += 1
+  }
+
+  rows
+}
+
+test "any pattern loads with each mark on its own point, however its lines are listed" (
+  seed: u32,
+  naming: Naming,
+  turns_second: Bool,
+) {
+  var rng = random.new(seed)
+  pattern = random_pattern(edit rng)
+  names_tell = naming != :nothing and (naming != :notches_alone or pattern.marks.size >= 4)
+
+  var lines = List<List<List<Text>>>()
+  for piece in 0..2 {
+    for size in 0..pattern.sizes.size {
+      labels = labels_for(pattern, naming)
+      is_shouted = rng.below(2) == 0 and not lines.is_empty()
+      rows = pattern.rows(
+        piece,
+        size,
+        if is_shouted { labels.map(it => it.upper_ascii()) } else { labels },
+      )
+      is_turned = if names_tell { rng.below(2) == 0 } else { piece == 1 and turns_second }
+      lines.push(if is_turned and not lines.is_empty() { rows.reversed() } else { rows })
+    }
+  }
+
+  source = Source { name: "a.csv", text: table_from(interleaved(edit rng, lines)) }
+  loaded = load([source], Options { turns_second })
+  seam = loaded.seam
+  expect loaded.is_direction_known == names_tell
+  expect [seam.first.name, seam.second.name] == pattern.pieces
+  expect seam.sizes.sorted() == pattern.sizes.sorted()
+  for mark, label in labels_for(pattern, naming) {
+    if label == pattern.marks[mark] { expect seam.mark_names[mark] == label }
+  }
+
+  for i, piece in [seam.first, seam.second] {
+    for size, drawn in pattern.lines[i] {
+      edge = piece.edges[seam.sizes.find(pattern.sizes[size]) else panic("the sizes match")]
+      expect edge.points == drawn.points and edge.marks.size == drawn.marked.size
+      for mark, index in drawn.marked {
+        expect (mm(edge.marks[mark].position()) - drawn.distance(index)).abs() < 0.0015
+      }
+    }
+  }
+}
+
+type Slip = renamed | dropped | swapped
+
+test "one notch that's renamed, dropped or out of order, in any size, is refused" (
+  seed: u32,
+  slip: Slip,
+) {
+  var rng = random.new(seed), pattern = random_pattern(edit rng)
+
+  // With fewer than three notches, swapping two is the same as listing the line from its other end.
+  while pattern.marks.size < 5 { pattern = random_pattern(edit rng) }
+
+  var slipped = copy pattern.marks
+  notch = 1 + rng.below(pattern.marks.size - 3)
+  match slip {
+    :renamed => slipped[notch] = "Stray"
+    :dropped => slipped[notch] = ""
+    :swapped => slipped.swap(notch, notch + 1)
+  }
+
+  faulty = (rng.below(2), rng.below(pattern.sizes.size))
+  var rows = List<List<Text>>()
+  for piece in 0..2 {
+    for size in 0..pattern.sizes.size {
+      line =
+        pattern.rows(piece, size, if (piece, size) == faulty { slipped } else { pattern.marks })
+      rows += if rng.below(2) == 0 { line.reversed() } else { line }
+    }
+  }
+
+  _ = load([Source { name: "a.csv", text: table_from(rows) }]) catch problem {
+    expect problem.message.starts_with("Notches must pair one to one, in order.")
+    return
+  }
+
+  panic("it was loaded")
+}
