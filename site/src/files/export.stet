@@ -13,11 +13,46 @@ import ./traces { column_names }
 pub data Change { side: Side, mark: Size, move: Mm }
 
 pub fn changes_in(seam: Seam, size: Size) -> List<Change> {
-  var changes = List<Change>()
-  for side in Side.all {
-    for i, mark in seam.piece(side).edges[size].marks {
-      if mark.moved != 0 { changes.push(Change { side, mark: i, move: mark.moved }) }
+  require size < seam.sizes.size
+
+  // Every mark that has moved is listed once, with its whole move, and nothing else is.
+  claim every side: Side {
+    every i, mark in seam.piece(side).edges[size].marks {
+      mark.moved == 0 or result.has(Change { side, mark: i, move: mark.moved })
     }
+  }
+
+  claim every change in result {
+    marks = seam.piece(change.side).edges[size].marks
+    change.mark < marks.size and change.move != 0 and change.move == marks[change.mark].moved
+  }
+
+  claim every i in 0..result.size {
+    every j in 0..i { result[j] != result[i] }
+  }
+
+  changes_to(seam.first.edges[size], :first) + changes_to(seam.second.edges[size], :second)
+}
+
+fn changes_to(edge: Edge, side: Side) -> List<Change> {
+  var changes = List<Change>()
+  for i, mark in edge.marks {
+    invariant every change in changes {
+      change.side == side
+        and change.mark < i
+        and change.move != 0
+        and change.move == edge.marks[change.mark].moved
+    }
+
+    invariant every k in 0..i {
+      edge.marks[k].moved == 0 or changes.has(Change { side, mark: k, move: edge.marks[k].moved })
+    }
+
+    invariant every k in 0..changes.size {
+      every j in 0..k { changes[j].mark < changes[k].mark }
+    }
+
+    if mark.moved != 0 { changes.push(Change { side, mark: i, move: mark.moved }) }
   }
 
   changes

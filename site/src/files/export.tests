@@ -1,6 +1,9 @@
+import random
+import ../rules/line { Point }
 import ../rules/plan { Plan }
 import ../rules/seam { Correction }
 import ./load { Source, load }
+import ./patterns { Pattern, mm, random_pattern, table_from }
 import ./samples { Sample }
 
 fn loaded(text: Str) -> Seam { load([Source { name: "a.csv", text }]).seam }
@@ -66,4 +69,150 @@ test "corrected points load again with the same lengths" (
       expect span.length(side.other()) == seam.walk(size)[i].length(side.other())
     }
   }
+}
+
+// `tenths` has how far each mark has been moved in all, by piece, size and mark.
+data Job { pattern: Pattern, seam: Seam, tenths: Map<(Int, Int, Int), Int> }
+
+// Loads a random pattern, some of whose lines are listed backward, and tries four corrections on
+// it.
+fn random_job(seed: u32) -> Job {
+  var rng = random.new(seed), rows = List<List<Text>>()
+  pattern = random_pattern(edit rng)
+  for piece in 0..2 {
+    for size in 0..pattern.sizes.size {
+      line = pattern.rows(piece, size, pattern.marks)
+      rows += if not rows.is_empty() and rng.below(2) == 0 { line.reversed() } else { line }
+    }
+  }
+
+  var job = Job { pattern, seam: loaded(table_from(rows)), tenths: Map() }
+  for _ in 0..4 {
+    piece = rng.below(2)
+    tenths = List.filled_by(pattern.sizes.size, _ => List.filled_by(pattern.marks.size, _ => {
+      [0, 0, rng.between(-60, 60), rng.between(-6, 6) * 10][rng.below(4)]
+    }))
+
+    moves = tenths.map(row => row.map(move => Mm.units(move)))
+    job.seam.correct(Correction { side: Side.all[piece], moves }) catch _ { continue }
+    for size, row in tenths {
+      for mark, move in row { job.tenths.get_or_insert((piece, size, mark), 0) += move }
+    }
+  }
+
+  job
+}
+
+fn Job.move(self, piece: Int, size: Int, mark: Int) -> F64 {
+  F64(@tenths.get((piece, size, mark)) else 0) / 10.0
+}
+
+// How far along its line a mark should now be.
+fn Job.position(self, piece: Int, size: Int, mark: Int) -> F64 {
+  drawn = @pattern.lines[piece][size]
+  drawn.distance(drawn.marked[mark]) + @move(piece, size, mark)
+}
+
+fn place_in(cells: [Text]) -> (F64, F64) {
+  [x, y] = cells.map(cell => cell.to_float() else panic("a coordinate isn't a number"))
+    else panic("a place has two cells")
+  (x, y)
+}
+
+fn gap(from: (F64, F64), to: (F64, F64)) -> F64 { (to.0 - from.0).hypot(to.1 - from.1) }
+
+test "any pattern's corrections name each moved mark, and its old and new places" (seed: u32) {
+  job = random_job(seed)
+  marks = job.pattern.marks
+  for size, size_name in job.pattern.sizes {
+    var rows = csv.rows(corrections_table(job.seam, [size]), ',')[1..].reversed()
+    if not job.tenths.any((key, move) => key.1 == size and move != 0) {
+      expect rows.map(row => row[..5].join("|")) == ["{size_name}||||no change"]
+      continue
+    }
+
+    for piece, piece_name in job.pattern.pieces {
+      drawn = job.pattern.lines[piece][size]
+      for mark, index in drawn.marked {
+        move = job.move(piece, size, mark)
+        if move == 0.0 { continue }
+
+        inward = if mark == 0 { move } else { -move }
+        direction: Text = if 0 < mark < marks.size - 1 {
+          "toward {marks[if move < 0.0 { mark - 1 } else { mark + 1 }]}"
+        } else if inward > 0.0 {
+          "trims the edge"
+        } else {
+          "extends the edge"
+        }
+
+        row = rows.pop() else panic("a moved mark has no row")
+        expect row[..5] == [size_name, piece_name, marks[mark], move.abs().to_fixed(1), direction]
+        expect place_in(row[5..7]) == (mm(drawn.points[index].x), mm(drawn.points[index].y))
+        expect gap(place_in(row[7..9]), drawn.place(job.position(piece, size, mark))) < 0.003
+      }
+    }
+
+    expect rows.is_empty()
+  }
+}
+
+test "any pattern's exported points follow its own lines, with each mark where it was moved to" (
+  seed: u32,
+) {
+  job = random_job(seed)
+  rows = csv.rows(points_table(job.seam), ',')[1..]
+  for piece, piece_name in job.pattern.pieces {
+    for size, drawn in job.pattern.lines[piece] {
+      line = rows.filter(row => row[0] == piece_name and row[1] == job.pattern.sizes[size])
+      labeled = line.filter(row => row[4] != "")
+      expect labeled.map(row => row[4]) == job.pattern.marks
+      expect line.first() == labeled.first() and line.last() == labeled.last()
+      for mark, row in labeled {
+        expect gap(place_in(row[2..4]), drawn.place(job.position(piece, size, mark))) < 0.003
+      }
+
+      // Walking the rows stays on the line, so none is out of order and no corner is cut.
+      var walked = job.position(piece, size, 0)
+      for i in 1..line.size {
+        walked += gap(place_in(line[i - 1][2..4]), place_in(line[i][2..4]))
+        expect gap(place_in(line[i][2..4]), drawn.place(walked)) < 0.01
+      }
+
+      expect (walked - job.position(piece, size, labeled.size - 1)).abs() < 0.01
+    }
+  }
+}
+
+test "any pattern's exported points load as a revision with the same lengths" (seed: u32) {
+  job = random_job(seed)
+  reloaded = load([Source { name: "a.csv", text: points_table(job.seam) }])
+  again = reloaded.seam
+  expect reloaded.is_direction_known
+    and again.is_revision_of(job.seam)
+    and again.sizes == job.seam.sizes
+  for piece, side in Side.all {
+    for size in 0..again.sizes.size {
+      for i, span in again.walk(size) {
+        wanted = job.position(piece, size, i + 1) - job.position(piece, size, i)
+        expect (mm(span.length(side)) - wanted).abs() < 0.005
+      }
+
+      // What no correction touched, such as a locked piece, comes back point for point.
+      edge = job.seam.piece(side).edges[size]
+      if edge.marks.all(mark => mark.moved == 0) {
+        expect again.piece(side).edges[size].marks == edge.marks
+        expect again.piece(side).edges[size].points == without_repeats(edge.points)
+      }
+    }
+  }
+}
+
+fn without_repeats(points: [Point]) -> List<Point> {
+  var kept = List<Point>()
+  for point in points {
+    if kept.last() != point { kept.push(point) }
+  }
+
+  kept
 }

@@ -88,3 +88,12 @@ pub fn Drawn.distance(self, index: Int) -> F64 {
 
   total
 }
+
+// The place that's `distance` millimeters along the line. Past an end, its step there carries on.
+pub fn Drawn.place(self, distance: F64) -> (F64, F64) {
+  steps = List.filled_by(@points.size - 1, i => i).filter(i => @points[i] != @points[i + 1])
+  step = steps.last_where(i => @distance(i) <= distance) else steps[0]
+  (from, to) = (@points[step], @points[step + 1])
+  share = (distance - @distance(step)) / (@distance(step + 1) - @distance(step))
+  (mm(from.x) + mm(to.x - from.x) * share, mm(from.y) + mm(to.y - from.y) * share)
+}
