@@ -24,6 +24,21 @@ test "with both ends held, extra length is shared among the spans" {
   expect suggest(spans([55], [50]), :first, 1.0, :both_ends) == [0, 0]
 }
 
+// With these, every span is from 37.2 to 62.7 mm long.
+type Errors = List<i8> where 1 <= it.size <= 6
+
+test "with both ends held, no span is left with more than its share" (tenths: Errors, side: Side) {
+  uneven =
+    spans(tenths.map(error => Mm.units(500 + Int(error))), List.filled(tenths.size, Mm.units(500)))
+  moves = suggest(uneven, side, 0.2, :both_ends)
+  share = tenths.sum(error => Int(error)).abs().ceil_div(tenths.size)
+  for i, error in tenths {
+    growth = moves[i + 1].units - moves[i].units
+    left = if side == :first { Int(error) + growth } else { Int(error) - growth }
+    expect left.abs() <= max(share, 2)
+  }
+}
+
 test "either piece can yield to a gathered span, and the gathering is kept" {
   gathered = Allowance { handling: :gathered, side: :first, amount: 25 }
   span = Span { first: 105_000, second: 80_000, allowance: gathered }

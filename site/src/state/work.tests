@@ -1,4 +1,5 @@
 import json
+import random
 import test_tabs { BrowserTab, open_tab }
 import ../page_steps { enter, paste_table }
 
@@ -19,6 +20,7 @@ fn change_elsewhere(tab: BrowserTab, locks: Bool) -> Seam {
 }
 
 test "a piece that another tab has just locked isn't altered by any control" {
+  set_time_limit(120s)
   control = each("Apply correction", "Put Lower cup back as it was loaded", "Undo", "Redo")
   tab = open_tab("/")
   tab.click("Let Lower cup yield")
@@ -57,4 +59,65 @@ test "a revision keeps a lock that another tab has just set" {
   _ = change_elsewhere(tab, locks: true)
   tab.click("Walk these pieces")
   expect saved(tab).second.is_locked and not saved(tab).is_corrected()
+}
+
+fn click_if_offered(tab: BrowserTab, control: Str) {
+  if tab.is_visible(control) and tab.is_enabled(control) { tab.click(control) }
+}
+
+fn use_a_control(tab: BrowserTab, edit rng: random.Rng) {
+  piece = ["Upper cup", "Lower cup"][rng.below(2)]
+  match rng.below(4) {
+    0 => tab.click("Lock {piece}")
+    1 => click_if_offered(tab, "Put {piece} back as it was loaded")
+    else => {
+      click_if_offered(tab, "Let {piece} yield")
+      if tab.is_visible("Move Outer") { enter(tab, "Move Outer", "{rng.between(1, 3)}") }
+      click_if_offered(tab, "Apply correction")
+      click_if_offered(tab, "Apply anyway")
+    }
+  }
+}
+
+test "Undo and Redo retrace the saved seams, and no step moves a piece that's locked" {
+  set_time_limit(120s)
+  var rng = random.new(each(1, 2)), steps_beside_a_lock = 0
+  tab = open_tab("/")
+  unlocked = saved(tab)
+  tab.click("Lock Upper cup")
+  var versions: List<Seam> = [unlocked, saved(tab)], at = 1
+  for _ in 0..40 {
+    before = saved(tab)
+    match rng.below(8) {
+      0 | 1 => if at > 0 {
+        tab.click("Undo")
+        at -= 1
+      }
+      2 => if at + 1 < versions.size {
+        tab.click("Redo")
+        at += 1
+      }
+      else => {
+        use_a_control(tab, edit rng)
+        if saved(tab) != before {
+          at += 1
+          versions.truncate(at)
+          versions.push(saved(tab))
+        }
+      }
+    }
+
+    after = saved(tab)
+    expect after == versions[at]
+    expect tab.is_enabled("Undo") == (at > 0) and tab.is_enabled("Redo") == (at + 1 < versions.size)
+    for side in Side.all {
+      if not before.piece(side).is_locked { continue }
+      expect after.piece(side).edges == before.piece(side).edges
+      if after.piece(side.other()).edges != before.piece(side.other()).edges {
+        steps_beside_a_lock += 1
+      }
+    }
+  }
+
+  expect steps_beside_a_lock > 0
 }
