@@ -12,6 +12,7 @@ fn turned(line: Line) -> Line {
 }
 
 pub spec fn is_either_way(line: Line, other: Line) -> Bool {
+  opaque
   line == other or line == turned(other)
 }
 
@@ -219,7 +220,7 @@ pub fn Pairing.new(lines: [Line], turns_second: Bool) -> Pairing fails Unusable 
   var first: List<Line> = [model], seen: List<Ends> = [ends_of(model)]
   for i in 1..sizes.size {
     invariant first.size == i and first[0] == model
-    invariant every k, paired in first { is_either_way(paired, find(lines, first_name, sizes[k])) }
+    invariant every k, paired in first { stands_for(paired, lines, first_name, sizes[k]) }
 
     aligned = align(find(lines, first_name, sizes[i]), model, seen, turns_if_unsure: false)
     seen.push(ends_of(aligned.line))
@@ -229,9 +230,7 @@ pub fn Pairing.new(lines: [Line], turns_second: Bool) -> Pairing fails Unusable 
   var second = List<Line>(), is_direction_known = true
   for i, size in sizes {
     invariant second.size == i
-    invariant every k, paired in second {
-      is_either_way(paired, find(lines, second_name, sizes[k]))
-    }
+    invariant every k, paired in second { stands_for(paired, lines, second_name, sizes[k]) }
 
     aligned = align(find(lines, second_name, size), first[i], seen, turns_if_unsure: turns_second)
     if not aligned.is_sure { is_direction_known = false }
@@ -239,12 +238,45 @@ pub fn Pairing.new(lines: [Line], turns_second: Bool) -> Pairing fails Unusable 
     second.push(aligned.line)
   }
 
-  prove every line in lines {
-    k = sizes.find(line.size) else 0
-    is_either_way(if line.piece == first_name { first[k] } else { second[k] }, line)
+  proof none_is_left_out(lines, sizes, first, second, first_name, second_name)
+  Pairing { first, second, is_direction_known }
+}
+
+// Whether `paired` is the one line that's given for a piece in a size.
+spec fn stands_for(paired: Line, lines: [Line], piece: Str, size: Str) -> Bool {
+  paired.piece == piece
+    and paired.size == size
+    and (any line in lines { is_either_way(paired, line) })
+    and every line in lines {
+      if line.piece == piece and line.size == size { is_either_way(paired, line) }
+    }
+}
+
+proof fn none_is_left_out(
+  lines: [Line],
+  sizes: [Text],
+  first: [Line],
+  second: [Line],
+  first_name: Str,
+  second_name: Str,
+) {
+  require first.size == sizes.size and second.size == sizes.size
+  require every line in lines {
+    sizes.has(line.size) and (line.piece == first_name or line.piece == second_name)
   }
 
-  Pairing { first, second, is_direction_known }
+  require every k, paired in first { stands_for(paired, lines, first_name, sizes[k]) }
+  require every k, paired in second { stands_for(paired, lines, second_name, sizes[k]) }
+  claim every line in lines {
+    any k in 0..first.size {
+      is_either_way(first[k], line) or is_either_way(second[k], line)
+    }
+  }
+
+  prove every line in lines {
+    k = sizes.find(line.size) else 0
+    is_either_way(first[k], line) or is_either_way(second[k], line)
+  }
 }
 
 fn find(lines: [Line], piece: Str, size: Str) -> Line {

@@ -38,6 +38,7 @@ fn draw(edit rng: random.Rng, mark_count: Int) -> Drawn {
         x: at.x + whole(length * degrees.to_radians().cos()),
         y: at.y + whole(length * degrees.to_radians().sin()),
       }
+
       drawn.points.push(at)
     }
 
