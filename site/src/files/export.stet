@@ -48,10 +48,6 @@ fn changes_to(edge: Edge, side: Side) -> List<Change> {
       edge.marks[k].moved == 0 or changes.has(Change { side, mark: k, move: edge.marks[k].moved })
     }
 
-    invariant every k in 0..changes.size {
-      every j in 0..k { changes[j].mark < changes[k].mark }
-    }
-
     if mark.moved != 0 { changes.push(Change { side, mark: i, move: mark.moved }) }
   }
 

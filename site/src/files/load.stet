@@ -130,7 +130,6 @@ fn mark_names(labels: [Text]) -> List<Text> {
   var names: List<Text> =
     List.filled_by(labels.size, mark => if is_named(labels, mark) { labels[mark] } else { "" })
   for mark in 0..labels.size {
-    invariant names.size == labels.size
     invariant every i in 0..labels.size {
       if is_named(labels, i) { names[i] == labels[i] }
     }

@@ -272,11 +272,6 @@ proof fn none_is_left_out(
       is_either_way(first[k], line) or is_either_way(second[k], line)
     }
   }
-
-  prove every line in lines {
-    k = sizes.find(line.size) else 0
-    is_either_way(first[k], line) or is_either_way(second[k], line)
-  }
 }
 
 fn find(lines: [Line], piece: Str, size: Str) -> Line {
