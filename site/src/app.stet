@@ -25,6 +25,7 @@ claim never uses work.open except [TopBar]
 
 // Nothing unlocks a piece for the technician.
 claim never uses Seam.set_locked except [fitting.toggle_lock, Sample.seam]
+claim never uses fitting.toggle_lock except [correction_panel.PieceChoice]
 
 // A correction that would make any size "Newly off" is only made once she has said yes.
 claim before work.correct(correction) {

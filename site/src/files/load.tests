@@ -60,6 +60,16 @@ test "ends meet by name even if the first size doesn't name its own" {
   }
 }
 
+test "if only the second piece names its ends, its sizes all turn the same way" (turns: Bool) {
+  small = pair("0 10:x 100", "0:front 10:x 100:back")
+  medium = source(rows("Cup", "M", "0 10:x 100") + rows("Band", "M", "0:back 90:x 100:front"))
+  loaded = load([small, medium], Options { turns_second: turns })
+  expect not loaded.is_direction_known
+  for size in 0..2 {
+    expect loaded.seam.walk(size)[0].second == if turns { 90_000 } else { 10_000 }
+  }
+}
+
 test "the notches' names decide, when the ends are only named for how each line was drawn" {
   loaded = load([pair("0:start 10:a 30:b 100:end", "0:start 70:b 90:a 100:end")])
   expect band_lengths(loaded) == [10, 20, 70]
