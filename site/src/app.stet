@@ -3,7 +3,7 @@ import widgets/shortcuts { Command }
 import widgets/toasts
 import widgets/tooltips
 import ./files/samples { Sample }
-import ./rules/preview { spoils_nothing }
+import ./rules/preview { Preview, spoils_nothing }
 import ./rules/seam { Seam, respects_lock }
 import ./state/fitting
 import ./state/work
@@ -31,6 +31,8 @@ claim never uses fitting.toggle_lock except [correction_panel.PieceChoice]
 claim before work.correct(correction) {
   dialog.confirm returned true or spoils_nothing(work.seam, correction)
 }
+
+claim never uses Seam.correct except [work.correct, Seam.put_back, Preview.new]
 
 type Shortcut = undo | redo
 
