@@ -113,3 +113,16 @@ test "what isn't two pieces in every size is refused" {
   expect refusal([pair("5 5", "0 100")]).ends_with("has two notches or ends in the same place.")
   expect refusal([source("")]) == "a.csv: There are no points under the first row."
 }
+
+test "a notch that's numbered 0 is walked like any other" {
+  seam = load([pair("0 30:0 60:1 80:2 100", "0 34:0 60:1 80:2 100")]).seam
+  expect seam.mark_names == ["Start", "Notch 0", "Notch 1", "Notch 2", "End"]
+  expect seam.walk(0).map(span => span.miss()) == [-4, 4, 0, 0]
+}
+
+test "a point whose cell says that it has no notch doesn't divide a span" {
+  (no, yes) = each(("N", "Y"), ("-", "Apex"), ("0.0", "1.0"))
+  cup = "0:{no} 25:{no} 50:{no} 75:{no} 100:{yes} 150:{no}"
+  band = "0:{no} 26:{no} 52:{no} 78:{no} 104:{yes} 154:{no}"
+  expect load([pair(cup, band)]).seam.walk(0).map(span => span.miss()) == [-4, 0]
+}
