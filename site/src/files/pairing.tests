@@ -1,6 +1,7 @@
 import random
+import ../rules/edge { Edge }
 import ./load { Options, Source, load }
-import ./patterns { Pattern, mm, random_pattern, table_from }
+import ./patterns { Drawn, Pattern, mm, random_pattern, table_from }
 
 type Naming = every_mark | notches_alone | ends_alone | one_end | nothing
 
@@ -32,6 +33,13 @@ fn interleaved(edit rng: random.Rng, lines: [List<List<Text>>]) -> List<List<Tex
   }
 
   rows
+}
+
+fn expect_drawn(edge: Edge, drawn: Drawn) {
+  expect edge.points == drawn.points and edge.marks.size == drawn.marked.size
+  for mark, index in drawn.marked {
+    expect (mm(edge.marks[mark].position()) - drawn.distance(index)).abs() < 0.0015
+  }
 }
 
 test "any pattern loads with each mark on its own point, however its lines are listed" (
@@ -71,10 +79,7 @@ test "any pattern loads with each mark on its own point, however its lines are l
   for i, piece in [seam.first, seam.second] {
     for size, drawn in pattern.lines[i] {
       edge = piece.edges[seam.sizes.find(pattern.sizes[size]) else panic("the sizes match")]
-      expect edge.points == drawn.points and edge.marks.size == drawn.marked.size
-      for mark, index in drawn.marked {
-        expect (mm(edge.marks[mark].position()) - drawn.distance(index)).abs() < 0.0015
-      }
+      expect_drawn(edge, drawn)
     }
   }
 }
@@ -114,4 +119,54 @@ test "one notch that's renamed, dropped or out of order, in any size, is refused
   }
 
   panic("it was loaded")
+}
+
+// The ways that tables tell a notch from a plain point. `marks` are written in turn along a line.
+table Notation   | plain: Str | marks: Str {
+  from_zero      | ""         | "0 1 2 3 4 5"
+  ticked_n       | ""         | "N N N N N N"
+  lettered       | ""         | "M N O X Y Z"
+  one_or_zero    | "0"        | "1 1 1 1 1 1"
+  as_decimals    | "0.0"      | "1.0 1.0 1.0 1.0 1.0 1.0"
+  from_one       | "0"        | "1 2 3 4 5 6"
+  y_or_n         | "N"        | "Y Y Y Y Y Y"
+  yes_or_no      | "No"       | "Yes Yes Yes Yes Yes Yes"
+  true_or_false  | "FALSE"    | "TRUE TRUE TRUE TRUE TRUE TRUE"
+  dashed         | "-"        | "a b c d e f"
+  long_dashed    | "–"        | "a b c d e f"
+  not_applicable | "N/A"      | "a b c d e f"
+  nulled         | "NULL"     | "a b c d e f"
+  fixed_spaces   | "\u{a0}"   | "a b c d e f"
+}
+
+test "in any notation, the marks that are loaded are those that were drawn, and no others" (
+  seed: u32,
+  notation: Notation,
+  labels_ends: Bool,
+) {
+  var rng = random.new(seed), rows = List<List<Text>>()
+  pattern = random_pattern(edit rng)
+  words = notation.marks.words().list()
+  labels: List<Text> = List.filled_by(pattern.marks.size, mark => {
+    if labels_ends {
+      words[mark]
+    } else if 0 < mark < pattern.marks.size - 1 {
+      words[mark - 1]
+    } else {
+      ""
+    }
+  })
+
+  for piece in 0..2 {
+    for size in 0..pattern.sizes.size { rows += pattern.rows(piece, size, labels) }
+  }
+
+  for edit row in rows {
+    if row[4].is_empty() { row[4] = notation.plain }
+  }
+
+  seam = load([Source { name: "a.csv", text: table_from(rows) }]).seam
+  for i, piece in [seam.first, seam.second] {
+    for size, drawn in pattern.lines[i] { expect_drawn(piece.edges[size], drawn) }
+  }
 }
