@@ -1,11 +1,12 @@
 // Reads a table of points into traces, each of which is one piece's stitching line in one size.
 import csv
+import unicode
 import ../rules/line { Coordinate, Point, max_coordinate }
 
 pub const column_names: List<Text> = ["piece", "size", "x", "y", "notch"]
 
 // Some CAD systems fill the notch column of every row, and these mean that there isn't one.
-const not_a_notch: List<Text> = ["0", "no", "false"]
+const not_a_notch: List<Text> = ["no", "false", "none", "null", "nan", "n/a", "-", "–", "—"]
 
 pub table FileUnit | label: Str    | microns: F64 {
   mm               | "Millimeters" | 1000.0
@@ -64,11 +65,33 @@ fn read_rows(text: Str, unit: FileUnit) -> List<Trace> {
     fail Unusable { message: "There are no points under the first row." }
   }
 
-  traces.values()
+  without_fillers(traces.values())
 }
 
+// A 0 or an N may mean that there's no notch, or may be a notch's name. The rest of the column
+// tells which.
+fn without_fillers(take traces: List<Trace>) -> List<Trace> {
+  counts_from_zero = traces.all(trace => trace.labels.count(is_zero) <= 1)
+    and traces.any(trace => trace.labels.any(is_zero) and trace.labels.has(""))
+
+  column = traces.flat_map(trace => trace.labels.map(label => label.lower_ascii()))
+  is_y_or_n = column.all(cell => cell is "" | "y" | "n") and (column.has("y") or not column.has(""))
+
+  for edit trace in traces {
+    for edit label in trace.labels {
+      if (is_zero(label) and not counts_from_zero) or (label is "n" | "N" and is_y_or_n) {
+        label.clear()
+      }
+    }
+  }
+
+  traces
+}
+
+fn is_zero(label: Text) -> Bool { label.to_float() == 0.0 }
+
 fn cell_in(reader: csv.Reader, column: Str) -> Text {
-  (reader.get(column) else panic("the columns were checked")).trim()
+  unicode.trim(reader.get(column) else panic("the columns were checked"))
 }
 
 fn name_in(reader: csv.Reader, column: Str) -> Text {
