@@ -102,3 +102,23 @@ test "a sample opens at its first error, and asks before it replaces corrections
   tab.click("Replace")
   expect tab.is_disabled("Let Cradle yield")
 }
+
+test "the dialog warns if the notches' names would sew one piece's front to the other's side" {
+  tab = open_tab("/")
+
+  // Each piece's notches were numbered from the end that it was drawn from.
+  paste_table(tab, """
+    piece,size,x,y,notch
+    Cup,S,0,0,Front
+    Cup,S,30,0,1
+    Cup,S,68,0,2
+    Cup,S,100,0,Side
+    Band,S,0,0,Side
+    Band,S,32,0,1
+    Band,S,70,0,2
+    Band,S,100,0,Front
+    """)
+  expect tab.texts(css("dialog .warning")) == [
+    "Band in size S would have its “Side” at the end of the seam that’s called “Front”. Check the names of its notches and ends.",
+  ]
+}
