@@ -12,7 +12,8 @@ pub data Source { name: Text, text: Text }
 pub data Options { unit: FileUnit = :mm, turns_second: Bool = false }
 
 // `is_direction_known` says that the names settled which end meets which, in every size.
-pub data Loaded { seam: Seam, is_direction_known: Bool }
+// `warning` says what to check in a seam that may not be paired as it was meant.
+pub data Loaded { seam: Seam, is_direction_known: Bool, warning: Text? = none }
 
 pub fn load(sources: [Source], options: Options = Options {}) -> Loaded fails Unusable {
   pairing = Pairing(gather(sources, options.unit), options.turns_second)

@@ -170,3 +170,35 @@ test "in any notation, the marks that are loaded are those that were drawn, and 
     for size, drawn in pattern.lines[i] { expect_drawn(piece.edges[size], drawn) }
   }
 }
+
+test "there's a warning just when one name is given to both ends of the seam" (seed: u32) {
+  var rng = random.new(seed), pattern = random_pattern(edit rng)
+
+  // It takes two notches to set a line's direction whatever its ends say.
+  while pattern.marks.size < 4 { pattern = random_pattern(edit rng) }
+
+  last = pattern.marks.size - 1
+  (start, end) = (rng.sample(["Front", "Start"], 1)[0], rng.sample(["Side", "End"], 1)[0])
+  var rows = List<List<Text>>(), at_start = Set<Text>(), at_end = Set<Text>()
+  for piece in 0..2 {
+    for size in 0..pattern.sizes.size {
+      var labels = List.filled_by(last + 1, mark => "n{mark}")
+      (labels[0], labels[last]) = if rng.below(8) == 0 { (end, start) } else { (start, end) }
+      for mark in [0, last] {
+        if rng.below(3) == 0 { labels[mark] = "" }
+        if rng.below(3) == 0 { labels[mark] = labels[mark].upper_ascii() }
+      }
+
+      at_start.add(labels[0].lower_ascii())
+      at_end.add(labels[last].lower_ascii())
+      line = pattern.rows(piece, size, labels)
+      rows += if not rows.is_empty() and rng.below(2) == 0 { line.reversed() } else { line }
+    }
+  }
+
+  // The names that the page makes up count too, since the exports use them.
+  loaded = load([Source { name: "a.csv", text: table_from(rows) }])
+  at_start.add(loaded.seam.mark_names[0].lower_ascii())
+  at_end.add(loaded.seam.mark_names[last].lower_ascii())
+  expect (loaded.warning is not none) == at_start.any(name => name != "" and at_end.has(name))
+}
