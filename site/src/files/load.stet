@@ -13,11 +13,13 @@ pub data Options { unit: FileUnit = :mm, turns_second: Bool = false }
 
 // `is_direction_known` says that the names settled which end meets which, in every size.
 // `warning` says what to check in a seam that may not be paired as it was meant.
-pub data Loaded { seam: Seam, is_direction_known: Bool, warning: Text? = none }
+pub data Loaded { seam: Seam, is_direction_known: Bool, warning: Text? }
 
 pub fn load(sources: [Source], options: Options = Options {}) -> Loaded fails Unusable {
   pairing = Pairing(gather(sources, options.unit), options.turns_second)
-  Loaded { seam: seam_from(pairing), is_direction_known: pairing.is_direction_known }
+  seam = seam_from(pairing)
+  warning = pairing.crossed_end(seam.mark_names[0], seam.mark_names[seam.span_count()])
+  Loaded { seam, is_direction_known: pairing.is_direction_known, warning }
 }
 
 fn gather(sources: [Source], unit: FileUnit) -> List<Line> fails Unusable {

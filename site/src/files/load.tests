@@ -75,6 +75,10 @@ test "the notches' names decide, when the ends are only named for how each line 
   expect band_lengths(loaded) == [10, 20, 70]
 }
 
+test "a closed line's one name for both of its ends draws no warning" {
+  expect load([pair("0:back 10:a 30:b 100:back", "0 70:b 90:a 100:back")]).warning is none
+}
+
 test "where the names don't tell, the technician says which way it runs" {
   unnamed = pair("0 10:x 30:x 100", "0 70:x 90:x 100")
   expect not load([unnamed]).is_direction_known

@@ -242,6 +242,35 @@ pub fn Pairing.new(lines: [Line], turns_second: Bool) -> Pairing fails Unusable 
   Pairing { first, second, is_direction_known }
 }
 
+// The notches set a line's direction, so its ends' names can come out the wrong way round. This
+// describes the first end that has a name of the seam's other end, which is called `start` or
+// `end`.
+pub fn Pairing.crossed_end(self, start: Str, end: Str) -> Text? {
+  var seen: List<Ends> = [Ends { start, end }]
+  for line in @first + @second {
+    mine = ends_of(line)
+
+    // A closed line, such as a leg opening, has one name for both of its ends.
+    if are_namesakes(mine.start, mine.end) == true { continue }
+
+    if seen.any(other => are_namesakes(mine.start, other.end) == true) {
+      return describe_crossing(line, mine.start, start)
+    }
+
+    if seen.any(other => are_namesakes(mine.end, other.start) == true) {
+      return describe_crossing(line, mine.end, end)
+    }
+
+    seen.push(mine)
+  }
+
+  none
+}
+
+fn describe_crossing(line: Line, label: Str, called: Str) -> Text {
+  "{line.title()} would have its “{label}” at the end of the seam that’s called “{called}”. Check the names of its notches and ends."
+}
+
 // Whether `paired` is the one line that's given for a piece in a size.
 spec fn stands_for(paired: Line, lines: [Line], piece: Str, size: Str) -> Bool {
   paired.piece == piece

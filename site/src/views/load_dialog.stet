@@ -133,6 +133,7 @@ view Findings(loaded: Loaded, edit turns_second: Bool, edit keeps_settings: Bool
     <p>{@seam.mark_names.join(" → ")}</p>
     <p>"{@seam.first.name} is {@length} mm long in {@seam.sizes[0]}."</p>
   </div>
+  if loaded.warning is some(warning) { <p class="alert warning" role="alert">{warning}</p> }
   if not loaded.is_direction_known {
     <label>
       <input type="checkbox" checked={edit @turns_second}/>
