@@ -99,3 +99,14 @@ test "the size tabs count what would be off after the preview" {
   tab.type("Sizes", "Only 36B")
   expect tab.texts(css(".tally.off")) == ["2 off", "1 off", "1 off", "1 off"]
 }
+
+test "a move that can't be read isn't applied as the suggested one" {
+  tab = previewing("Lower cup")
+  tab.type("Move Apex", "-1.25")
+  tab.click("Apply correction")
+  expect tab.texts(css(".changes p")) == []
+
+  tab.type("Move Apex", "-1.2")
+  tab.click("Apply correction")
+  expect tab.texts(css(".changes p"))[1] == "Lower cup Apex: 1.2 mm, toward Inner"
+}
