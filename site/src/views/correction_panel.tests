@@ -99,3 +99,21 @@ test "an allowance that would use up a whole span is refused, and says where" {
     == ["In 32B, Inner and Apex would cross or come within 1 mm. Notches have to stay in order."]
   expect tab.is_disabled("Apply correction")
 }
+
+test "nothing is applied while a figure that the correction rests on can't be read" {
+  set_time_limit(120s)
+  field = each("Move Apex", "Amount for Inner → Apex", "Tolerance")
+  tab = open_tab("/")
+  tab.click("Let Lower cup yield")
+  for mistake in ["0.25", "1.50", "", "1e"] {
+    tab.type(field, mistake)
+    tab.click("Apply correction")
+    expect tab.is_disabled("Undo")
+  }
+
+  // Enter only takes the figure, and leaves the preview to be looked at.
+  enter(tab, field, "2")
+  expect tab.is_visible("Preview, not applied") and not tab.is_visible("Export points")
+  tab.click("Apply correction")
+  expect tab.is_visible("Export points")
+}
