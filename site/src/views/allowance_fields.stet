@@ -47,6 +47,8 @@ pub view AllowanceFields(span: Size, allowance: Allowance) {
     if allowance.handling != :flat {
       <input
         inputmode="decimal"
+        form="correction"
+        required
         aria-label="Amount for {@name}"
         value={allowance.amount}
         on.change={work.set_allowance(span, Allowance { ..allowance, amount: value })}

@@ -24,6 +24,8 @@ pub view Bench() {
         "Tolerance ±"
         <input
           inputmode="decimal"
+          form="correction"
+          required
           aria-label="Tolerance"
           value={work.seam.tolerance}
           on.change={work.set_tolerance(value)}

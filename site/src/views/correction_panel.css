@@ -17,5 +17,5 @@
 .yield small { color: var(--muted-foreground); }
 .lock[aria-pressed="false"] { color: var(--muted-foreground); }
 
-footer { display: flex; gap: 0.5rem; }
-footer .primary { flex: 1; }
+form { display: flex; gap: 0.5rem; }
+form .primary { flex: 1; }

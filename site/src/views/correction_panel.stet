@@ -18,12 +18,14 @@ pub view CorrectionPanel() {
       <div class="choices"><HoldChoice plan={plan}/><ScopeChoice plan={plan}/></div>
       <Moves plan={plan}/>
       <Rechecks plan={plan}/>
-      <footer>
-        <button class="primary" disabled={fitting.preview is none} on.click={fitting.apply()}>
-          "Apply correction"
-        </button>
-        <button class="ghost" on.click={fitting.discard()}>"Cancel"</button>
-      </footer>
+      // Each field that the correction rests on joins this form, so one that can't be read stops
+      // it.
+      <form id="correction" on.submit={fitting.apply()}>
+        // Enter in a field presses the first button, and mustn't apply what she hasn't yet seen.
+        <button hidden disabled>"Enter"</button>
+        <button class="primary" disabled={fitting.preview is none}>"Apply correction"</button>
+        <button type="button" class="ghost" on.click={fitting.discard()}>"Cancel"</button>
+      </form>
     } else if work.seam.first.is_locked and work.seam.second.is_locked {
       <p class="hint">"Both pieces are locked. Unlock one to correct this seam."</p>
     } else {

@@ -110,3 +110,14 @@ test "a move that can't be read isn't applied as the suggested one" {
   tab.click("Apply correction")
   expect tab.texts(css(".changes p"))[1] == "Lower cup Apex: 1.2 mm, toward Inner"
 }
+
+test "a move that can't be read isn't dropped without a word when another size is chosen" {
+  tab = previewing("Lower cup")
+  enter(tab, "Move Apex", "-1.2")
+  choose_size(tab, "36B")
+  expect tab.count(css(".toast")) == 0
+
+  tab.type("Move Apex", "-1.25")
+  choose_size(tab, "38B")
+  expect tab.has_text(css(".toast"), "The move for Apex in 36B wasn’t taken.")
+}
