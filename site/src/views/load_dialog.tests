@@ -122,3 +122,24 @@ test "the dialog warns if the notches' names would sew one piece's front to the 
     "Band in size S would have its “Side” at the end of the seam that’s called “Front”. Check the names of its notches and ends.",
   ]
 }
+
+test "a sample asks before it replaces her own pieces and their gathering" {
+  tab = open_tab("/")
+  paste_table(tab, wing + band.replace("piece,size,x,y,notch\n", ""))
+  tab.click("Walk these pieces")
+  tab.type("Intent for Start → Notch 1", "Gather Wing")
+  open_sample(tab, "Cup into a locked cradle")
+  tab.reload()
+  expect tab.texts(css("h1")) == ["Wing along Band"]
+}
+
+test "the dialog says so if pieces in the other order would lose their gathering" {
+  tab = open_tab("/")
+  paste_table(tab, wing + band.replace("piece,size,x,y,notch\n", ""))
+  tab.click("Walk these pieces")
+  tab.type("Intent for Start → Notch 1", "Gather Wing")
+  paste_table(tab, band + wing.replace("piece,size,x,y,notch\n", ""))
+  expect tab.texts(css("dialog .warning")) == [
+    "The allowances and tolerance won’t be kept, since the pieces or marks aren’t the same ones in the same order.",
+  ]
+}
