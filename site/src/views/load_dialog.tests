@@ -143,3 +143,32 @@ test "the dialog says so if pieces in the other order would lose their gathering
     "The allowances and tolerance won’t be kept, since the pieces or marks aren’t the same ones in the same order.",
   ]
 }
+
+type Work = nothing | allowance | tolerance | lock | correction
+
+test "whatever she has done to a seam, the page speaks up before it's lost" {
+  set_time_limit(120s)
+  done = each(Work.nothing, :allowance, :tolerance, :lock, :correction)
+  tab = open_tab("/")
+  match done {
+    :nothing => {}
+    :allowance => enter(tab, "Amount for Inner → Apex", "9")
+    :tolerance => enter(tab, "Tolerance", "0.5")
+    :lock => tab.click("Lock Upper cup")
+    :correction => {
+      tab.click("Let Lower cup yield")
+      tab.click("Apply correction")
+    }
+  }
+
+  // The same pieces come back with a notch renamed.
+  paste_table(tab, Sample.cup_seam.table().replace("Apex", "Peak"))
+  warnings = tab.texts(css("dialog .warning")).join(" ")
+  expect warnings.contains("allowances and tolerance won’t be kept") == (done != :nothing)
+  expect warnings.contains("has corrections") == (done == :correction)
+  expect tab.is_visible("Keep the locks") == (done == :lock)
+  tab.click("Cancel")
+
+  open_sample(tab, "Cup into a locked cradle")
+  expect tab.is_visible("Replace this seam with a sample?") == (done != :nothing)
+}
