@@ -31,6 +31,9 @@ pub fn Sample.seam(self) -> Seam {
   seam
 }
 
+// Whether the seam is a sample just as it opens, so that replacing it loses nothing.
+pub fn is_untouched_sample(seam: Seam) -> Bool { Sample.all.any(sample => sample.seam() == seam) }
+
 pub fn Sample.table(self) -> Text {
   match self {
     :cup_seam => cup_seam()

@@ -4,6 +4,8 @@ import ./allowance { Allowance, Side, Span, Tolerance }
 import ./edge { Edge, Obstacle }
 import ./units { Mm }
 
+const usual_tolerance: Tolerance = 1.0
+
 // `edges` has one edge for each of the seam's sizes.
 pub data Piece { name: Text, edges: List<Edge>, is_locked: Bool = false }
 Piece is Json
@@ -15,7 +17,7 @@ pub type Seam {
   pub readonly first: Piece,
   pub readonly second: Piece,
   pub readonly allowances: List<Allowance>,
-  pub tolerance: Tolerance = 1.0,
+  pub tolerance: Tolerance = usual_tolerance,
 }
   claim @sizes.size >= 1 and @mark_names.size >= 2 and @allowances.size == @mark_names.size - 1
   // Marks pair one to one: in every size, both pieces have exactly one for each name.
@@ -116,6 +118,11 @@ pub fn Piece.is_corrected(self) -> Bool {
 }
 
 pub fn Seam.is_corrected(self) -> Bool { @first.is_corrected() or @second.is_corrected() }
+
+// Whether any span has an allowance, or the tolerance isn't the one that a new seam gets.
+pub fn Seam.has_settings(self) -> Bool {
+  @allowances.any(allowance => allowance.handling != :flat) or @tolerance != usual_tolerance
+}
 
 // Whether two seams name the same pieces and marks, as a pattern and its revision do.
 pub fn Seam.is_revision_of(self, other: Seam) -> Bool {

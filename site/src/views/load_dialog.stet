@@ -5,7 +5,7 @@ import icons { Icon }
 import uploads
 import widgets/dialog
 import ../files/load { Loaded, Options, Source, load }
-import ../files/samples { Sample }
+import ../files/samples { Sample, is_untouched_sample }
 import ../files/traces { FileUnit }
 import ../rules/seam { Seam }
 import ../rules/units { to_mm }
@@ -127,6 +127,7 @@ view Instructions() {
 view Findings(loaded: Loaded, edit turns_second: Bool, edit keeps_settings: Bool) {
   live seam = loaded.seam
   live length = to_mm(@seam.walk(0).sum(span => Int(span.first)))
+  live has_own_settings = work.seam.has_settings() and not is_untouched_sample(work.seam)
 
   <div class="alert success found" role="status">
     <p><b>"{@seam.first.name} along {@seam.second.name}"</b>", in {@seam.sizes.join(", ")}"</p>
@@ -149,6 +150,12 @@ view Findings(loaded: Loaded, edit turns_second: Bool, edit keeps_settings: Bool
         "Keep the locks"
       }
     </label>
+  }
+  if @has_own_settings and not @seam.is_revision_of(work.seam) {
+    <p class="warning">
+      "The allowances and tolerance won’t be kept, since the pieces or marks aren’t the same ones "
+      "in the same order."
+    </p>
   }
   if work.seam.is_corrected() {
     <p class="warning">

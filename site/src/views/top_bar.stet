@@ -1,7 +1,7 @@
 import icons { Icon }
 import widgets/dialog
 import widgets/menus
-import ../files/samples { Sample }
+import ../files/samples { Sample, is_untouched_sample }
 import ../rules/seam { Seam }
 import ../state/walker
 import ../state/work
@@ -15,10 +15,15 @@ fn open_seam(seam: Seam) {
 action open_sample(sample: Sample) {
   skip if running
 
-  if work.seam.is_corrected() {
+  work.catch_up()
+  if not is_untouched_sample(work.seam) {
     is_sure = await dialog.confirm(
       "Replace this seam with a sample?",
-      detail: "It has corrections, so export them first if you need them.",
+      detail: if work.seam.is_corrected() {
+        "It has corrections, so export them first if you need them."
+      } else {
+        "Its pieces, allowances and locks won’t be kept."
+      },
       accept: "Replace",
     )
     if not is_sure { return }
