@@ -130,3 +130,8 @@ test "a point whose cell says that it has no notch doesn't divide a span" {
   band = "0:{no} 26:{no} 52:{no} 78:{no} 104:{yes} 154:{no}"
   expect load([pair(cup, band)]).seam.walk(0).map(span => span.miss()) == [-4, 0]
 }
+
+test "rows that are pasted twice into one table aren't walked as one long line" {
+  once = rows("Cup", "S", "0 30:a 100") + rows("Band", "S", "0 30:a 103")
+  expect refusal([source(once + once)]) == "Cup in size S is given twice."
+}
