@@ -202,3 +202,33 @@ test "there's a warning just when one name is given to both ends of the seam" (s
   at_end.add(loaded.seam.mark_names[last].lower_ascii())
   expect (loaded.warning is not none) == at_start.any(name => name != "" and at_end.has(name))
 }
+
+test "lines that are given again are refused, wherever their rows are" (
+  seed: u32,
+  naming: Naming,
+  in_own_file: Bool,
+) {
+  var rng = random.new(seed), lines = List<List<List<Text>>>(), copies = List<List<List<Text>>>()
+  pattern = random_pattern(edit rng)
+  times = 1 + rng.below(3)
+  for piece in 0..2 {
+    for size in 0..pattern.sizes.size {
+      line = pattern.rows(piece, size, labels_for(pattern, naming))
+      lines.push(line)
+      if copies.is_empty() or rng.below(4) > 0 { copies.push(line) }
+    }
+  }
+
+  var tables: List<List<List<Text>>> = [interleaved(edit rng, lines)]
+  for _ in 0..times {
+    again = interleaved(edit rng, copies)
+    if in_own_file { tables.push(again) } else { tables[0] += again }
+  }
+
+  _ = load(tables.map(rows => Source { name: "a.csv", text: table_from(rows) })) catch problem {
+    expect problem.message.ends_with("is given twice.")
+    return
+  }
+
+  panic("it was loaded")
+}
