@@ -30,6 +30,7 @@ fn gather(sources: [Source], unit: FileUnit) -> List<Line> fails Unusable {
     }
 
     for trace in found {
+      if trace.is_repeated() { fail Unusable { message: "{trace.title()} is given twice." } }
       all.push(Line.of(trace) else fail Unusable { message: "{trace.title()} has only one point." })
     }
   }

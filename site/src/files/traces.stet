@@ -22,6 +22,20 @@ pub data Trace { piece: Text, size: Text, points: List<Point> = [], labels: List
 
 pub fn Trace.title(self) -> Text { "{@piece} in size {@size}" }
 
+// Whether the trace is the same rows over again, as when they were pasted twice.
+pub fn Trace.is_repeated(self) -> Bool {
+  count = @points.size
+  for period in 2..=count / 2 {
+    if count % period != 0 { continue }
+    if @points[period..] == @points[..count - period]
+        and @labels[period..] == @labels[..count - period] {
+      return true
+    }
+  }
+
+  false
+}
+
 // A trace's rows needn't be together, since graded tables often list each point in every size.
 pub fn read_traces(text: Str, unit: FileUnit) -> List<Trace> fails Unusable {
   read_rows(text, unit) catch problem {
