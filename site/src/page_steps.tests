@@ -1,5 +1,5 @@
 // Steps and readings that the page's tests share.
-import test_tabs { BrowserTab, css }
+import test_tabs { BrowserTab, css, open_tab }
 
 pub fn enter(tab: BrowserTab, field: Str, text: Str) {
   tab.type(field, text)
@@ -21,3 +21,27 @@ pub fn paste_table(tab: BrowserTab, table: Str) {
   tab.click("Load pieces")
   tab.paste("Or paste the table", table)
 }
+
+// Writes two straight pieces in one size, from stops such as "0 30:a 100", which has the notch "a"
+// at 30 mm.
+pub fn cup_and_band(cup: Str, band: Str) -> Text {
+  var table = "piece,size,x,y,notch\n"
+  for (piece, stops) in [("Cup", cup), ("Band", band)] {
+    for stop in stops.words() {
+      (x, label) = stop.cut(':')
+      table.add("{piece},M,{x},0,{label else ""}\n")
+    }
+  }
+
+  table
+}
+
+pub fn walking(cup: Str, band: Str) -> BrowserTab {
+  tab = open_tab("/")
+  paste_table(tab, cup_and_band(cup, band))
+  tab.click("Walk these pieces")
+  tab
+}
+
+// Each span's figure in Every size.
+pub fn figures(tab: BrowserTab) -> List<Text> { tab.texts(css("#grid .now")) }

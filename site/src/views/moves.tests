@@ -1,5 +1,5 @@
 import test_tabs { BrowserTab, css, open_tab }
-import ../page_steps { choose_size, enter, summary, verdicts }
+import ../page_steps { choose_size, enter, figures, summary, verdicts, walking }
 
 with test_tabs
 
@@ -120,4 +120,33 @@ test "a move that can't be read isn't dropped without a word when another size i
   tab.type("Move Apex", "-1.25")
   choose_size(tab, "38B")
   expect tab.has_text(css(".toast"), "The move for Apex in 36B wasn’t taken.")
+}
+
+fn put_in(tab: BrowserTab, field: Str, text: Str, is_pasted: Bool) {
+  // Asking for layout moves the test to Chromium, whose fields have their own ways with text.
+  _ = tab.bounding_box(field)
+  if is_pasted {
+    tab.press_in(field, "control+a")
+    tab.paste(field, text)
+  } else {
+    tab.type(field, text)
+  }
+}
+
+test "a move can have the minus that the page prints" {
+  is_pasted = each(false, true)
+  tab = walking("0 100:a 200", "0 103:a 200")
+  tab.click("Let Band yield")
+  put_in(tab, "Move a", "−2.5", is_pasted)
+  tab.press_in("Move a", "enter")
+  expect figures(tab) == ["−0.5", "+0.5"]
+}
+
+test "a move with a decimal comma is left as written, and stops Apply" {
+  is_pasted = each(false, true)
+  tab = walking("0 100:a 200", "0 103:a 200")
+  tab.click("Let Band yield")
+  put_in(tab, "Move a", "-2,5", is_pasted)
+  tab.click("Apply correction")
+  expect tab.value("Move a") == "-2,5" and tab.texts(css(".changes p")) == []
 }
