@@ -1,5 +1,9 @@
-import test_tabs { BrowserTab, css, open_tab }
-import ../page_steps { choose_size, enter, figures, summary, verdicts, walking }
+import random
+import test_tabs { BrowserTab, css, open_blank_tab, open_tab }
+import ../rules/units { Mm }
+import ../page_steps {
+  choose_size, cup_and_band, enter, figures, paste_table, summary, verdicts, walking,
+}
 
 with test_tabs
 
@@ -149,4 +153,35 @@ test "a move with a decimal comma is left as written, and stops Apply" {
   put_in(tab, "Move a", "-2,5", is_pasted)
   tab.click("Apply correction")
   expect tab.value("Move a") == "-2,5" and tab.texts(css(".changes p")) == []
+}
+
+// Wherever one of these is put before a number's last digit, it's no longer a plain number.
+const strays: List<Text> = [",", "e", "1 ", "_", "'", "–", "mm", "..", "+-", "−−", "½"]
+
+test "any move is either taken as it reads, or left as written and not applied" {
+  set_time_limit(120s)
+  (seed, language) = each((1, "en"), (2, "de"))
+  var rng = random.new(seed)
+  tab = open_blank_tab()
+  tab.set_language(language)
+  tab.visit("/")
+  paste_table(tab, cup_and_band("0 100:a 200", "0 103:a 200"))
+  tab.click("Walk these pieces")
+  tab.click("Let Band yield")
+  for stray in strays {
+    (sign, way) = [("", 1), ("+", 1), ("-", -1), ("−", -1)][rng.below(4)]
+    (whole, tenth) = (1 + rng.below(20), rng.below(10))
+    put_in(tab, "Move a", "{sign}{whole}.{tenth}", is_pasted: rng.below(2) == 0)
+    tab.press_in("Move a", "enter")
+    taken = Mm.units(way * (whole * 10 + tenth))
+    expect figures(tab) == [words.signed(-3 - taken), words.signed(3 + taken)]
+
+    // The text has to outlast whatever she does before Apply.
+    mistake = if rng.below(2) == 0 { "{sign}{whole}{stray}1" } else { "{sign}{stray}{whole}.1" }
+    put_in(tab, "Move a", mistake, is_pasted: rng.below(2) == 0)
+    if rng.below(2) == 0 { tab.click(["Next notch", "Previous notch"][rng.below(2)]) }
+    tab.click("Apply correction")
+    expect not tab.is_visible("Apply anyway") and not tab.is_visible("Export points")
+    expect tab.value("Move a") == mistake
+  }
 }
