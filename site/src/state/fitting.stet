@@ -7,7 +7,8 @@ import ../rules/plan { Plan, Scope }
 import ../rules/preview { Preview }
 import ../rules/seam { Refusal, Seam }
 import ../rules/suggest { Hold }
-import ../rules/units { Mm }
+import ../rules/units { read_mm }
+import ./walker
 import ./work
 
 pub type Outcome = refused(Refusal) | ready(Preview)
@@ -15,8 +16,9 @@ pub type Outcome = refused(Refusal) | ready(Preview)
 // `from` and `to` are in millimeters along the stitching line.
 pub data Slide { key mark: Int, from: F64, to: F64 }
 
-// A plan is only good for the edition of the pieces that it was made for.
-data Draft { plan: Plan, edition: Int }
+// A plan is only good for the edition of the pieces that it was made for. `unread` has what was typed
+// for a move and isn't a number, by size and mark.
+data Draft { plan: Plan, edition: Int, unread: Map<(Size, Size), Text> = Map() }
 
 var draft: Draft? = none
 
@@ -25,6 +27,8 @@ pub live plan: Plan? = if @draft is some(draft) and draft.edition == work.editio
 } else {
   none
 }
+
+pub live unread: Map<(Size, Size), Text> = @draft?.unread else Map()
 
 pub live correction = @plan.map(it => it.correction(work.seam))
 
@@ -60,8 +64,26 @@ pub fn choose_scope(scope: Scope) {
   propose(Plan { ..(@plan else return), scope, by_hand: Map() })
 }
 
-pub fn move_by_hand(size: Size, mark: Size, move: Mm) {
-  propose((@plan else return).with_typed(size, mark, move))
+// Text that isn't a move is kept as it's written, and stops Apply until she types over it.
+pub fn move_by_hand(size: Size, mark: Size, text: Str) {
+  source = @plan?.scope.source_for(size) else return
+  if edit @draft is some(draft) {
+    if read_mm(text) is some(move) {
+      draft.plan = draft.plan.with_typed(size, mark, move)
+      _ = draft.unread.swap_remove((source, mark))
+    } else {
+      draft.unread[(source, mark)] = text
+    }
+  }
+}
+
+fn point_to_move(size: Size, mark: Size) {
+  walker.choose_size(size)
+  Window.focus("move-{mark}")
+  toasts.show(
+    "Nothing was applied. Mend the move for {work.seam.mark_names[mark]} in {work.seam.sizes[size]} first.",
+    kind: :warning,
+  )
 }
 
 pub fn drop_hand_moves() { propose(Plan { ..(@plan else return), by_hand: Map() }) }
@@ -83,6 +105,8 @@ pub action apply() {
   skip if running
 
   chosen = copy @correction else return
+  if @unread.keys().first() is some((size, mark)) { return point_to_move(size, mark) }
+
   rechecked = copy work.seam
   spoiled = (@preview else return).count(:newly_off)
   if spoiled > 0 {

@@ -18,8 +18,7 @@ pub view CorrectionPanel() {
       <div class="choices"><HoldChoice plan={plan}/><ScopeChoice plan={plan}/></div>
       <Moves plan={plan}/>
       <Rechecks plan={plan}/>
-      // Each field that the correction rests on joins this form, so one that can't be read stops
-      // it.
+      // The allowances and tolerances join this form, so one that can't be read stops it.
       <form id="correction" on.submit={fitting.apply()}>
         // Enter in a field presses the first button, and mustn't apply what she hasn't yet seen.
         <button hidden disabled>"Enter"</button>

@@ -1,5 +1,5 @@
 import random
-import test_tabs { BrowserTab, css, open_blank_tab, open_tab }
+import test_tabs { BrowserTab, css, open_blank_tab, open_tab, wait }
 import ../rules/units { Mm }
 import ../page_steps {
   choose_size, cup_and_band, enter, figures, paste_table, summary, verdicts, walking,
@@ -124,6 +124,22 @@ test "a move that can't be read isn't dropped without a word when another size i
   tab.type("Move Apex", "-1.25")
   choose_size(tab, "38B")
   expect tab.has_text(css(".toast"), "The move for Apex in 36B wasn’t taken.")
+
+  // Apply turns back to it, and Reset clears it.
+  tab.click("Apply correction")
+  expect tab.is_disabled("Undo")
+  expect tab.value("Move Apex") == "-1.25" and tab.is_focused("Move Apex")
+  tab.click("Reset to the suggested moves")
+  expect tab.value("Move Apex") == "-3.2"
+}
+
+test "the arrow keys step a move by a tenth" {
+  tab = previewing("Lower cup")
+  tab.press_in("Move Apex", "up")
+  expect tab.value("Move Apex") == "-2.3"
+  tab.type("Move Apex", "-1")
+  tab.press_in("Move Apex", "down")
+  expect tab.value("Move Apex") == "-1.1" and verdicts(tab)[1] == "1.3 mm extra on Lower cup"
 }
 
 fn put_in(tab: BrowserTab, field: Str, text: Str, is_pasted: Bool) {
@@ -183,5 +199,8 @@ test "any move is either taken as it reads, or left as written and not applied" 
     tab.click("Apply correction")
     expect not tab.is_visible("Apply anyway") and not tab.is_visible("Export points")
     expect tab.value("Move a") == mistake
+
+    // The clock stands still unless it's told to run, and the warnings would pile up.
+    wait(10s)
   }
 }
