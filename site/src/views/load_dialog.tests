@@ -1,5 +1,5 @@
 import test_tabs { css, open_tab, role }
-import ../page_steps { enter, open_sample, paste_table, summary, verdicts }
+import ../page_steps { cup_and_band, enter, open_sample, paste_table, summary, verdicts, walking }
 
 with test_tabs
 
@@ -171,4 +171,22 @@ test "whatever she has done to a seam, the page speaks up before it's lost" {
 
   open_sample(tab, "Cup into a locked cradle")
   expect tab.is_visible("Replace this seam with a sample?") == (done != :nothing)
+}
+
+test "a lock and an allowance follow Band to BAND, and the dialog says when a lock can't follow" {
+  table = cup_and_band("0 100:a 200", "0 103:a 200")
+  tab = walking("0 100:a 200", "0 103:a 200")
+  tab.click("Lock Band")
+  tab.type("Intent for Start → a", "Gather Cup")
+  enter(tab, "Amount for Start → a", "5")
+
+  paste_table(tab, table.replace("Band", "BAND"))
+  warnings = tab.texts(css("dialog .warning"))
+  tab.click("Walk these pieces")
+  expect tab.is_disabled("Let BAND yield") and warnings == []
+  expect tab.value("Intent for Start → a") == "gather_first"
+  expect tab.value("Amount for Start → a") == "5.0"
+
+  paste_table(tab, table.replace("Band", "Wing"))
+  expect tab.is_visible("BAND’s lock won’t be kept, since neither piece has its name.")
 }
