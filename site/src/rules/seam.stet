@@ -169,6 +169,35 @@ pub fn Seam.inherit(edit self, earlier: Seam) {
   }
 }
 
+// Whether the two pieces' names differ in more than the case of A to Z.
+spec fn has_distinct_names(seam: Seam) -> Bool {
+  seam.first.name.lower_ascii() != seam.second.name.lower_ascii()
+}
+
+// However a revision writes its pieces' names, each piece gets its own lock and no other's, and the
+// gathering isn't lost.
+pub proof fn case_is_ignored(earlier: Seam, loaded: Seam, side: Side) {
+  require has_distinct_names(earlier) and has_distinct_names(loaded)
+  spec name = loaded.piece(side).name.lower_ascii()
+  spec after = inherited(loaded, earlier)
+  claim after.piece(side).is_locked
+    == (loaded.piece(side).is_locked or any piece in [earlier.first, earlier.second] {
+      piece.is_locked and piece.name.lower_ascii() == name
+    })
+
+  spec is_revision = loaded.first.name.lower_ascii() == earlier.first.name.lower_ascii()
+    and loaded.second.name.lower_ascii() == earlier.second.name.lower_ascii()
+    and loaded.mark_names == earlier.mark_names
+  claim after.allowances == if is_revision { earlier.allowances } else { loaded.allowances }
+  claim after.tolerance == if is_revision { earlier.tolerance } else { loaded.tolerance }
+}
+
+fn inherited(loaded: Seam, earlier: Seam) -> Seam {
+  var seam = loaded
+  seam.inherit(earlier)
+  seam
+}
+
 pub fn Seam.set_allowance(edit self, span: Size, allowance: Allowance) {
   require span < @allowances.size
   claim @first == old @first and @second == old @second

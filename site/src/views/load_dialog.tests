@@ -190,3 +190,27 @@ test "a lock and an allowance follow Band to BAND, and the dialog says when a lo
   paste_table(tab, table.replace("Band", "Wing"))
   expect tab.is_visible("BAND’s lock won’t be kept, since neither piece has its name.")
 }
+
+test "whatever a revision calls the pieces, each lock is either kept or said to be lost" {
+  set_time_limit(120s)
+  tab = walking("0 100", "0 103")
+  tab.click("Lock Cup")
+  tab.click("Lock Band")
+  for (first, second) in [("cup", "bAND"), ("BAND", "Wing"), ("Wing", "CUP"), ("Cups", "Bänd")] {
+    paste_table(
+      tab,
+      "piece,size,x,y,notch\n"
+        + [first, second].map(name => "{name},M,0,0,\n{name},M,9,0,\n").join(""),
+    )
+    warnings = tab.texts(css("dialog .warning")).join(" ")
+    tab.click("Walk these pieces")
+    locked = [first, second].filter(name => tab.is_disabled("Let {name} yield"))
+    for name in ["Cup", "Band"] {
+      is_kept = locked.any(it => it.equals_no_case_ascii(name))
+      expect is_kept == [first, second].any(it => it.equals_no_case_ascii(name))
+      expect warnings.contains("{name}’s lock won’t be kept") == not is_kept
+    }
+
+    tab.click("Undo")
+  }
+}
