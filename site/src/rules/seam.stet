@@ -124,20 +124,43 @@ pub fn Seam.has_settings(self) -> Bool {
   @allowances.any(allowance => allowance.handling != :flat) or @tolerance != usual_tolerance
 }
 
+// Whether the piece on `side` is the one that an earlier seam had on `from`. The case of A to Z
+// only counts where it's all that tells a seam's two pieces apart.
+fn Seam.has_piece_of(self, side: Side, earlier: Seam, from: Side) -> Bool {
+  claim if @piece(side).name == earlier.piece(from).name { result }
+  claim if result {
+    @piece(side).name.lower_ascii() == earlier.piece(from).name.lower_ascii()
+  }
+
+  (name, earlier_name) = (@piece(side).name, earlier.piece(from).name)
+  if name == earlier_name { return true }
+  name.lower_ascii() == earlier_name.lower_ascii()
+    and @piece(side.other()).name != earlier_name
+    and earlier.piece(from.other()).name != name
+}
+
 // Whether two seams name the same pieces and marks, as a pattern and its revision do.
 pub fn Seam.is_revision_of(self, other: Seam) -> Bool {
-  @first.name == other.first.name
-    and @second.name == other.second.name
+  @has_piece_of(:first, other, :first)
+    and @has_piece_of(:second, other, :second)
     and @mark_names == other.mark_names
 }
 
-fn Seam.has_locked(self, name: Str) -> Bool {
-  (@first.is_locked and @first.name == name) or (@second.is_locked and @second.name == name)
+fn Seam.inherits_lock(self, side: Side, earlier: Seam) -> Bool {
+  (earlier.first.is_locked and @has_piece_of(side, earlier, :first))
+    or (earlier.second.is_locked and @has_piece_of(side, earlier, :second))
 }
 
 // Whether either of these pieces was locked in an earlier seam.
 pub fn Seam.was_locked_in(self, earlier: Seam) -> Bool {
-  earlier.has_locked(@first.name) or earlier.has_locked(@second.name)
+  @inherits_lock(:first, earlier) or @inherits_lock(:second, earlier)
+}
+
+// Whether an earlier seam's piece on `from` has a lock that neither of these pieces can take over.
+pub fn Seam.loses_lock(self, earlier: Seam, from: Side) -> Bool {
+  earlier.piece(from).is_locked
+    and not @has_piece_of(:first, earlier, from)
+    and not @has_piece_of(:second, earlier, from)
 }
 
 // Takes over the locks of the seam that this one replaces, and if it's a revision of that, the
@@ -149,20 +172,30 @@ pub fn Seam.inherit(edit self, earlier: Seam) {
   // notches.
   claim every side: Side {
     @piece(side).is_locked
-      == (old @piece(side).is_locked or any piece in [earlier.first, earlier.second] {
-        piece.is_locked and piece.name == @piece(side).name
+      == (old @piece(side).is_locked or any from: Side {
+        earlier.piece(from).is_locked and (old self).has_piece_of(side, earlier, from)
       })
   }
 
+  // A lock is never dropped unless the dialog can say so.
+  claim every from: Side {
+    if earlier.piece(from).is_locked and not (old self).loses_lock(earlier, from) {
+      any side: Side {
+        @piece(side).is_locked
+          and @piece(side).name.lower_ascii() == earlier.piece(from).name.lower_ascii()
+      }
+    }
+  }
+
   // An allowance only goes to a span between the same marks of the same pieces.
-  spec is_revision = old @first.name == earlier.first.name
-    and old @second.name == earlier.second.name
+  spec is_revision = (old self).has_piece_of(:first, earlier, :first)
+    and (old self).has_piece_of(:second, earlier, :second)
     and old @mark_names == earlier.mark_names
   claim @allowances == if is_revision { earlier.allowances } else { old @allowances }
   claim @tolerance == if is_revision { earlier.tolerance } else { old @tolerance }
 
-  if earlier.has_locked(@first.name) { @first.is_locked = true }
-  if earlier.has_locked(@second.name) { @second.is_locked = true }
+  if @inherits_lock(:first, earlier) { @first.is_locked = true }
+  if @inherits_lock(:second, earlier) { @second.is_locked = true }
   if @is_revision_of(earlier) {
     @allowances = earlier.allowances
     @tolerance = earlier.tolerance
@@ -178,6 +211,7 @@ spec fn has_distinct_names(seam: Seam) -> Bool {
 // gathering isn't lost.
 pub proof fn case_is_ignored(earlier: Seam, loaded: Seam, side: Side) {
   require has_distinct_names(earlier) and has_distinct_names(loaded)
+
   spec name = loaded.piece(side).name.lower_ascii()
   spec after = inherited(loaded, earlier)
   claim after.piece(side).is_locked

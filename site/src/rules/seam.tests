@@ -1,4 +1,4 @@
-import ./fixtures { straight_seam }
+import ./fixtures { straight_edge, straight_seam }
 
 test "each size is walked with its own lengths and the seam's allowances" {
   var seam = straight_seam([[50, 66], [62, 77]], [[50, 60], [60, 70]])
@@ -69,4 +69,16 @@ test "a revision with another notch keeps its locks, but not the allowances of o
   renotched.inherit(earlier)
   expect renotched.second.is_locked and not renotched.first.is_locked
   expect renotched.allowances == List.filled(3, Allowance {})
+}
+
+test "two pieces whose names differ only in case don't get each other's settings" {
+  edges: List<Edge> = [straight_edge([50])]
+  (small, capital) = (Piece { name: "band", edges }, Piece { name: "BAND", edges })
+  var earlier = Seam(["M"], ["Start", "End"], small, capital)
+  earlier.set_locked(:first, true)
+  earlier.set_allowance(0, Allowance { handling: :gathered, amount: 10 })
+
+  swapped = inherited(Seam(["M"], ["Start", "End"], capital, small), earlier)
+  expect swapped.second.is_locked and not swapped.first.is_locked
+  expect not swapped.has_settings()
 }

@@ -7,6 +7,7 @@ import widgets/dialog
 import ../files/load { Loaded, Options, Source, load }
 import ../files/samples { Sample, is_untouched_sample }
 import ../files/traces { FileUnit }
+import ../rules/allowance { Side }
 import ../rules/seam { Seam }
 import ../rules/units { to_mm }
 import ../state/work
@@ -150,6 +151,13 @@ view Findings(loaded: Loaded, edit turns_second: Bool, edit keeps_settings: Bool
         "Keep the locks"
       }
     </label>
+  }
+  for side in Side.all {
+    if @seam.loses_lock(work.seam, side) {
+      <p class="warning">
+        "{work.seam.piece(side).name}’s lock won’t be kept, since neither piece has its name."
+      </p>
+    }
   }
   if @has_own_settings and not @seam.is_revision_of(work.seam) {
     <p class="warning">

@@ -184,8 +184,7 @@ test "a lock and an allowance follow Band to BAND, and the dialog says when a lo
   warnings = tab.texts(css("dialog .warning"))
   tab.click("Walk these pieces")
   expect tab.is_disabled("Let BAND yield") and warnings == []
-  expect tab.value("Intent for Start → a") == "gather_first"
-  expect tab.value("Amount for Start → a") == "5.0"
+  expect tab.texts(css("figcaption > *")).last() == "Cup gathered 5%"
 
   paste_table(tab, table.replace("Band", "Wing"))
   expect tab.is_visible("BAND’s lock won’t be kept, since neither piece has its name.")
