@@ -1,4 +1,5 @@
 import test_tabs { BrowserTab, css, open_tab, wait }
+import ../page_steps { open_sample }
 
 with test_tabs
 
@@ -67,4 +68,15 @@ test "the rolled piece's notch is drawn at the point of contact, with its partne
 
   expect (middles[1] - middles[0]).abs() < 1.0
   expect middles[2] - middles[0] > 3.0
+}
+
+test "all of the elastic is in the drawing at Side back" {
+  tab = open_tab("/")
+  open_sample(tab, "Elastic on a brief’s leg")
+  expect caption(tab)[0] == "At Side back"
+  frame = tab.bounding_box(css(".stage svg[role=img]"))
+  for box in tab.bounding_boxes(css(".stitches")) {
+    expect frame.x <= box.x and box.x + box.width <= frame.x + frame.width
+    expect frame.y <= box.y and box.y + box.height <= frame.y + frame.height
+  }
 }
