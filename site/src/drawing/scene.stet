@@ -3,7 +3,7 @@
 import ../rules/allowance { Handling, Side }
 import ../rules/seam { Seam }
 import ./curve { Curve, Spot }
-import ./rolling { Pair, Place, contact_at, mark_distances }
+import ./rolling { Contact, Pair, Place, contact_at, mark_distances }
 
 pub const width = 760.0
 pub const height = 380.0
@@ -13,6 +13,8 @@ const margin = 70.0
 const cloth_depth = 56.0
 const name_width = 100.0
 const name_height = 21.0
+
+const walk_samples = 200
 
 // `handling` is a path that shows gathers or elastic, and is empty if there's neither.
 pub data SpanArt { stitches: Text, handling: Text, is_off: Bool }
@@ -25,19 +27,15 @@ pub data PieceArt { cloth: Text, spans: List<SpanArt>, marks: List<MarkArt> }
 // `scale` is in pixels to the millimeter, and `origin` is where the pair's own origin is drawn.
 pub data Scene { pair: Pair, scale: F64, origin: Spot }
 
-// The view holds still while the piece rolls. It has room for all of the second piece, and for the
-// part of the first that's near the contact. The far end may swing out of sight.
+// The view holds still while the piece rolls, so it has room for both edges at every point of the
+// walk.
 pub fn Scene.new(seam: Seam, size: Size) -> Scene {
   pair = Pair(seam, size)
-  marks = mark_distances(seam, :second, size)
-  var swept = outline(pair.second, marks[0], marks[marks.size - 1])
-  reach = pair.first.length() / 3.0
-  for step in 0..=12 {
-    place = Place.at(F64(seam.span_count() * step) / 12.0, seam.span_count())
-    contact = contact_at(seam, size, place)
+  rolled = outline(pair.first, mark_distances(seam, :first, size))
+  var swept = outline(pair.second, mark_distances(seam, :second, size))
+  for contact in contacts_along(seam, size) {
     pose = pair.pose(contact)
-    (from, to) = (max(contact.first - reach, 0.0), min(contact.first + reach, pair.first.length()))
-    swept.append(outline(pair.first, from, to).map(spot => pose.place(spot)))
+    swept.append(rolled.map(spot => pose.place(spot)))
   }
 
   (left, right) = extent(swept.map(spot => spot.x))
@@ -54,8 +52,24 @@ pub fn Scene.new(seam: Seam, size: Size) -> Scene {
   Scene { pair, scale, origin }
 }
 
-fn outline(curve: Curve, from: F64, to: F64) -> List<Spot> {
-  evenly(from, to, 16).map(distance => curve.at(distance))
+fn outline(curve: Curve, marks: [F64]) -> List<Spot> {
+  evenly(marks[0], marks[marks.size - 1], 32).map(distance => curve.at(distance))
+}
+
+// Samples the whole walk, with more stops in the longer spans. The margin covers what's between.
+fn contacts_along(seam: Seam, size: Size) -> List<Contact> {
+  spans = seam.walk(size)
+  length = spans.sum(span => span.first + span.second)
+  var contacts = List<Contact>()
+  for i, span in spans {
+    from = contact_at(seam, size, Place { span: i, share: 0.0 })
+    to = contact_at(seam, size, Place { span: i, share: 1.0 })
+    steps = (walk_samples * (span.first + span.second)).ceil_div(length)
+    (firsts, seconds) = (evenly(from.first, to.first, steps), evenly(from.second, to.second, steps))
+    for step, first in firsts { contacts.push(Contact { first, second: seconds[step] }) }
+  }
+
+  contacts
 }
 
 fn extent(values: [F64]) -> (F64, F64) {
