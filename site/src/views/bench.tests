@@ -1,4 +1,4 @@
-import test_tabs { open_tab }
+import test_tabs { BrowserTab, css, open_tab }
 import ../page_steps { choose_size, enter, summary, verdicts }
 
 with test_tabs
@@ -63,4 +63,15 @@ test "a saved seam whose notches are out of order isn't opened" {
   tab.reload()
   expect tab.is_visible("The saved seam couldn’t be read, so this is a sample.")
   expect tab.value("Tolerance") == "1.0"
+}
+
+// The menu's letters are under 7 pixels wide on average, and its padding and arrow take 32.
+fn has_room_for(tab: BrowserTab, choice: Str) -> Bool {
+  tab.bounding_boxes(css("select.intent")).all(box => box.width >= F64(choice.size * 7 + 32))
+}
+
+test "on a phone, the Intended menu shows which piece is gathered" {
+  tab = open_tab("/")
+  tab.resize(390, 800)
+  expect has_room_for(tab, "Gather Lower cup")
 }
