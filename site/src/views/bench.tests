@@ -1,5 +1,6 @@
 import test_tabs { BrowserTab, css, open_tab }
-import ../page_steps { choose_size, enter, summary, verdicts }
+import ../files/samples { Sample }
+import ../page_steps { choose_size, enter, paste_table, summary, verdicts }
 
 with test_tabs
 
@@ -74,4 +75,16 @@ test "on a phone, the Intended menu shows which piece is gathered" {
   tab = open_tab("/")
   tab.resize(390, 800)
   expect has_room_for(tab, "Gather Lower cup")
+}
+
+test "the Intended menu has room for a long name, on a phone of any width" {
+  tab = open_tab("/")
+  paste_table(tab, Sample.cup_seam.table().replace("Lower cup", "Lower cup outer layer"))
+  tab.click("Walk these pieces")
+  tab.type("Intent for Inner → Apex", "Gather Lower cup outer layer")
+  for width in [320, 360, 390, 430, 600] {
+    tab.resize(width, 800)
+    expect has_room_for(tab, "Gather Lower cup outer layer")
+    expect not tab.overflows_horizontally(css("html"))
+  }
 }
