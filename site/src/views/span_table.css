@@ -5,4 +5,8 @@
 @media (width < 40rem) {
   .spans { margin-inline: 0; padding-inline: 1rem; }
   .spans :global(tr:has(.walked)) { --row-background: var(--card); }
+
+  /* The Intended menu goes under its label, and gets the card's whole width. */
+  .spans :global(td:has(.intent)) { padding-inline-start: 0; }
+  .spans :global(td:has(.intent)::before) { position: static; display: block; float: none; margin-inline-start: 0; }
 }

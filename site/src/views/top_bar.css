@@ -11,6 +11,6 @@
 .tagline { flex: 1; margin: 0 0.75rem; color: var(--muted-foreground); font-size: 0.875rem; }
 
 @media (width < 58rem) {
-  .top-bar { gap: 0.1rem; }
+  .top-bar { flex-wrap: wrap; gap: 0.1rem; }
   .tagline { display: none; }
 }
