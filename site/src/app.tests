@@ -7,7 +7,7 @@ with test_tabs
 test "the first screen walks a sample, and finds its mistakes but not its gathering" {
   tab = open_tab("/")
   expect tab.texts(css("h1")) == ["Upper cup along Lower cup"]
-  expect summary(tab) == "8 spans are off, in 5 of 6 sizes"
+  expect summary(tab) == "8 spans and 3 whole seams are off, in 5 of 6 sizes"
   expect tab.texts(css(".tally.off")) == ["2 off", "3 off", "1 off", "1 off", "1 off"]
 
   tab.click(css(".size-name", text: "36B"))

@@ -22,9 +22,29 @@ pub fn intent(allowance: Allowance, seam: Seam) -> Text {
 }
 
 pub fn summary(seam: Seam) -> Text {
-  counts = List.filled_by(seam.sizes.size, size => seam.count_off(size)).filter(count => count > 0)
-  if counts.is_empty() { return "Every span meets, in every size" }
-  "{counts.sum().with_noun("span is", "spans are")} off, in {counts.size} of {seam.sizes.size.with_noun("size")}"
+  off = List.filled_by(seam.sizes.size, size => Size(size)).filter(size => not seam.meets(size))
+  if off.is_empty() { return "Every span meets, in every size" }
+
+  (spans, wholes) =
+    (off.sum(size => seam.count_off(size)), off.count(size => seam.is_whole_off(size)))
+  subject: Text = if spans == 0 {
+    "The whole seam is"
+  } else if wholes == 0 {
+    spans.with_noun("span is", "spans are")
+  } else {
+    "{spans.with_noun("span")} and {wholes.with_noun("whole seam")} are"
+  }
+
+  "{subject} off, in {off.size} of {seam.sizes.size.with_noun("size")}"
+}
+
+// Says whether a size meets, or else what's off in it.
+pub fn standing(seam: Seam, size: Size) -> Text {
+  if seam.meets(size) { return "meets" }
+
+  spans = seam.count_off(size)
+  if spans == 0 { return "whole seam off" }
+  "{spans.with_noun("span")}{if seam.is_whole_off(size) { " and whole seam" } else { "" }} off"
 }
 
 // Says which way a mark moves, by its neighbor or by what happens to the edge.

@@ -64,8 +64,7 @@ pub fn corrections_table(seam: Seam, sizes: [Size]) -> Text {
   var out = csv.Writer.for_people(',', [:words, :words, :words])
   out.write_row(correction_columns)
   for size in sizes {
-    off = seam.count_off(size)
-    recheck = if off == 0 { "meets" } else { "{off.with_noun("span")} off" }
+    recheck = words.standing(seam, size)
     changes = changes_in(seam, size)
     if changes.is_empty() {
       out.write_row([seam.sizes[size], "", "", "", "no change", "", "", "", "", recheck])

@@ -35,7 +35,7 @@ test "each move is written with its direction and its old and new places" {
     "S|Wing|Start|5.0|trims the edge|0.000|0.000|3.000|4.000|meets",
     "S|Wing|Peak|5.0|toward End|30.000|40.000|33.000|36.000|meets",
     "S|Wing|End|15.0|extends the edge|60.000|0.000|69.000|-12.000|meets",
-    "M||||no change|||||1 span off",
+    "M||||no change|||||1 span and whole seam off",
   ]
 }
 

@@ -15,6 +15,8 @@ pub type Amount = Decimal(1) where 0 <= it <= 200, "Enter a number from 0 to 200
 // Marks are moved by tenths of a millimeter, which can leave a span 0.2 mm from its intent.
 pub type Tolerance = Mm where 0.2 <= it <= 10, "Enter a tolerance from 0.2 to 10 mm."
 
+pub type WholeTolerance = Mm where 0.5 <= it <= 50, "Enter a tolerance from 0.5 to 50 mm."
+
 // A piece that's gathered is cut longer than its partner, and one that's pulled is cut shorter.
 pub type Handling = flat | gathered | pulled
 
@@ -93,6 +95,13 @@ pub fn Span.miss(self) -> Mm { to_mm(@left_over()) }
 // The verdict goes by the rounded figure, so it never disagrees with what the page shows.
 pub fn Span.is_off(self, tolerance: Tolerance) -> Bool {
   @miss() > tolerance or @miss() < -tolerance
+}
+
+// What's left over along a whole seam. It's rounded once, after the spans are added up.
+pub fn whole_miss(spans: [Span]) -> Mm { to_mm(spans.sum(span => span.left_over())) }
+
+pub fn is_whole_off(spans: [Span], tolerance: WholeTolerance) -> Bool {
+  whole_miss(spans) > tolerance or whole_miss(spans) < -tolerance
 }
 
 // The allowance again, without rounding or any of the code above. It's how far the span is from

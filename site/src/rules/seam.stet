@@ -1,10 +1,11 @@
 // Two pieces that are sewn together, in every size.
 import json { Json }
-import ./allowance { Allowance, Side, Span, Tolerance }
+import ./allowance { Allowance, Side, Span, Tolerance, WholeTolerance, is_whole_off }
 import ./edge { Edge, Obstacle }
 import ./units { Mm }
 
 const usual_tolerance: Tolerance = 1.0
+const usual_whole_tolerance: WholeTolerance = 2.0
 
 // `edges` has one edge for each of the seam's sizes.
 pub data Piece { name: Text, edges: List<Edge>, is_locked: Bool = false }
@@ -18,6 +19,7 @@ pub type Seam {
   pub readonly second: Piece,
   pub readonly allowances: List<Allowance>,
   pub tolerance: Tolerance = usual_tolerance,
+  pub whole_tolerance: WholeTolerance = usual_whole_tolerance,
 }
   claim @sizes.size >= 1 and @mark_names.size >= 2 and @allowances.size == @mark_names.size - 1
   // Marks pair one to one: in every size, both pieces have exactly one for each name.
@@ -100,6 +102,22 @@ pub fn Seam.count_off(self, size: Size) -> Int {
   @walk(size).count(span => span.is_off(@tolerance))
 }
 
+pub fn Seam.is_whole_off(self, size: Size) -> Bool {
+  require size < @sizes.size
+
+  is_whole_off(@walk(size), @whole_tolerance)
+}
+
+// Whatever the page or an export says of a size as a whole, it goes by this.
+pub fn Seam.meets(self, size: Size) -> Bool {
+  require size < @sizes.size
+  claim result
+    == (not is_whole_off(@walk(size), @whole_tolerance)
+      and every span in @walk(size) { not span.is_off(@tolerance) })
+
+  @count_off(size) == 0 and not @is_whole_off(size)
+}
+
 // Returns the size and the span of the first error, going size by size.
 pub fn Seam.first_off(self) -> (Size, Size)? {
   for size in 0..@sizes.size {
@@ -119,9 +137,11 @@ pub fn Piece.is_corrected(self) -> Bool {
 
 pub fn Seam.is_corrected(self) -> Bool { @first.is_corrected() or @second.is_corrected() }
 
-// Whether any span has an allowance, or the tolerance isn't the one that a new seam gets.
+// Whether any span has an allowance, or a tolerance isn't the one that a new seam gets.
 pub fn Seam.has_settings(self) -> Bool {
-  @allowances.any(allowance => allowance.handling != :flat) or @tolerance != usual_tolerance
+  @allowances.any(allowance => allowance.handling != :flat)
+    or @tolerance != usual_tolerance
+    or @whole_tolerance != usual_whole_tolerance
 }
 
 // Whether the piece on `side` is the one that an earlier seam had on `from`. The case of A to Z
@@ -164,7 +184,7 @@ pub fn Seam.loses_lock(self, earlier: Seam, from: Side) -> Bool {
 }
 
 // Takes over the locks of the seam that this one replaces, and if it's a revision of that, the
-// allowances and the tolerance too.
+// allowances and the tolerances too.
 pub fn Seam.inherit(edit self, earlier: Seam) {
   claim @first.edges == old @first.edges and @second.edges == old @second.edges
 
@@ -193,12 +213,14 @@ pub fn Seam.inherit(edit self, earlier: Seam) {
     and old @mark_names == earlier.mark_names
   claim @allowances == if is_revision { earlier.allowances } else { old @allowances }
   claim @tolerance == if is_revision { earlier.tolerance } else { old @tolerance }
+  claim @whole_tolerance == if is_revision { earlier.whole_tolerance } else { old @whole_tolerance }
 
   if @inherits_lock(:first, earlier) { @first.is_locked = true }
   if @inherits_lock(:second, earlier) { @second.is_locked = true }
   if @is_revision_of(earlier) {
     @allowances = earlier.allowances
     @tolerance = earlier.tolerance
+    @whole_tolerance = earlier.whole_tolerance
   }
 }
 
@@ -224,6 +246,8 @@ pub proof fn case_is_ignored(earlier: Seam, loaded: Seam, side: Side) {
     and loaded.mark_names == earlier.mark_names
   claim after.allowances == if is_revision { earlier.allowances } else { loaded.allowances }
   claim after.tolerance == if is_revision { earlier.tolerance } else { loaded.tolerance }
+  claim after.whole_tolerance
+    == if is_revision { earlier.whole_tolerance } else { loaded.whole_tolerance }
 }
 
 fn inherited(loaded: Seam, earlier: Seam) -> Seam {
@@ -270,6 +294,7 @@ pub spec fn Seam.is_corrected_from(self, before: Seam, correction: Correction) -
     and @mark_names == before.mark_names
     and @allowances == before.allowances
     and @tolerance == before.tolerance
+    and @whole_tolerance == before.whole_tolerance
     and @piece(correction.side.other()) == before.piece(correction.side.other())
     and now.name == was.name
     and now.is_locked == was.is_locked
@@ -314,6 +339,7 @@ pub fn Seam.put_back(edit self, side: Side) {
   claim if fails { identical(self, old self) }
   claim @piece(side.other()) == old @piece(side.other())
   claim @allowances == old @allowances and @tolerance == old @tolerance
+  claim @whole_tolerance == old @whole_tolerance
   claim if succeeds {
     every size, edge in @piece(side).edges {
       edge.points == was.edges[size].points

@@ -16,8 +16,8 @@ pub type Outcome = refused(Refusal) | ready(Preview)
 // `from` and `to` are in millimeters along the stitching line.
 pub data Slide { key mark: Int, from: F64, to: F64 }
 
-// A plan is only good for the edition of the pieces that it was made for. `unread` has what was typed
-// for a move and isn't a number, by size and mark.
+// A plan is only good for the edition of the pieces that it was made for. `unread` has what was
+// typed for a move and isn't a number, by size and mark.
 data Draft { plan: Plan, edition: Int, unread: Map<(Size, Size), Text> = Map() }
 
 var draft: Draft? = none

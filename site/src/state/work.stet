@@ -2,7 +2,7 @@
 import storage
 import extra/undo
 import ../files/samples { Sample }
-import ../rules/allowance { Allowance, Side, Tolerance }
+import ../rules/allowance { Allowance, Side, Tolerance, WholeTolerance }
 import ../rules/seam { Correction, Seam }
 
 live store = storage.slot("seam", Sample.cup_seam.seam(), on.outside_change: forget_history())
@@ -50,6 +50,10 @@ pub fn set_allowance(span: Size, allowance: Allowance) {
 }
 
 pub fn set_tolerance(tolerance: Tolerance) { change(it => it.tolerance = tolerance) }
+
+pub fn set_whole_tolerance(tolerance: WholeTolerance) {
+  change(it => it.whole_tolerance = tolerance)
+}
 
 pub fn set_locked(side: Side, is_locked: Bool) { change(it => it.set_locked(side, is_locked)) }
 

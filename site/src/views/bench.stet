@@ -21,7 +21,7 @@ pub view Bench() {
         "and a percentage is of the shorter piece."
       </p>
       <label>
-        "Tolerance ±"
+        "Tolerance per span ±"
         <input
           inputmode="decimal"
           form="correction"
@@ -29,6 +29,18 @@ pub view Bench() {
           aria-label="Tolerance"
           value={work.seam.tolerance}
           on.change={work.set_tolerance(value)}
+        />
+        "mm"
+      </label>
+      <label>
+        "Whole seam ±"
+        <input
+          inputmode="decimal"
+          form="correction"
+          required
+          aria-label="Whole-seam tolerance"
+          value={work.seam.whole_tolerance}
+          on.change={work.set_whole_tolerance(value)}
         />
         "mm"
       </label>

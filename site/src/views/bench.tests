@@ -23,14 +23,43 @@ test "a difference stops being an error once it's declared as gathering or pull"
 test "the tolerance is applied in every size, and one that's out of range is turned down" {
   tab = open_tab("/")
   enter(tab, "Tolerance", "3.1")
-  expect summary(tab) == "2 spans are off, in 2 of 6 sizes"
+  expect summary(tab) == "2 spans and 3 whole seams are off, in 4 of 6 sizes"
   for mistake in ["0", "-1", "11", "wide", ""] {
     enter(tab, "Tolerance", mistake)
-    expect summary(tab) == "2 spans are off, in 2 of 6 sizes"
+    expect summary(tab) == "2 spans and 3 whole seams are off, in 4 of 6 sizes"
   }
 
   enter(tab, "Tolerance", "4")
-  expect summary(tab) == "Every span meets, in every size"
+  expect summary(tab) == "The whole seam is off, in 3 of 6 sizes"
+}
+
+test "the whole seam's tolerance runs from 0.5 to 50 mm, and is undone and saved as the other is" {
+  tab = open_tab("/")
+  enter(tab, "Whole-seam tolerance", "0.5")
+  for mistake in ["0.4", "50.1", "-1", "2,5", ""] {
+    enter(tab, "Whole-seam tolerance", mistake)
+    expect summary(tab) == "8 spans and 5 whole seams are off, in 5 of 6 sizes"
+  }
+
+  enter(tab, "Whole-seam tolerance", "50")
+  expect summary(tab) == "8 spans are off, in 5 of 6 sizes"
+  tab.click("Undo")
+  tab.reload()
+  expect tab.value("Whole-seam tolerance") == "0.5"
+}
+
+test "a seam that was saved before the whole seam had a tolerance gets 2.0" {
+  tab = open_tab("/")
+  enter(tab, "Tolerance", "4")
+  saved = tab.stored(:local, "seam") else panic("it was just saved")
+  older = saved.replace(`,"whole_tolerance":2.0`, "")
+  expect not older.contains("whole")
+  tab.store(:local, "seam", older)
+  tab.reload()
+  expect tab.value("Tolerance") == "4.0" and tab.value("Whole-seam tolerance") == "2.0"
+
+  // No span is off, so it opens at the first size whose whole seam is.
+  expect tab.texts(css("[aria-selected=true] .size-name")) == ["38B"]
 }
 
 test "changes can be undone and redone, and outlast a reload" {
@@ -42,7 +71,7 @@ test "changes can be undone and redone, and outlast a reload" {
   tab.press("control+shift+z")
   expect tab.value("Tolerance") == "4.0"
   tab.reload()
-  expect summary(tab) == "Every span meets, in every size"
+  expect summary(tab) == "The whole seam is off, in 3 of 6 sizes"
 }
 
 test "another tab's change shows here, and can't be erased by Undo" {

@@ -3,7 +3,7 @@ import ../page_steps { choose_size, enter, summary }
 
 with test_tabs
 
-const at_first = "8 spans are off, in 5 of 6 sizes"
+const at_first = "8 spans and 3 whole seams are off, in 5 of 6 sizes"
 const settled = "Every span meets, in every size"
 
 test "a preview shows the moves and every size's recheck, and changes nothing" {
@@ -50,7 +50,8 @@ test "one size's moves are rechecked in the others, and spoiling them takes a se
 
   tab.click("Apply correction")
   tab.click("Apply anyway")
-  expect summary(tab) == "12 spans are off, in 5 of 6 sizes" and tab.is_enabled("Undo")
+  expect summary(tab) == "12 spans and 3 whole seams are off, in 5 of 6 sizes"
+    and tab.is_enabled("Undo")
 }
 
 test "with both ends held, the page says when notches alone aren't enough" {
@@ -102,7 +103,7 @@ test "an allowance that would use up a whole span is refused, and says where" {
 
 test "nothing is applied while a figure that the correction rests on can't be read" {
   set_time_limit(120s)
-  field = each("Move Apex", "Amount for Inner → Apex", "Tolerance")
+  field = each("Move Apex", "Amount for Inner → Apex", "Tolerance", "Whole-seam tolerance")
   tab = open_tab("/")
   tab.click("Let Lower cup yield")
   for mistake in ["0.25", "1.50", "", "1e"] {

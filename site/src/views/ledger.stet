@@ -56,7 +56,6 @@ pub view Ledger() {
 view SizeEntry(size: Size) {
   name = work.seam.sizes.get(size) else return
   changes = changes_in(work.seam, size)
-  off = work.seam.count_off(size)
 
   <li>
     <b>{name}</b>
@@ -69,7 +68,9 @@ view SizeEntry(size: Size) {
           {words.direction(work.seam, change.mark, change.move)}
         </p>
       }
-      if off > 0 { <p class="verdict off">"{off.with_noun("span")} off"</p> }
+      if not work.seam.meets(size) {
+        <p class="verdict off">{words.standing(work.seam, size)}</p>
+      }
     </div>
     <button
       class="ghost icon small"

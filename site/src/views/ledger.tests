@@ -71,7 +71,7 @@ test "a piece can be put back after a reload, unless it's locked" {
 
   tab.click("Lock Lower cup")
   tab.click("Put Lower cup back as it was loaded")
-  expect summary(tab) == "8 spans are off, in 5 of 6 sizes"
+  expect summary(tab) == "8 spans and 3 whole seams are off, in 5 of 6 sizes"
 }
 
 test "a preview doesn't change the points that are exported" {

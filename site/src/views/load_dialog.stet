@@ -146,7 +146,7 @@ view Findings(loaded: Loaded, edit turns_second: Bool, edit keeps_settings: Bool
     <label>
       <input type="checkbox" checked={edit @keeps_settings}/>
       if @seam.is_revision_of(work.seam) {
-        "Keep the allowances, tolerance and locks"
+        "Keep the allowances, tolerances and locks"
       } else {
         "Keep the locks"
       }
@@ -161,7 +161,7 @@ view Findings(loaded: Loaded, edit turns_second: Bool, edit keeps_settings: Bool
   }
   if @has_own_settings and not @seam.is_revision_of(work.seam) {
     <p class="warning">
-      "The allowances and tolerance won’t be kept, since the pieces or marks aren’t the same ones "
+      "The allowances and tolerances won’t be kept, since the pieces or marks aren’t the same ones "
       "in the same order."
     </p>
   }

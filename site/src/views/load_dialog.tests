@@ -23,7 +23,7 @@ test "two files are loaded, and measured along their stitching lines" {
 
   tab.click("Walk these pieces")
   expect verdicts(tab) == ["3.0 mm extra on Wing", "Meets exactly"]
-  expect summary(tab) == "1 span is off, in 1 of 1 size"
+  expect summary(tab) == "1 span and 1 whole seam are off, in 1 of 1 size"
   expect not tab.is_visible("Apply correction")
 
   tab.click("Undo")
@@ -58,15 +58,17 @@ test "the example loads, and a revision keeps its settings unless that's turned 
   keeps = each(true, false)
   tab = open_tab("/")
   enter(tab, "Tolerance", "4.0")
+  enter(tab, "Whole-seam tolerance", "6.0")
   tab.click("Lock Upper cup")
   tab.click("Load pieces")
   tab.click("Download an example")
   tab.paste("Or paste the table", tab.downloads()[0].text())
-  if not keeps { tab.click("Keep the allowances, tolerance and locks") }
+  if not keeps { tab.click("Keep the allowances, tolerances and locks") }
   tab.click("Walk these pieces")
 
   expect tab.is_disabled("Let Upper cup yield") == keeps
   expect tab.value("Tolerance") == if keeps { "4.0" } else { "1.0" }
+  expect tab.value("Whole-seam tolerance") == if keeps { "6.0" } else { "2.0" }
   expect tab.value("Intent for Inner → Apex") == if keeps { "gather_second" } else { "flat" }
 }
 
@@ -140,20 +142,21 @@ test "the dialog says so if pieces in the other order would lose their gathering
   tab.type("Intent for Start → Notch 1", "Gather Wing")
   paste_table(tab, band + wing.replace("piece,size,x,y,notch\n", ""))
   expect tab.texts(css("dialog .warning")) == [
-    "The allowances and tolerance won’t be kept, since the pieces or marks aren’t the same ones in the same order.",
+    "The allowances and tolerances won’t be kept, since the pieces or marks aren’t the same ones in the same order.",
   ]
 }
 
-type Work = nothing | allowance | tolerance | lock | correction
+type Work = nothing | allowance | tolerance | whole_tolerance | lock | correction
 
 test "whatever she has done to a seam, the page speaks up before it's lost" {
   set_time_limit(120s)
-  done = each(Work.nothing, :allowance, :tolerance, :lock, :correction)
+  done = each(Work.nothing, :allowance, :tolerance, :whole_tolerance, :lock, :correction)
   tab = open_tab("/")
   match done {
     :nothing => {}
     :allowance => enter(tab, "Amount for Inner → Apex", "9")
     :tolerance => enter(tab, "Tolerance", "0.5")
+    :whole_tolerance => enter(tab, "Whole-seam tolerance", "0.5")
     :lock => tab.click("Lock Upper cup")
     :correction => {
       tab.click("Let Lower cup yield")
@@ -164,7 +167,7 @@ test "whatever she has done to a seam, the page speaks up before it's lost" {
   // The same pieces come back with a notch renamed.
   paste_table(tab, Sample.cup_seam.table().replace("Apex", "Peak"))
   warnings = tab.texts(css("dialog .warning")).join(" ")
-  expect warnings.contains("allowances and tolerance won’t be kept") == (done != :nothing)
+  expect warnings.contains("allowances and tolerances won’t be kept") == (done != :nothing)
   expect warnings.contains("has corrections") == (done == :correction)
   expect tab.is_visible("Keep the locks") == (done == :lock)
   tab.click("Cancel")

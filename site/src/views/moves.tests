@@ -25,8 +25,9 @@ test "a preview draws where a notch was, and keeps the old figures beside the ne
     | "translate(-0.0)"
   expect tab.attribute(css(".close-up .ghost"), "transform") == "translate(28.5)"
   expect tab.texts(css("#spans .was")) == ["48.3", "43.6"]
-  expect tab.texts(css("#grid .was"))
+  expect tab.texts(css("#grid button .was"))
     == ["−2.4", "+2.3", "−3.2", "+3.1", "−1.8", "−2.4", "−3.1", "−3.9"]
+  expect tab.texts(css("#grid .was:has(+ .whole)")) == ["−1.9", "−2.3", "−3.0", "−3.7"]
 }
 
 test "the other piece yields the other way, by less where its partner is gathered" {
@@ -82,7 +83,7 @@ test "a correction for one size leaves the others' fields shut" {
   tab.type("Sizes", "Only 36B")
   expect tab.is_disabled("Move Apex") and tab.value("Move Apex") == "0.0"
   tab.click("Apply correction")
-  expect summary(tab) == "5 spans are off, in 4 of 6 sizes"
+  expect summary(tab) == "5 spans and 3 whole seams are off, in 4 of 6 sizes"
 }
 
 test "under one set of moves, a move typed in any size goes to all, until a new choice drops it" {

@@ -1,7 +1,7 @@
 // Every span in every size at once, which shows whether an error is in one size or in the grade.
 import fields
 import extra/data_table
-import ../rules/units { to_mm }
+import ../rules/allowance { whole_miss }
 import ../state/fitting
 import ../state/walker
 import ../state/work
@@ -74,5 +74,13 @@ view Miss(size: Size, index: Size) {
 
 view WholeSeam(size: Size) {
   if size >= work.seam.sizes.size { return }
-  <span class="whole">{signed(to_mm(fitting.shown.walk(size).sum(span => span.left_over())))}</span>
+
+  (before, after) = (whole_miss(work.seam.walk(size)), whole_miss(fitting.shown.walk(size)))
+  is_off = fitting.shown.is_whole_off(size)
+
+  <span class="miss" class.off={is_off}>
+    if before != after { <span class="was">{signed(before)}</span> }
+    <span class="whole">{signed(after)}</span>
+    if is_off { <span class="sr-only">" off"</span> }
+  </span>
 }

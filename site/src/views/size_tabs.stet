@@ -4,7 +4,7 @@ import ../state/fitting
 import ../state/walker
 import ../state/work
 
-// A tab for each size, which says how many of its spans are off.
+// A tab for each size, which says how many of its spans are off, or that only its whole seam is.
 pub view SizeTabs() {
   live sizes = List.filled_by(work.seam.sizes.size, size => Size(size))
 
@@ -19,8 +19,10 @@ pub view SizeTabs() {
       name = work.seam.sizes.get(size) else return
       off = fitting.shown.count_off(size)
       <span class="size-name">{name}</span>
-      if off == 0 {
+      if fitting.shown.meets(size) {
         <span class="tally" role="img" aria-label="meets"><Icon name={icons.check}/></span>
+      } else if off == 0 {
+        <span class="tally off worded">"whole seam"<span class="sr-only">" off"</span></span>
       } else {
         <span class="tally off">"{off}"<span class="sr-only">" off"</span></span>
       }
