@@ -27,7 +27,7 @@ claim never uses work.open except [TopBar]
 claim never uses Seam.set_locked except [fitting.toggle_lock, Sample.seam]
 claim never uses fitting.toggle_lock except [correction_panel.PieceChoice]
 
-// A correction that would make any size "Newly off" is only made once she has said yes.
+// A correction that would make any size "Newly off" or "Worse" is only made once she has said yes.
 claim before work.correct(correction) {
   dialog.confirm returned true or spoils_nothing(work.seam, correction)
 }

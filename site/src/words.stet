@@ -47,6 +47,17 @@ pub fn standing(seam: Seam, size: Size) -> Text {
   "{spans.with_noun("span")}{if seam.is_whole_off(size) { " and whole seam" } else { "" }} off"
 }
 
+// Says why Apply asks first, given how many sizes would be "Newly off" and how many "Worse".
+pub fn harm(spoiled: Int, worsened: Int) -> Text {
+  var sentences = List<Text>()
+  if spoiled > 0 {
+    sentences.push("In {spoiled.with_noun("size")}, it puts a span or the whole seam out of tolerance that meets now.")
+  }
+
+  if worsened > 0 { sentences.push("In {worsened.with_noun("size")}, it makes an error larger.") }
+  sentences.join(" ")
+}
+
 // Says which way a mark moves, by its neighbor or by what happens to the edge.
 pub fn direction(seam: Seam, mark: Size, move: Mm) -> Text {
   if move == 0 { return "stays" }

@@ -1,32 +1,63 @@
 // What a correction would do, found by making it on a copy and walking every size again.
-import ./allowance { Span, Tolerance, is_as_intended, is_plainly_wrong }
+import ./allowance {
+  Span, Tolerance, WholeTolerance, is_as_intended, is_plainly_wrong, is_whole_off, whole_miss,
+}
 import ./seam { Correction, Seam }
 import ./units { Mm }
 
 // One size's spans, before and after.
-pub data Recheck { before: List<Span>, after: List<Span>, tolerance: Tolerance }
-  where before.size == after.size
+pub data Recheck {
+  before: List<Span>,
+  after: List<Span>,
+  tolerance: Tolerance,
+  whole_tolerance: WholeTolerance,
+} where before.size == after.size
 
 pub table Verdict | label: Str {
   meets           | "Meets"
   still_off       | "Still off"
+  worse           | "Worse"
   newly_off       | "Newly off"
 }
 
+// The verdict on one figure, which is a span's or the whole seam's.
+fn judge(before: Mm, after: Mm, tolerance: Mm) -> Verdict {
+  if after.abs() <= tolerance { return :meets }
+  if before.abs() <= tolerance { return :newly_off }
+  if after.abs() > before.abs() { :worse } else { :still_off }
+}
+
+// Whether any of the size's figures gets this verdict.
+fn Recheck.has(self, verdict: Verdict) -> Bool {
+  judge(whole_miss(@before), whole_miss(@after), @whole_tolerance) == verdict
+    or @after.size.any_below(i => judge(@before[i].miss(), @after[i].miss(), @tolerance) == verdict)
+}
+
+pub fn Recheck.is_whole_off(self) -> Bool { is_whole_off(@after, @whole_tolerance) }
+
+// A size gets the gravest verdict of any of its figures.
 pub fn Recheck.verdict(self) -> Verdict {
-  claim (result == :meets) == every span in @after { not span.is_off(@tolerance) }
+  spec was_whole_off = is_whole_off(@before, @whole_tolerance)
+  claim (result == :meets)
+    == (not @is_whole_off() and every span in @after { not span.is_off(@tolerance) })
 
   // One span that's spoiled is enough, even in a size that had other errors.
-  claim (result == :newly_off) == any i in 0..@after.size {
-    @after[i].is_off(@tolerance) and not @before[i].is_off(@tolerance)
-  }
+  claim (result == :newly_off)
+    == ((@is_whole_off() and not was_whole_off) or any i in 0..@after.size {
+      @after[i].is_off(@tolerance) and not @before[i].is_off(@tolerance)
+    })
 
-  is_spoiled = @after.size.any_below(i => {
-    @after[i].is_off(@tolerance) and not @before[i].is_off(@tolerance)
-  })
+  // So is one error that grows, however much the others shrink.
+  spec has_grown = (was_whole_off and whole_miss(@after).abs() > whole_miss(@before).abs())
+    or any i in 0..@after.size {
+      @before[i].is_off(@tolerance) and @after[i].miss().abs() > @before[i].miss().abs()
+    }
 
-  if is_spoiled { return :newly_off }
-  if @after.any(span => span.is_off(@tolerance)) { :still_off } else { :meets }
+  claim (result == :worse) == (has_grown and result != :newly_off)
+
+  if @has(:newly_off) { return :newly_off }
+  if @has(:worse) { return :worse }
+  if @has(:still_off) { :still_off } else { :meets }
 }
 
 // The largest error among the spans, on whichever piece.
@@ -41,7 +72,9 @@ pub type Preview { pub readonly corrected: Seam, pub readonly rechecks: List<Rec
   // No size goes unchecked, even one in which nothing moves.
   claim @rechecks.size == @corrected.sizes.size
   claim every size, recheck in @rechecks {
-    recheck.after == @corrected.walk(size) and recheck.tolerance == @corrected.tolerance
+    recheck.after == @corrected.walk(size)
+      and recheck.tolerance == @corrected.tolerance
+      and recheck.whole_tolerance == @corrected.whole_tolerance
   }
 
 // Fails as `Seam.correct` does.
@@ -59,6 +92,7 @@ pub fn Preview.new(seam: Seam, correction: Correction) -> Preview {
     before: seam.walk(size),
     after: corrected.walk(size),
     tolerance: seam.tolerance,
+    whole_tolerance: seam.whole_tolerance,
   })
 
   Preview { corrected, rechecks }
@@ -71,11 +105,11 @@ pub fn Preview.count(self, verdict: Verdict) -> Int {
   @rechecks.count(recheck => recheck.verdict() == verdict)
 }
 
-// Whether the correction leaves every span that meets, in every size, still meeting.
+// Whether the correction makes no size "Newly off" or "Worse".
 pub spec fn spoils_nothing(seam: Seam, correction: Correction) -> Bool {
   correction.fits(seam)
     and if Preview(seam, correction) returns preview {
-      every recheck in preview.rechecks { recheck.verdict() != :newly_off }
+      every recheck in preview.rechecks { recheck.verdict() is :meets | :still_off }
     }
 }
 

@@ -18,5 +18,25 @@ test "an error that's pushed into another span is new, though its size was alrea
   seam = straight_seam([[53, 60]], [[50, 60]])
   preview = Preview(seam, Correction { side: :first, moves: [[0, -3, 0]] })
   expect preview.rechecks[0].verdict() == :newly_off
-  expect Verdict.all.map(verdict => preview.count(verdict)) == [0, 0, 1]
+  expect Verdict.all.map(verdict => preview.count(verdict)) == [0, 0, 0, 1]
+}
+
+fn verdict_of(cup: List<Mm>, band: List<Mm>, moves: List<Mm>) -> Verdict {
+  seam = straight_seam([cup], [band])
+  Preview(seam, Correction { side: :second, moves: [moves] }).rechecks[0].verdict()
+}
+
+test "an error is worse when its figure is larger, on whichever piece" {
+  expect verdict_of([100], [103], [0, 0.1]) == :worse
+  expect verdict_of([100], [103], [0, -6]) == :still_off
+  expect verdict_of([100], [103], [0, -6.1]) == :worse
+}
+
+test "one figure that grows is enough, be it a lesser span's or the whole seam's" {
+  expect verdict_of([50, 50], [59, 52], [0, -9, -8]) == :worse
+  expect verdict_of([50, 50], [53, 50], [0, 0, 0.5]) == :worse
+
+  // A span may drift within its tolerance, and a new error outranks a larger one.
+  expect verdict_of([50, 50], [53, 50], [0, 0, -0.5]) == :still_off
+  expect verdict_of([50, 50], [53, 50], [0, 1, 3]) == :newly_off
 }

@@ -8,6 +8,7 @@ import ../rules/preview { Preview }
 import ../rules/seam { Refusal, Seam }
 import ../rules/suggest { Hold }
 import ../rules/units { read_mm }
+import ../words
 import ./walker
 import ./work
 
@@ -108,11 +109,12 @@ pub action apply() {
   if @unread.keys().first() is some((size, mark)) { return point_to_move(size, mark) }
 
   rechecked = copy work.seam
-  spoiled = (@preview else return).count(:newly_off)
-  if spoiled > 0 {
+  previewed = copy @preview else return
+  (spoiled, worsened) = (previewed.count(:newly_off), previewed.count(:worse))
+  if spoiled > 0 or worsened > 0 {
     is_sure = await dialog.confirm(
       "Apply this anyway?",
-      detail: "In {spoiled.with_noun("size")}, it puts a span out of tolerance that meets now.",
+      detail: words.harm(spoiled, worsened),
       accept: "Apply anyway",
     )
     if not is_sure { return }

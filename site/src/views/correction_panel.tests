@@ -1,5 +1,5 @@
 import test_tabs { css, open_tab }
-import ../page_steps { choose_size, enter, summary }
+import ../page_steps { choose_size, enter, figures, summary, walking }
 
 with test_tabs
 
@@ -14,6 +14,8 @@ test "a preview shows the moves and every size's recheck, and changes nothing" {
     == ["kept in place", "stays", "toward Inner", "stays", "trims the edge"]
   expect tab.texts(css(".worst"))
     == ["0.2 → 0.2", "2.4 → 0.6", "3.2 → 0.1", "2.4 → 0.2", "3.1 → 0.3", "3.9 → 0.4"]
+  expect tab.texts(css(".in-all"))
+    == ["0.3 → 0.3", "0.8 → 0.8", "1.9 → 0.1", "2.3 → 0.1", "3.0 → 0.1", "3.7 → 0.2"]
   expect tab.is_visible("Preview, not applied") and summary(tab) == settled
 
   tab.click("Cancel")
@@ -44,7 +46,9 @@ test "one size's moves are rechecked in the others, and spoiling them takes a se
     == ["Newly off", "Meets", "Still off", "Newly off", "Newly off", "Newly off"]
 
   tab.click("Apply correction")
-  expect tab.is_visible("In 4 sizes, it puts a span out of tolerance that meets now.")
+  expect tab.is_visible(
+    "In 4 sizes, it puts a span or the whole seam out of tolerance that meets now."
+  )
   tab.press("escape")
   expect tab.is_disabled("Undo")
 
@@ -58,6 +62,7 @@ test "with both ends held, the page says when notches alone aren't enough" {
   tab = open_tab("/")
   tab.click("Let Lower cup yield")
   tab.type("Keep in place", "Both ends (move only notches)")
+  enter(tab, "Whole-seam tolerance", "4")
   expect tab.is_visible("Every size would meet.")
 
   // 40B and 42B are 3.0 and 3.7 mm long, which is over 0.7 mm for each of their four spans.
@@ -113,8 +118,46 @@ test "nothing is applied while a figure that the correction rests on can't be re
   }
 
   // Enter only takes the figure, and leaves the preview to be looked at.
-  enter(tab, field, "2")
+  enter(tab, field, if field == "Move Apex" { "-2" } else { "2" })
   expect tab.is_visible("Preview, not applied") and not tab.is_visible("Export points")
   tab.click("Apply correction")
   expect tab.is_visible("Export points")
+}
+
+test "Apply asks before an error grows, but not when it only falls short" {
+  tab = walking("0 100", "0 103")
+  tab.click("Let Band yield")
+  enter(tab, "Move End", "30")
+  expect figures(tab) == ["−33.0"] and tab.texts(css(".recheck .state")) == ["Worse"]
+  before = tab.stored(:local, "seam")
+  tab.click("Apply correction")
+  expect tab.is_visible("In 1 size, it makes an error larger.")
+  tab.press("escape")
+  expect tab.stored(:local, "seam") == before
+
+  enter(tab, "Move End", "-1")
+  expect figures(tab) == ["−2.0"] and tab.texts(css(".recheck .state")) == ["Still off"]
+  tab.click("Apply correction")
+  expect tab.texts(css(".changes p")) == ["Band End: 1.0 mm, trims the edge", "1 span off"]
+
+  // Putting it back makes the error larger again, and doesn't ask.
+  tab.click("Put Band back as it was loaded")
+  expect figures(tab) == ["−3.0"]
+}
+
+test "moves that spoil only the whole seam take a yes, and aren't exported as meeting" {
+  tab = walking("0 40:a 80:b 120", "0 40:a 80:b 120")
+  tab.click("Let Band yield")
+  for (mark, move) in [("a", "1"), ("b", "2"), ("End", "3")] { enter(tab, "Move {mark}", move) }
+  expect figures(tab) == ["−1.0", "−1.0", "−1.0"] and tab.count(css("#grid button.off")) == 0
+  expect tab.texts(css("#grid .off .whole")) == ["−3.0"]
+  expect tab.texts(css(".recheck .state")) == ["Newly off"]
+
+  tab.click("Apply correction")
+  expect not tab.is_visible("Export all sizes")
+  tab.click("Apply anyway")
+  expect tab.texts(css(".changes .off")) == ["whole seam off"]
+  tab.click("Export all sizes")
+  rows = tab.downloads()[0].text().lines()[1..]
+  expect rows.size == 3 and rows.all(row => row.ends_with(",whole seam off"))
 }

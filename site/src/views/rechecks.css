@@ -9,4 +9,4 @@ p { margin: 0; font-size: 0.85rem; }
 .recheck.off { --tone: var(--off); }
 .recheck[aria-current="true"] { box-shadow: inset 0 0 0 1.5px var(--tone); }
 .state { color: var(--tone); font-size: 0.75rem; font-weight: 600; }
-.worst { width: 100%; color: var(--muted-foreground); font-variant-numeric: tabular-nums; }
+.recheck small { width: 100%; color: var(--muted-foreground); font-variant-numeric: tabular-nums; }

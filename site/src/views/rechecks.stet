@@ -1,4 +1,5 @@
 // What the correction would do in every size, or why it can't be made.
+import ../rules/allowance { whole_miss }
 import ../rules/plan { Plan }
 import ../rules/preview { Preview, Recheck, worst }
 import ../state/fitting
@@ -14,7 +15,7 @@ pub view Rechecks(plan: Plan) {
       {words.refusal(refusal, work.seam)}
     </p>
     :ready(preview) => <div>
-      <h3>"Rechecked in every size " <small>"worst span, in mm"</small></h3>
+      <h3>"Rechecked in every size " <small>"worst span and whole seam, in mm"</small></h3>
       <div class="sizes">
         for size, recheck in preview.rechecks key size {
           <SizeRecheck size={size} recheck={recheck}/>
@@ -34,12 +35,13 @@ view SizeRecheck(size: Size, recheck: Recheck) {
   >
     <b>{work.seam.sizes.get(size) else ""}</b>
     <span class="state">{recheck.verdict().label}</span>
-    <small class="worst">"{worst(recheck.before)} → {worst(recheck.after)}"</small>
+    <small>"Span " <span class="worst">"{worst(recheck.before)} → {worst(recheck.after)}"</span></small>
+    <small>"Seam " <span class="in-all">"{whole_miss(recheck.before).abs()} → {whole_miss(recheck.after).abs()}"</span></small>
   </button>
 }
 
 fn advice(plan: Plan, preview: Preview) -> Text {
-  unsettled = preview.count(:still_off) + preview.count(:newly_off)
+  unsettled = preview.rechecks.size - preview.count(:meets)
   if unsettled == 0 {
     is_unchanged = preview.rechecks.all(recheck => recheck.before == recheck.after)
     return if is_unchanged { "Every size already meets." } else { "Every size would meet." }
