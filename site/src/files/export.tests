@@ -63,7 +63,7 @@ test "corrected points load again with the same lengths" (
   var again = loaded(points_table(seam))
   again.inherit(seam)
   for size in 0..seam.sizes.size {
-    expect again.count_off(size) == 0
+    expect again.meets(size)
     for i, span in again.walk(size) {
       expect (span.length(side) - seam.walk(size)[i].length(side)).abs() <= 3
       expect span.length(side.other()) == seam.walk(size)[i].length(side.other())

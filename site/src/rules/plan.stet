@@ -43,7 +43,7 @@ pub fn Plan.holds(self, mark: Size, seam: Seam) -> Bool {
 
 // Returns the plan with a move typed into one size's field. It goes to the size whose moves that
 // one takes.
-pub fn Plan.with_typed(self, size: Size, mark: Size, move: Mm) -> Plan {
+pub fn Plan.with_typed(take self, size: Size, mark: Size, move: Mm) -> Plan {
   var typed = self
   if @scope.source_for(size) is some(source) { typed.by_hand[(source, mark)] = move }
   typed
@@ -54,7 +54,7 @@ fn Plan.moves_in(self, seam: Seam, size: Size) -> List<Mm> {
   claim result.size == seam.mark_names.size
 
   source = @scope.source_for(size) else return List.filled(seam.mark_names.size, Mm.units(0))
-  suggested = suggest(seam.walk(source), @side, seam.tolerance, @hold)
+  suggested = suggest(seam.walk(source), @side, seam.tolerance, seam.whole_tolerance, @hold)
   List.filled_by(suggested.size, mark => {
     if @holds(mark, seam) { return 0 }
     @by_hand.get((source, mark)) else suggested[mark]
@@ -95,7 +95,7 @@ pub fn Plan.correction(self, seam: Seam) -> Correction {
   // Any other mark takes the move that was typed for it, or else the one that's suggested.
   claim every size, row in result.moves {
     if has_own_moves(@scope, size) {
-      suggested = suggest(seam.walk(size), @side, seam.tolerance, @hold)
+      suggested = suggest(seam.walk(size), @side, seam.tolerance, seam.whole_tolerance, @hold)
       every mark, move in row {
         is_kept(@hold, mark, seam) or move == (@by_hand.get((size, mark)) else suggested[mark])
       }

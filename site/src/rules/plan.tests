@@ -1,4 +1,4 @@
-import ./allowance { Allowance, Tolerance }
+import ./allowance { Allowance, Tolerance, WholeTolerance }
 import ./fixtures { straight_seam }
 import ./preview { Preview }
 
@@ -40,14 +40,16 @@ test "a suggestion round any held mark is accepted, and settles the seam" (
   spans: [(SpanLength, SpanLength, Allowance); 2],
   side: Side,
   tolerance: Tolerance,
+  whole_tolerance: WholeTolerance,
   held: u8,
 ) {
   var seam = straight_seam([[spans[0].0, spans[1].0]], [[spans[0].1, spans[1].1]])
   seam.tolerance = tolerance
+  seam.whole_tolerance = whole_tolerance
   for i, span in spans { seam.set_allowance(i, span.2) }
 
   plan = Plan { side, hold: :mark(Int(held) % 3) }
   corrected = Preview(seam, plan.correction(seam)).corrected
-  expect corrected.count_off(0) == 0
+  expect corrected.meets(0)
   expect plan.correction(corrected).is_empty()
 }

@@ -1,5 +1,5 @@
 // Works out how to slide the yielding piece's marks in one size, so that its spans match.
-import ./allowance { Length, Side, Span, Tolerance }
+import ./allowance { Length, Side, Span, Tolerance, WholeTolerance, is_whole_off }
 import ./units { Microns, Mm, to_microns, to_mm }
 
 // This is in tenths of a millimeter. No span is longer, so none can change by more.
@@ -75,6 +75,32 @@ pub fn moves_around(spans: [Span], side: Side, tolerance: Tolerance, held: Size)
   moves
 }
 
+// Gives every span its intended length, to the nearest tenth of a millimeter.
+fn exact_moves(spans: [Span], side: Side, held: Size) -> List<Mm> {
+  require held <= spans.size
+  claim result.size == spans.size + 1 and result[held] == 0
+  claim every i, span in spans {
+    result[i + 1].units - result[i].units == exact_change(span, side).units
+  }
+
+  var moves = List.filled(spans.size + 1, Mm.units(0))
+  for i in held..spans.size { moves[i + 1] = moves[i] + exact_change(spans[i], side) }
+  for i in reverse 0..held { moves[i] = moves[i + 1] - exact_change(spans[i], side) }
+  moves
+}
+
+// Moves that would leave nothing of a span don't count, since they're refused when they're made.
+fn leaves_whole_off(spans: [Span], side: Side, moves: [Mm], tolerance: WholeTolerance) -> Bool {
+  require moves.size == spans.size + 1
+
+  var moved = List<Span>()
+  for i, span in spans {
+    moved.push(resized(span, side, moves[i + 1] - moves[i]) else return false)
+  }
+
+  is_whole_off(moved, tolerance)
+}
+
 // With both ends held, the piece's whole length can't change. So whatever is left over is shared
 // evenly among the spans, which may or may not bring them within tolerance.
 fn moves_that_share(spans: [Span], side: Side) -> List<Mm> {
@@ -92,7 +118,13 @@ fn moves_that_share(spans: [Span], side: Side) -> List<Mm> {
 }
 
 // Returns a move for each mark of the piece on `side`.
-pub fn suggest(spans: [Span], side: Side, tolerance: Tolerance, hold: Hold) -> List<Mm> {
+pub fn suggest(
+  spans: [Span],
+  side: Side,
+  tolerance: Tolerance,
+  whole_tolerance: WholeTolerance,
+  hold: Hold,
+) -> List<Mm> {
   require if hold is :mark(held) { held <= spans.size }
   claim result.size == spans.size + 1
   claim match hold {
@@ -103,11 +135,16 @@ pub fn suggest(spans: [Span], side: Side, tolerance: Tolerance, hold: Hold) -> L
   }
 
   // A size that already matches is left alone, so its gathering is never "corrected" away.
-  claim if spans.all(span => not span.is_off(tolerance)) {
+  claim if spans.all(span => not span.is_off(tolerance))
+      and (hold == :both_ends or not is_whole_off(spans, whole_tolerance)) {
     every move in result { move == 0 }
   }
 
-  if hold is :mark(held) { return moves_around(spans, side, tolerance, held) }
+  if hold is :mark(held) {
+    fewest = moves_around(spans, side, tolerance, held)
+    if not leaves_whole_off(spans, side, fewest, whole_tolerance) { return fewest }
+    return exact_moves(spans, side, held)
+  }
 
   from_start = moves_around(spans, side, tolerance, 0)
   if from_start[spans.size] == 0 { return from_start }

@@ -1,4 +1,4 @@
-import test_tabs { css, open_tab }
+import test_tabs { BrowserTab, css, open_tab }
 import ../page_steps { choose_size, enter, figures, summary, walking }
 
 with test_tabs
@@ -160,4 +160,50 @@ test "moves that spoil only the whole seam take a yes, and aren't exported as me
   tab.click("Export all sizes")
   rows = tab.downloads()[0].text().lines()[1..]
   expect rows.size == 3 and rows.all(row => row.ends_with(",whole seam off"))
+}
+
+fn moves_of(tab: BrowserTab) -> List<Text> {
+  ["a", "b", "c", "End"].map(mark => tab.value("Move {mark}"))
+}
+
+const even_cup = "0 40:a 80:b 120:c 160"
+
+test "a whole seam that's off is mended in every span, unless both ends are kept" {
+  tab = walking(even_cup, "0 41:a 82:b 123:c 164")
+  tab.click("Let Band yield")
+  expect moves_of(tab) == ["-1.0", "-2.0", "-3.0", "-4.0"]
+  expect tab.texts(css(".recheck .state")) == ["Meets"]
+
+  tab.type("Keep in place", "Both ends (move only notches)")
+  expect moves_of(tab) == ["0.0", "0.0", "0.0", "0.0"] and tab.is_disabled("Apply correction")
+  expect tab.is_visible("1 size would be off. An end has to move for the whole seam to meet.")
+
+  tab.type("Keep in place", "Start")
+  enter(tab, "Whole-seam tolerance", "4.0")
+  expect moves_of(tab) == ["0.0", "0.0", "0.0", "0.0"]
+    and tab.is_visible("Every size already meets.")
+}
+
+test "the fewest moves stand only if they leave the whole seam meeting" {
+  (band, moves, whole) = each(
+    ("0 41:a 82:b 123:c 166", "-1.0 -2.0 -3.0 -6.0", "0.0"),
+    ("0 43:a 80:b 120:c 160.5", "-3.0 0.0 0.0 0.0", "−0.5"),
+  )
+  tab = walking(even_cup, band)
+  tab.click("Let Band yield")
+  expect moves_of(tab).join(" ") == moves and tab.texts(css("#grid .whole")) == [whole]
+}
+
+test "the recheck says so when rounding leaves the whole seam off" {
+  // Each of 15 spans is 0.04 mm long, which no move of a tenth can mend.
+  (cup, band) = (
+    List.filled_by(16, i => "{i * 10}:x"),
+    List.filled_by(16, i => "{(F64(i) * 10.04).to_fixed(2)}:x"),
+  )
+  tab = walking(cup.join(" "), band.join(" "))
+  enter(tab, "Whole-seam tolerance", "0.5")
+  tab.click("Let Band yield")
+  expect tab.texts(css(".recheck .state")) == ["Still off"]
+  expect tab.texts(css("#advice"))
+    == ["1 size would be off. Rounding each span to 0.1 mm still leaves the whole seam off."]
 }

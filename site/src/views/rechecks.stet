@@ -47,13 +47,19 @@ fn advice(plan: Plan, preview: Preview) -> Text {
     return if is_unchanged { "Every size already meets." } else { "Every size would meet." }
   }
 
-  remedy = if not plan.by_hand.is_empty() {
-    "Check the moves that you typed."
+  var sentences: List<Text> = ["{unsettled.with_noun("size")} would be off."]
+  needs_an_end = plan.hold == :both_ends and preview.rechecks.any(recheck => recheck.is_whole_off())
+  if needs_an_end { sentences.push("An end has to move for the whole seam to meet.") }
+
+  if not plan.by_hand.is_empty() {
+    sentences.push("Check the moves that you typed.")
   } else if plan.scope != :each_size {
-    "Try correcting each size by its own walk."
-  } else {
-    "With both ends kept, the spans can only share the difference. Let an end move."
+    sentences.push("Try correcting each size by its own walk.")
+  } else if plan.hold != :both_ends {
+    sentences.push("Rounding each span to 0.1 mm still leaves the whole seam off.")
+  } else if not needs_an_end {
+    sentences.push("With both ends kept, the spans can only share the difference. Let an end move.")
   }
 
-  "{unsettled.with_noun("size")} would be off. {remedy}"
+  sentences.join(" ")
 }
