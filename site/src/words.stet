@@ -51,21 +51,26 @@ pub fn standing(seam: Seam, size: Size) -> Text {
 pub fn harm(spoiled: Int, worsened: Int) -> Text {
   var sentences = List<Text>()
   if spoiled > 0 {
-    sentences.push("In {spoiled.with_noun("size")}, it puts a span or the whole seam out of tolerance that meets now.")
+    sentences.push(
+      "In {spoiled.with_noun("size")}, it puts a span or the whole seam out of tolerance that meets now."
+    )
   }
 
-  if worsened > 0 { sentences.push("In {worsened.with_noun("size")}, it makes an error larger.") }
+  if worsened > 0 {
+    sentences.push("In {worsened.with_noun("size")}, it makes an error larger.")
+  }
+
   sentences.join(" ")
 }
 
 // Says which way a mark moves, by its neighbor or by what happens to the edge.
-pub fn direction(seam: Seam, mark: Size, move: Mm) -> Text {
+pub fn direction(names: [Text], mark: Size, move: Mm) -> Text {
   if move == 0 { return "stays" }
-  if mark == 0 or mark == seam.span_count() {
+  if mark == 0 or mark == names.size - 1 {
     return if (move > 0) == (mark == 0) { "trims the edge" } else { "extends the edge" }
   }
 
-  "toward {seam.mark_names[if move > 0 { mark + 1 } else { mark - 1 }]}"
+  "toward {names[if move > 0 { mark + 1 } else { mark - 1 }]}"
 }
 
 pub fn refusal(reason: Refusal, seam: Seam) -> Text {

@@ -84,9 +84,9 @@ fn describe(seam: Seam, size: Size, change: Change) -> List<Text> {
   names: List<Text> = [
     seam.sizes[size],
     piece.name,
-    seam.mark_names[change.mark],
+    seam.names_on(change.side)[change.mark],
     "{change.move.abs()}",
-    words.direction(seam, change.mark, change.move),
+    words.direction(seam.names_on(change.side), change.mark, change.move),
   ]
 
   names + cells_of(curve.at(in_mm(mark.drafted))) + cells_of(curve.at(in_mm(mark.position())))
@@ -97,7 +97,8 @@ fn cells_of(spot: Spot) -> List<Text> {
   [spot.x, spot.y].map(value => (value.round_to(3) + 0.0).to_fixed(3))
 }
 
-// Both stitching lines in every size, as a table that this page can load again.
+// Both stitching lines in every size, as a table that this page can load again. Both have the
+// seam's names for their marks, since the second piece's own may pair them the other way round.
 pub fn points_table(seam: Seam) -> Text {
   var out = csv.Writer.for_programs(',')
   out.write_row(column_names)

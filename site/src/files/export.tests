@@ -2,7 +2,7 @@ import random
 import ../rules/line { Point }
 import ../rules/plan { Plan }
 import ../rules/seam { Correction }
-import ./load { Source, load }
+import ./load { Options, Source, load }
 import ./patterns { Pattern, mm, random_pattern, table_from }
 import ./samples { Sample }
 
@@ -71,25 +71,47 @@ test "corrected points load again with the same lengths" (
   }
 }
 
-// `tenths` has how far each mark has been moved in all, by piece, size and mark.
-data Job { pattern: Pattern, seam: Seam, tenths: Map<(Int, Int, Int), Int> }
+// `names` has what each piece's table calls its marks, in the order that they're sewn. `tenths` has
+// how far each mark has been moved in all, by piece, size and mark.
+data Job {
+  pattern: Pattern,
+  names: List<List<Text>>,
+  seam: Seam,
+  tenths: Map<(Int, Int, Int), Int>,
+}
 
 // Loads a random pattern, some of whose lines are listed backward, and tries four corrections on
-// it.
+// it. Half of the time, the second piece's marks are named from the other end, and that's
+// overruled.
 fn random_job(seed: u32) -> Job {
   var rng = random.new(seed), rows = List<List<Text>>()
   pattern = random_pattern(edit rng)
+  overrules_names = rng.below(2) == 0
+  names: List<List<Text>> = [
+    pattern.marks,
+    if overrules_names { pattern.marks.reversed() } else { pattern.marks },
+  ]
   for piece in 0..2 {
     for size in 0..pattern.sizes.size {
-      line = pattern.rows(piece, size, pattern.marks)
+      line = pattern.rows(piece, size, names[piece])
       rows += if not rows.is_empty() and rng.below(2) == 0 { line.reversed() } else { line }
     }
   }
 
-  var job = Job { pattern, seam: loaded(table_from(rows)), tenths: Map() }
+  source = Source { name: "a.csv", text: table_from(rows) }
+  var job = Job {
+    pattern,
+    names,
+    seam: load([source], Options { overrules_names }).seam,
+    tenths: Map(),
+  }
+
+  // Now and then a size is left alone, since its export still needs a row.
+  spared = rng.below(16)
   for _ in 0..4 {
     piece = rng.below(2)
-    tenths = List.filled_by(pattern.sizes.size, _ => List.filled_by(pattern.marks.size, _ => {
+    tenths = List.filled_by(pattern.sizes.size, size => List.filled_by(pattern.marks.size, _ => {
+      if size == spared { return 0 }
       [0, 0, rng.between(-60, 60), rng.between(-6, 6) * 10][rng.below(4)]
     }))
 
@@ -123,7 +145,6 @@ fn gap(from: (F64, F64), to: (F64, F64)) -> F64 { (to.0 - from.0).hypot(to.1 - f
 
 test "any pattern's corrections name each moved mark, and its old and new places" (seed: u32) {
   job = random_job(seed)
-  marks = job.pattern.marks
   for size, size_name in job.pattern.sizes {
     var rows = csv.rows(corrections_table(job.seam, [size]), ',')[1..].reversed()
     if not job.tenths.any((key, move) => key.1 == size and move != 0) {
@@ -132,7 +153,7 @@ test "any pattern's corrections name each moved mark, and its old and new places
     }
 
     for piece, piece_name in job.pattern.pieces {
-      drawn = job.pattern.lines[piece][size]
+      (drawn, marks) = (job.pattern.lines[piece][size], job.names[piece])
       for mark, index in drawn.marked {
         move = job.move(piece, size, mark)
         if move == 0.0 { continue }

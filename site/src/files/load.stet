@@ -8,16 +8,26 @@ import ./traces { FileUnit, Unusable, read_traces }
 pub data Source { name: Text, text: Text }
 
 // `turns_second` says that the second piece was digitized from the other end. It only counts when
-// the notches' names don't tell.
-pub data Options { unit: FileUnit = :mm, turns_second: Bool = false }
+// the notches' names don't tell. `overrules_names` turns that piece against its names, and only
+// counts when they tell in every size.
+pub data Options { unit: FileUnit = :mm, turns_second: Bool = false, overrules_names: Bool = false }
 
 // `is_direction_known` says that the names settled which end meets which, in every size.
 // `warning` says what to check in a seam that may not be paired as it was meant.
 pub data Loaded { seam: Seam, is_direction_known: Bool, warning: Text? }
 
 pub fn load(sources: [Source], options: Options = Options {}) -> Loaded fails Unusable {
-  pairing = Pairing(gather(sources, options.unit), options.turns_second)
-  seam = seam_from(pairing)
+  lines = gather(sources, options.unit)
+  var pairing = Pairing(lines, options.turns_second)
+  if options.overrules_names and pairing.is_direction_known { pairing.overrule() }
+
+  own_names: List<Text>? = if pairing.is_overruled {
+    names_as_listed(pairing.second[0], lines)
+  } else {
+    none
+  }
+
+  seam = seam_from(pairing, own_names)
   warning = pairing.crossed_end(seam.mark_names[0], seam.mark_names[seam.span_count()])
   Loaded { seam, is_direction_known: pairing.is_direction_known, warning }
 }
@@ -47,12 +57,13 @@ spec fn is_measured_from(edge: Edge, line: Line) -> Bool {
   }
 }
 
-fn seam_from(pairing: Pairing) -> Seam fails Unusable {
+fn seam_from(pairing: Pairing, second_mark_names: List<Text>?) -> Seam fails Unusable {
   claim if succeeds {
     result.sizes == pairing.first.map(line => line.size)
       and result.first.name == pairing.first[0].piece
       and result.second.name == pairing.second[0].piece
       and result.mark_names == mark_names(mark_labels(pairing.first[0]))
+      and result.second_mark_names == second_mark_names
   }
 
   claim if succeeds {
@@ -68,6 +79,7 @@ fn seam_from(pairing: Pairing) -> Seam fails Unusable {
     mark_names(mark_labels(pairing.first[0])),
     piece_from(pairing.first),
     piece_from(pairing.second),
+    second_mark_names: second_mark_names,
   )
 }
 
@@ -86,6 +98,13 @@ fn measure(line: Line) -> Edge {
       },
     }
   }
+}
+
+// Names a paired line's marks as its own table would, so that any that are made up count from the
+// point that's listed first.
+fn names_as_listed(paired: Line, lines: [Line]) -> List<Text> {
+  labels = mark_labels(paired)
+  if lines.has(paired) { mark_names(labels) } else { mark_names(labels.reversed()).reversed() }
 }
 
 // A label that's repeated, or is just a tick such as x, doesn't name anything.

@@ -135,3 +135,23 @@ test "rows that are pasted twice into one table aren't walked as one long line" 
   once = rows("Cup", "S", "0 30:a 100") + rows("Band", "S", "0 30:a 103")
   expect refusal([source(once + once)]) == "Cup in size S is given twice."
 }
+
+test "an overruled piece's unnamed marks are counted from the point that it lists first" {
+  overruling = Options { overrules_names: true }
+  turned = load([pair("0:front 10:x 30:x 100:back", "0:front 70:x 90:x 100:back")], overruling)
+  expect band_lengths(turned) == [10, 20, 70]
+  expect turned.seam.names_on(:second).join("|") == "back|Notch 2|Notch 1|front"
+
+  // Here the names turn the band, and overruling them turns it back.
+  as_listed = load([pair("0 10:1 30:2 100", "0 10:2 30:1 100")], overruling)
+  expect band_lengths(as_listed) == [10, 20, 70]
+  expect as_listed.seam.names_on(:second).join("|") == "Start|Notch 2|Notch 1|End"
+}
+
+test "there's nothing to overrule unless the names tell in every size" {
+  sources = [
+    pair("0:front 10:x 100", "0:front 10:x 100"),
+    source(rows("Cup", "M", "0 10:x 100") + rows("Band", "M", "0 10:x 100")),
+  ]
+  expect load(sources, Options { overrules_names: true }) == load(sources)
+}

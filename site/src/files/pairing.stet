@@ -172,11 +172,13 @@ fn describe_notches(line: Line) -> Text {
 }
 
 // `first` and `second` have each piece's line in each size, and they all run the same way.
-// `is_direction_known` says that the names settled which end meets which, in every size.
+// `is_direction_known` says that the names settled which end meets which, in every size, and
+// `is_overruled` that the second piece has then been turned against them.
 pub type Pairing {
   pub readonly first: List<Line>,
   pub readonly second: List<Line>,
   pub readonly is_direction_known: Bool,
+  pub readonly is_overruled: Bool = false,
 }
   claim @first.size >= 1 and @second.size == @first.size and @first[0].piece != @second[0].piece
   // Each size comes once, and runs the same way as the first, so an allowance is on the same span.
@@ -189,7 +191,7 @@ pub type Pairing {
   claim every i, line in @second {
     line.piece == @second[0].piece
       and line.size == @first[i].size
-      and is_paired_with(line, @first[i])
+      and is_paired_with(if @is_overruled { turned(line) } else { line }, @first[i])
   }
 
 // The first line sets the direction of the seam. `turns_second` says that the second piece runs the
@@ -240,6 +242,16 @@ pub fn Pairing.new(lines: [Line], turns_second: Bool) -> Pairing fails Unusable 
 
   proof none_is_left_out(lines, sizes, first, second, first_name, second_name)
   Pairing { first, second, is_direction_known }
+}
+
+// Turns the second piece round in every size, so that its marks pair by their order alone.
+pub fn Pairing.overrule(edit self) {
+  require not @is_overruled
+  claim @is_overruled and @first == old @first and @second.size == old @second.size
+  claim every i, line in @second { line == turned(old @second[i]) }
+
+  @second = @second.map(line => turned(line))
+  @is_overruled = true
 }
 
 // The notches set a line's direction, so its ends' names can come out the wrong way round. This

@@ -12,9 +12,11 @@ pub data Piece { name: Text, edges: List<Edge>, is_locked: Bool = false }
 Piece is Json
 
 // Other files can't write the pieces, so the only ways to change one are in this file.
+// `second_mark_names` has the second piece's own name for each mark, if it was paired against them.
 pub type Seam {
   pub readonly sizes: List<Text>,
   pub readonly mark_names: List<Text>,
+  pub readonly second_mark_names: List<Text>? = none,
   pub readonly first: Piece,
   pub readonly second: Piece,
   pub readonly allowances: List<Allowance>,
@@ -24,6 +26,7 @@ pub type Seam {
   claim @sizes.size >= 1 and @mark_names.size >= 2 and @allowances.size == @mark_names.size - 1
   // Marks pair one to one: in every size, both pieces have exactly one for each name.
   claim @first.fits(@sizes.size, @mark_names.size) and @second.fits(@sizes.size, @mark_names.size)
+  claim if @second_mark_names is some(names) { names.size == @mark_names.size }
   // Whatever is done to a seam, what was drafted is kept, a locked piece isn't altered, and only
   // `set_locked` unlocks one.
   claim every method {
@@ -60,16 +63,28 @@ pub spec fn respects_lock(before: Piece, after: Piece) -> Bool {
 }
 
 // Makes a seam whose spans are all flat.
-pub fn Seam.new(sizes: [Text], mark_names: [Text], first: Piece, second: Piece) -> Seam {
+pub fn Seam.new(
+  sizes: [Text],
+  mark_names: [Text],
+  first: Piece,
+  second: Piece,
+  second_mark_names: List<Text>? = none,
+) -> Seam {
   require sizes.size >= 1 and mark_names.size >= 2
   require first.fits(sizes.size, mark_names.size) and second.fits(sizes.size, mark_names.size)
+  require if second_mark_names is some(names) { names.size == mark_names.size }
 
   allowances = List.filled(mark_names.size - 1, Allowance {})
-  Seam { sizes, mark_names, first, second, allowances }
+  Seam { sizes, mark_names, second_mark_names, first, second, allowances }
 }
 
 pub fn Seam.piece(self, side: Side) -> read Piece {
   if side == :first { @first } else { @second }
+}
+
+// What one piece's own table calls each mark.
+pub fn Seam.names_on(self, side: Side) -> [Text] {
+  if side == :second and @second_mark_names is some(names) { names } else { @mark_names }
 }
 
 pub fn Seam.span_count(self) -> Size { @allowances.size }
@@ -292,6 +307,7 @@ pub spec fn Seam.is_corrected_from(self, before: Seam, correction: Correction) -
   (now, was) = (@piece(correction.side), before.piece(correction.side))
   @sizes == before.sizes
     and @mark_names == before.mark_names
+    and @second_mark_names == before.second_mark_names
     and @allowances == before.allowances
     and @tolerance == before.tolerance
     and @whole_tolerance == before.whole_tolerance

@@ -24,6 +24,9 @@ pub view Ledger() {
     if not work.seam.is_corrected() {
       <p class="muted">"None yet. What you apply is listed here by size, ready to export."</p>
     } else {
+      if work.seam.second_mark_names is not none {
+        <p class="muted">"Here each piece’s marks go by the names in its own table."</p>
+      }
       <ul>
         for size in @sizes { <SizeEntry size={size}/> }
       </ul>
@@ -62,10 +65,11 @@ view SizeEntry(size: Size) {
     <div class="changes">
       if changes.is_empty() { <p class="muted">"No change"</p> }
       for i, change in changes key i {
+        names = work.seam.names_on(change.side)
         <p>
           <b class={change.side.name}>{work.seam.piece(change.side).name}</b>
-          " {work.seam.mark_names[change.mark]}: {change.move.abs()} mm, "
-          {words.direction(work.seam, change.mark, change.move)}
+          " {names[change.mark]}: {change.move.abs()} mm, "
+          {words.direction(names, change.mark, change.move)}
         </p>
       }
       if not work.seam.meets(size) {

@@ -10,3 +10,5 @@ textarea { height: 6.5rem; field-sizing: fixed; font: 0.8rem var(--font-mono, mo
 .unit select { width: auto; }
 .found { display: grid; gap: 0.15rem; overflow-wrap: anywhere; }
 footer { display: flex; justify-content: end; gap: 0.5rem; }
+.meetings { padding-inline-start: 1.6rem; list-style: none; overflow-wrap: anywhere; }
+.meetings li { margin: 0; }

@@ -92,7 +92,7 @@ pub view LoadDialog(on.load: Seam, on.close) {
       :unusable(message) => <p class="alert danger" role="alert">{message}</p>
       :usable(loaded) => <Findings
         loaded={loaded}
-        turns_second={edit @options.turns_second}
+        options={edit @options}
         keeps_settings={edit @keeps_settings}
       />
     }
@@ -125,7 +125,7 @@ view Instructions() {
   </p>
 }
 
-view Findings(loaded: Loaded, edit turns_second: Bool, edit keeps_settings: Bool) {
+view Findings(loaded: Loaded, edit options: Options, edit keeps_settings: Bool) {
   live seam = loaded.seam
   live length = to_mm(@seam.walk(0).sum(span => Int(span.first)))
   live has_own_settings = work.seam.has_settings() and not is_untouched_sample(work.seam)
@@ -136,11 +136,23 @@ view Findings(loaded: Loaded, edit turns_second: Bool, edit keeps_settings: Bool
     <p>"{@seam.first.name} is {@length} mm long in {@seam.sizes[0]}."</p>
   </div>
   if loaded.warning is some(warning) { <p class="alert warning" role="alert">{warning}</p> }
-  if not loaded.is_direction_known {
+  if loaded.is_direction_known {
     <label>
-      <input type="checkbox" checked={edit @turns_second}/>
+      <input type="checkbox" checked={edit @options.overrules_names}/>
+      "Turn {@seam.second.name} round, and pair the marks by their order"
+    </label>
+  } else {
+    <label>
+      <input type="checkbox" checked={edit @options.turns_second}/>
       "{@seam.second.name} is listed from the other end"
     </label>
+  }
+  if @seam.second_mark_names is some(own_names) {
+    <ul class="meetings" aria-label="Which mark meets which">
+      for mark, name in @seam.mark_names key mark {
+        <li>"{@seam.first.name}’s {name} meets {@seam.second.name}’s {own_names[mark]}"</li>
+      }
+    </ul>
   }
   if @seam.is_revision_of(work.seam) or @seam.was_locked_in(work.seam) {
     <label>

@@ -1,11 +1,15 @@
 import test_tabs { css, open_tab, role }
-import ../page_steps { cup_and_band, enter, open_sample, paste_table, summary, verdicts, walking }
+import ../page_steps {
+  cup_and_band, enter, figures, open_sample, paste_table, summary, verdicts, walking,
+}
 
 with test_tabs
 
 // The wing goes round a corner in steps of 50 mm, so it's 100 mm long and only 60 mm across.
 const wing = "piece,size,x,y,notch\nWing,M,0,0,\nWing,M,30,40,x\nWing,M,60,0,\n"
 const band = "piece,size,x,y,notch\nBand,M,0,0,\nBand,M,47,0,x\nBand,M,97,0,\n"
+
+const overrule = "Turn Band round, and pair the marks by their order"
 
 test "two files are loaded, and measured along their stitching lines" {
   tab = open_tab("/")
@@ -34,6 +38,7 @@ test "the unit and the second piece's direction can be chosen" {
   tab = open_tab("/")
   paste_table(tab, wing + band.replace("piece,size,x,y,notch\n", ""))
   tab.type("The points are in", "Centimeters")
+  expect not tab.is_visible(overrule)
   tab.click("Band is listed from the other end")
   tab.click("Walk these pieces")
   expect verdicts(tab) == ["Meets exactly", "30.0 mm extra on Wing"]
@@ -123,6 +128,9 @@ test "the dialog warns if the notches' names would sew one piece's front to the 
   expect tab.texts(css("dialog .warning")) == [
     "Band in size S would have its “Side” at the end of the seam that’s called “Front”. Check the names of its notches and ends.",
   ]
+
+  tab.click(overrule)
+  expect tab.texts(css("dialog .warning")) == []
 }
 
 test "a sample asks before it replaces her own pieces and their gathering" {
@@ -215,4 +223,37 @@ test "whatever a revision calls the pieces, each lock is either kept or said to 
 
     tab.click("Undo")
   }
+}
+
+test "she can overrule the names, and the correction then names Band's own notch" {
+  (cup, turned_band) = ("0 30:1 80:2 150", "0 70:1 117:2 150")
+  tab = walking(cup, turned_band)
+  expect figures(tab) == ["−40.0", "+3.0", "+37.0"]
+
+  paste_table(tab, cup_and_band(cup, turned_band))
+  expect not tab.is_checked(overrule) and tab.texts(css(".meetings li")) == []
+  tab.click(overrule)
+  expect tab.texts(css(".meetings li")) == [
+    "Cup’s Start meets Band’s End",
+    "Cup’s Notch 1 meets Band’s Notch 2",
+    "Cup’s Notch 2 meets Band’s Notch 1",
+    "Cup’s End meets Band’s Start",
+  ]
+  tab.click("Walk these pieces")
+  expect figures(tab) == ["−3.0", "+3.0", "0.0"]
+
+  tab.click("Let Band yield")
+  expect tab.texts(css(".moved .own-name")) == ["Band’s Notch 2"]
+  tab.click("Apply correction")
+  tab.reload()
+  expect tab.texts(css(".changes p")) == ["Band Notch 2: 3.0 mm, toward End"]
+  tab.click("Export all sizes")
+  expect tab.downloads()[0].text().lines()[1..]
+    == ["M,Band,Notch 2,3.0,toward End,117.000,0.000,120.000,0.000,meets"]
+
+  tab.click("Export points")
+  paste_table(tab, tab.downloads()[1].text())
+  expect not tab.is_checked(overrule)
+  tab.click("Walk these pieces")
+  expect figures(tab) == ["0.0", "0.0", "0.0"]
 }

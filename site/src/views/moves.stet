@@ -46,7 +46,13 @@ pub view Moves(plan: Plan) {
         source = plan.scope.source_for(walker.size)
         unread = fitting.unread.get((source else walker.size, mark))
         <li class.moved={move != 0}>
-          <span>{work.seam.mark_names[mark]}</span>
+          own_name = work.seam.names_on(plan.side)[mark]
+          <span>
+            {work.seam.mark_names[mark]}
+            if own_name != work.seam.mark_names[mark] {
+              <small class="own-name">"{work.seam.piece(plan.side).name}’s {own_name}"</small>
+            }
+          </span>
           // A number field would drop a − or a comma before the page could see it.
           <input
             id="move-{mark}"
@@ -66,7 +72,7 @@ pub view Moves(plan: Plan) {
             } else if unread is not none {
               "can’t be read"
             } else {
-              {words.direction(work.seam, mark, move)}
+              {words.direction(work.seam.mark_names, mark, move)}
             }
           </small>
         </li>

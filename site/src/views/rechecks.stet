@@ -35,8 +35,15 @@ view SizeRecheck(size: Size, recheck: Recheck) {
   >
     <b>{work.seam.sizes.get(size) else ""}</b>
     <span class="state">{recheck.verdict().label}</span>
-    <small>"Span " <span class="worst">"{worst(recheck.before)} → {worst(recheck.after)}"</span></small>
-    <small>"Seam " <span class="in-all">"{whole_miss(recheck.before).abs()} → {whole_miss(recheck.after).abs()}"</span></small>
+    <small>
+      "Span " <span class="worst">"{worst(recheck.before)} → {worst(recheck.after)}"</span>
+    </small>
+    <small>
+      "Seam "
+      <span class="in-all">
+        "{whole_miss(recheck.before).abs()} → {whole_miss(recheck.after).abs()}"
+      </span>
+    </small>
   </button>
 }
 
@@ -49,7 +56,9 @@ fn advice(plan: Plan, preview: Preview) -> Text {
 
   var sentences: List<Text> = ["{unsettled.with_noun("size")} would be off."]
   needs_an_end = plan.hold == :both_ends and preview.rechecks.any(recheck => recheck.is_whole_off())
-  if needs_an_end { sentences.push("An end has to move for the whole seam to meet.") }
+  if needs_an_end {
+    sentences.push("An end has to move for the whole seam to meet.")
+  }
 
   if not plan.by_hand.is_empty() {
     sentences.push("Check the moves that you typed.")
