@@ -103,6 +103,15 @@ fn measure(line: Line) -> Edge {
 // Names a paired line's marks as its own table would, so that any that are made up count from the
 // point that's listed first.
 fn names_as_listed(paired: Line, lines: [Line]) -> List<Text> {
+  claim result.size == mark_labels(paired).size
+  claim every mark, label in mark_labels(paired) {
+    if is_named(mark_labels(paired), mark) { result[mark] == label }
+  }
+
+  claim every i in 0..result.size {
+    every j in 0..i { result[j] != result[i] }
+  }
+
   labels = mark_labels(paired)
   if lines.has(paired) { mark_names(labels) } else { mark_names(labels.reversed()).reversed() }
 }

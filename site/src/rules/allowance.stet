@@ -149,12 +149,45 @@ pub proof fn verdicts_are_fair(span: Span, tolerance: Tolerance) {
   claim if is_plainly_wrong(span, tolerance) { span.is_off(tolerance) }
 }
 
+// The exact error again, with the sign that names the piece that has the extra length.
+spec fn extra_on_first(span: Span) -> Int {
+  allowance = span.allowance
+  is_first_cut_longer =
+    allowance.handling == :flat or (allowance.handling == :gathered) == (allowance.side == :first)
+  if is_first_cut_longer { exact_error(span) } else { -exact_error(span) }
+}
+
 // The figure that's shown is the true error to within 0.051 mm, and its sign names the piece that
 // has the extra length.
 pub proof fn figures_are_true(span: Span) {
-  spec allowance = span.allowance
-  spec is_first_cut_longer =
-    allowance.handling == :flat or (allowance.handling == :gathered) == (allowance.side == :first)
-  spec extra_on_first = if is_first_cut_longer { exact_error(span) } else { -exact_error(span) }
-  claim -51_000 <= span.miss().units * 100_000 - extra_on_first <= 51_000
+  claim -51_000 <= span.miss().units * 100_000 - extra_on_first(span) <= 51_000
+}
+
+// Working out a percentage loses under a micrometer in each span, and nothing in one that's exact.
+proof fn sums_are_close(spans: [Span]) {
+  spec drift = spans.sum(span => span.left_over()) * 1000 - spans.sum(span => extra_on_first(span))
+  claim -1000 * spans.size <= drift <= 1000 * spans.size
+  claim if every span in spans { exact_error(span) == 0 } {
+    spans.sum(span => span.left_over()) == 0
+  }
+
+  if spans.size > 0 { sums_are_close(spans[..spans.size - 1]) }
+}
+
+pub proof fn whole_verdicts_are_fair(spans: [Span], tolerance: WholeTolerance) {
+  spec error = spans.sum(span => extra_on_first(span))
+  spec slack = 50_000 + 1000 * spans.size
+  spec limit = tolerance.units * 100_000
+
+  // The figure is the true error to within 0.05 mm, and a micrometer for each span.
+  claim -slack <= whole_miss(spans).units * 100_000 - error <= slack
+
+  // Gathering and pull that are as intended never count, however many spans have them.
+  claim if every span in spans { exact_error(span) == 0 } { whole_miss(spans) == 0 }
+  claim if spans.size < 50 and -limit <= error <= limit { not is_whole_off(spans, tolerance) }
+
+  // No allowance can hide a real error.
+  claim if error > limit + slack or error < -limit - slack { is_whole_off(spans, tolerance) }
+
+  sums_are_close(spans)
 }

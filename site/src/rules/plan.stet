@@ -1,7 +1,7 @@
 // The technician's choices, and the correction that follows from them.
 import ./allowance { Side }
 import ./seam { Correction, Seam }
-import ./suggest { Hold, suggest }
+import ./suggest { Hold, are_exact, moved, suggest }
 import ./units { Mm }
 
 // `graded_from` gives every size the moves of one, which keeps the grade between sizes as it is.
@@ -43,7 +43,7 @@ pub fn Plan.holds(self, mark: Size, seam: Seam) -> Bool {
 
 // Returns the plan with a move typed into one size's field. It goes to the size whose moves that
 // one takes.
-pub fn Plan.with_typed(take self, size: Size, mark: Size, move: Mm) -> Plan {
+pub fn Plan.with_typed(self, size: Size, mark: Size, move: Mm) -> Plan {
   var typed = self
   if @scope.source_for(size) is some(source) { typed.by_hand[(source, mark)] = move }
   typed
@@ -138,4 +138,19 @@ pub proof fn suggestion_settles(before: Seam, after: Seam, plan: Plan, size: Siz
   require every mark in 0..before.mark_names.size { not plan.by_hand.has((size, mark)) }
   require after.is_corrected_from(before, plan.correction(before))
   claim not after.walk(size)[span].is_off(after.tolerance)
+}
+
+// Nor is its whole seam, unless that's all down to rounding each span to a tenth of a millimeter.
+pub proof fn suggestion_settles_the_whole(before: Seam, after: Seam, plan: Plan, size: Size) {
+  require plan.fits(before) and size < before.sizes.size
+  require has_own_moves(plan.scope, size) and plan.hold is :mark(_)
+  require every mark in 0..before.mark_names.size { not plan.by_hand.has((size, mark)) }
+  require after.is_corrected_from(before, plan.correction(before))
+
+  spec moves = plan.correction(before).moves[size]
+  claim if after.is_whole_off(size) { are_exact(before.walk(size), plan.side, moves) }
+
+  prove moves
+    == suggest(before.walk(size), plan.side, before.tolerance, before.whole_tolerance, plan.hold)
+  prove moved(before.walk(size), plan.side, moves) == some(after.walk(size))
 }

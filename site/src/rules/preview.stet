@@ -1,6 +1,7 @@
 // What a correction would do, found by making it on a copy and walking every size again.
 import ./allowance {
-  Span, Tolerance, WholeTolerance, is_as_intended, is_plainly_wrong, is_whole_off, whole_miss,
+  Span, Tolerance, WholeTolerance, is_as_intended, is_plainly_wrong, is_whole_off,
+  verdicts_are_fair, whole_miss,
 }
 import ./seam { Correction, Seam }
 import ./units { Mm }
@@ -35,6 +36,14 @@ fn Recheck.has(self, verdict: Verdict) -> Bool {
 
 pub fn Recheck.is_whole_off(self) -> Bool { is_whole_off(@after, @whole_tolerance) }
 
+// Whether all that's off afterward was already off, by at least as much.
+spec fn Recheck.is_harmless(self) -> Bool {
+  (if @is_whole_off() { whole_miss(@after).abs() <= whole_miss(@before).abs() })
+    and every i, span in @after {
+      if span.is_off(@tolerance) { span.miss().abs() <= @before[i].miss().abs() }
+    }
+}
+
 // A size gets the gravest verdict of any of its figures.
 pub fn Recheck.verdict(self) -> Verdict {
   spec was_whole_off = is_whole_off(@before, @whole_tolerance)
@@ -54,6 +63,7 @@ pub fn Recheck.verdict(self) -> Verdict {
     }
 
   claim (result == :worse) == (has_grown and result != :newly_off)
+  claim (result is :meets | :still_off) == @is_harmless()
 
   if @has(:newly_off) { return :newly_off }
   if @has(:worse) { return :worse }
@@ -105,11 +115,11 @@ pub fn Preview.count(self, verdict: Verdict) -> Int {
   @rechecks.count(recheck => recheck.verdict() == verdict)
 }
 
-// Whether the correction makes no size "Newly off" or "Worse".
+// Whether the correction neither makes an error nor enlarges one, in any size.
 pub spec fn spoils_nothing(seam: Seam, correction: Correction) -> Bool {
   correction.fits(seam)
     and if Preview(seam, correction) returns preview {
-      every recheck in preview.rechecks { recheck.verdict() is :meets | :still_off }
+      every recheck in preview.rechecks { recheck.is_harmless() }
     }
 }
 
@@ -123,12 +133,18 @@ pub proof fn verdicts_never_mislead(before: Seam, after: Seam, correction: Corre
   spec now = after.walk(size)
   spec tolerance = before.tolerance
 
-  // A size that would pucker never "Meets", and one that's as intended always does.
+  // A size that would pucker never "Meets", and one that's as intended always does, unless
+  // its spans' errors add up to too much.
   claim every span in now {
     if is_plainly_wrong(span, tolerance) { verdict != :meets }
   }
 
-  claim if every span in now { is_as_intended(span, tolerance) } { verdict == :meets }
+  claim if every span in now { is_as_intended(span, tolerance) } {
+    (verdict == :meets) == not after.is_whole_off(size)
+  }
+
+  // The recheck agrees with what the page will say of the size afterward.
+  claim (verdict == :meets) == after.meets(size)
 
   // Harm that the correction does is never passed off as an old error.
   claim every i, span in now {
@@ -137,6 +153,33 @@ pub proof fn verdicts_never_mislead(before: Seam, after: Seam, correction: Corre
     }
   }
 
-  // A size in which nothing moves is never "Newly off".
-  claim if every move in correction.moves[size] { move == 0 } { verdict != :newly_off }
+  // A size in which nothing moves is never "Newly off" or "Worse".
+  claim if every move in correction.moves[size] { move == 0 } { verdict is :meets | :still_off }
+
+  prove Preview(before, correction).rechecks[size].after == now
+  prove every span in was + now {
+    (if is_as_intended(span, tolerance) { not span.is_off(tolerance) })
+      and if is_plainly_wrong(span, tolerance) { span.is_off(tolerance) }
+  } by {
+    verdicts_are_fair(span, tolerance)
+  }
+
+  prove if every move in correction.moves[size] { move == 0 } { now == was }
+}
+
+// After a correction that Apply doesn't ask about, whatever is off was already off, by at least as
+// much.
+pub proof fn no_error_grows_unasked(before: Seam, after: Seam, correction: Correction, size: Size) {
+  require spoils_nothing(before, correction) and size < before.sizes.size
+  require before.accepts(correction) and after.is_corrected_from(before, correction)
+
+  spec was = before.walk(size)
+  spec now = after.walk(size)
+  claim every i, span in now {
+    if span.is_off(after.tolerance) { span.miss().abs() <= was[i].miss().abs() }
+  }
+
+  claim if after.is_whole_off(size) { whole_miss(now).abs() <= whole_miss(was).abs() }
+
+  prove Preview(before, correction).rechecks[size].after == now
 }

@@ -75,13 +75,20 @@ pub fn moves_around(spans: [Span], side: Side, tolerance: Tolerance, held: Size)
   moves
 }
 
-// Gives every span its intended length, to the nearest tenth of a millimeter.
+// Whether the moves give every span its intended length, to the nearest tenth of a millimeter.
+pub spec fn are_exact(spans: [Span], side: Side, moves: [Mm]) -> Bool {
+  every i, span in spans {
+    moves[i + 1].units - moves[i].units == exact_change(span, side).units
+  }
+}
+
+proof fn exact_change_settles(span: Span, side: Side, tolerance: Tolerance) {
+  claim is_settled_by(span, side, exact_change(span, side).units, tolerance)
+}
+
 fn exact_moves(spans: [Span], side: Side, held: Size) -> List<Mm> {
   require held <= spans.size
-  claim result.size == spans.size + 1 and result[held] == 0
-  claim every i, span in spans {
-    result[i + 1].units - result[i].units == exact_change(span, side).units
-  }
+  claim result.size == spans.size + 1 and result[held] == 0 and are_exact(spans, side, result)
 
   var moves = List.filled(spans.size + 1, Mm.units(0))
   for i in held..spans.size { moves[i + 1] = moves[i] + exact_change(spans[i], side) }
@@ -89,16 +96,33 @@ fn exact_moves(spans: [Span], side: Side, held: Size) -> List<Mm> {
   moves
 }
 
+fn moved_span(span: Span, side: Side, near_move: Mm, far_move: Mm) -> Span? {
+  resized(span, side, try far_move.checked_sub(near_move))
+}
+
+// Returns the spans as the moves would leave them, or none if they'd leave nothing of one.
+pub fn moved(spans: [Span], side: Side, moves: [Mm]) -> List<Span>? {
+  require moves.size == spans.size + 1
+  claim match result {
+    some(after) => after.size == spans.size
+      and every i, span in spans { moved_span(span, side, moves[i], moves[i + 1]) == after[i] }
+    none => any i, span in spans { moved_span(span, side, moves[i], moves[i + 1]) is none }
+  }
+
+  var after = List<Span>()
+  for i, span in spans {
+    after.push(try moved_span(span, side, moves[i], moves[i + 1]))
+  }
+
+  after
+}
+
 // Moves that would leave nothing of a span don't count, since they're refused when they're made.
 fn leaves_whole_off(spans: [Span], side: Side, moves: [Mm], tolerance: WholeTolerance) -> Bool {
   require moves.size == spans.size + 1
+  claim if every move in moves { move == 0 } { result == is_whole_off(spans, tolerance) }
 
-  var moved = List<Span>()
-  for i, span in spans {
-    moved.push(resized(span, side, moves[i + 1] - moves[i]) else return false)
-  }
-
-  is_whole_off(moved, tolerance)
+  moved(spans, side, moves) is some(after) and is_whole_off(after, tolerance)
 }
 
 // With both ends held, the piece's whole length can't change. So whatever is left over is shared
@@ -134,6 +158,10 @@ pub fn suggest(
     }
   }
 
+  claim if hold is :mark(_) and leaves_whole_off(spans, side, result, whole_tolerance) {
+    are_exact(spans, side, result)
+  }
+
   // A size that already matches is left alone, so its gathering is never "corrected" away.
   claim if spans.all(span => not span.is_off(tolerance))
       and (hold == :both_ends or not is_whole_off(spans, whole_tolerance)) {
@@ -143,6 +171,13 @@ pub fn suggest(
   if hold is :mark(held) {
     fewest = moves_around(spans, side, tolerance, held)
     if not leaves_whole_off(spans, side, fewest, whole_tolerance) { return fewest }
+
+    prove every span in spans {
+      is_settled_by(span, side, exact_change(span, side).units, tolerance)
+    } by {
+      exact_change_settles(span, side, tolerance)
+    }
+
     return exact_moves(spans, side, held)
   }
 

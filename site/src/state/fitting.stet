@@ -19,7 +19,7 @@ pub data Slide { key mark: Int, from: F64, to: F64 }
 
 // A plan is only good for the edition of the pieces that it was made for. `unread` has what was
 // typed for a move and isn't a number, by size and mark.
-data Draft { plan: Plan, edition: Int, unread: Map<(Size, Size), Text> = Map() }
+data Draft { plan: Plan, edition: Int, unread: Map<(Size, Size), Text> }
 
 var draft: Draft? = none
 
@@ -48,7 +48,9 @@ pub live preview: Preview? = if @outcome is some(:ready(found))
 // The seam that the page draws and measures.
 pub live shown: Seam = @preview?.corrected else work.seam
 
-fn propose(proposed: Plan) { @draft = Draft { plan: proposed, edition: work.edition } }
+fn propose(proposed: Plan, texts: Map<(Size, Size), Text> = Map()) {
+  @draft = Draft { plan: proposed, edition: work.edition, unread: texts }
+}
 
 pub fn discard() { @draft = none }
 
@@ -67,14 +69,15 @@ pub fn choose_scope(scope: Scope) {
 
 // Text that isn't a move is kept as it's written, and stops Apply until she types over it.
 pub fn move_by_hand(size: Size, mark: Size, text: Str) {
-  source = @plan?.scope.source_for(size) else return
-  if edit @draft is some(draft) {
-    if read_mm(text) is some(move) {
-      draft.plan = draft.plan.with_typed(size, mark, move)
-      _ = draft.unread.swap_remove((source, mark))
-    } else {
-      draft.unread[(source, mark)] = text
-    }
+  chosen = @plan else return
+  source = chosen.scope.source_for(size) else return
+  var texts = copy @unread
+  if read_mm(text) is some(move) {
+    _ = texts.swap_remove((source, mark))
+    propose(chosen.with_typed(size, mark, move), texts: texts)
+  } else {
+    texts[(source, mark)] = text
+    propose(chosen, texts: texts)
   }
 }
 
