@@ -176,7 +176,7 @@ test "a whole seam that's off is mended in every span, unless both ends are kept
 
   tab.type("Keep in place", "Both ends (move only notches)")
   expect moves_of(tab) == ["0.0", "0.0", "0.0", "0.0"] and tab.is_disabled("Apply correction")
-  expect tab.is_visible("1 size would be off. An end has to move for the whole seam to meet.")
+  expect tab.is_visible("1 size would be off. For the whole seam, an end has to move.")
 
   tab.type("Keep in place", "Start")
   enter(tab, "Whole-seam tolerance", "4.0")
@@ -206,4 +206,16 @@ test "the recheck says so when rounding leaves the whole seam off" {
   expect tab.texts(css(".recheck .state")) == ["Still off"]
   expect tab.texts(css("#advice"))
     == ["1 size would be off. Rounding each span to 0.1 mm still leaves the whole seam off."]
+}
+
+test "Apply stays under the pointer when leaving a field changes the rechecks" {
+  hold = each("Start", "Both ends (move only notches)")
+  tab = walking("0 100:a 200", "0 110:a 222")
+  tab.resize(1280, 1000)
+  tab.click("Let Band yield")
+  tab.type("Keep in place", hold)
+  before = tab.bounding_box("Apply correction")
+  enter(tab, "Move a", "30")
+  expect tab.texts(css(".recheck .state")) == ["Worse"]
+  expect tab.bounding_box("Apply correction") == before
 }

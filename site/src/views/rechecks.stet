@@ -15,7 +15,7 @@ pub view Rechecks(plan: Plan) {
       {words.refusal(refusal, work.seam)}
     </p>
     :ready(preview) => <div>
-      <h3>"Rechecked in every size " <small>"worst span and whole seam, in mm"</small></h3>
+      <h3>"Rechecked in every size " <small>"worst span and seam, in mm"</small></h3>
       <div class="sizes">
         for size, recheck in preview.rechecks key size {
           <SizeRecheck size={size} recheck={recheck}/>
@@ -57,7 +57,7 @@ fn advice(plan: Plan, preview: Preview) -> Text {
   var sentences: List<Text> = ["{unsettled.with_noun("size")} would be off."]
   needs_an_end = plan.hold == :both_ends and preview.rechecks.any(recheck => recheck.is_whole_off())
   if needs_an_end {
-    sentences.push("An end has to move for the whole seam to meet.")
+    sentences.push("For the whole seam, an end has to move.")
   }
 
   if not plan.by_hand.is_empty() {
