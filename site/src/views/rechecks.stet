@@ -56,9 +56,7 @@ fn advice(plan: Plan, preview: Preview) -> Text {
 
   var sentences: List<Text> = ["{unsettled.with_noun("size")} would be off."]
   needs_an_end = plan.hold == :both_ends and preview.rechecks.any(recheck => recheck.is_whole_off())
-  if needs_an_end {
-    sentences.push("For the whole seam, an end has to move.")
-  }
+  if needs_an_end { sentences.push("For the whole seam, an end has to move.") }
 
   if not plan.by_hand.is_empty() {
     sentences.push("Check the moves that you typed.")
