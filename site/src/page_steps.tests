@@ -22,26 +22,32 @@ pub fn paste_table(tab: BrowserTab, table: Str) {
   tab.paste("Or paste the table", table)
 }
 
-// Writes two straight pieces in one size, from stops such as "0 30:a 100", which has the notch "a"
-// at 30 mm.
-pub fn cup_and_band(cup: Str, band: Str) -> Text {
+// Writes straight lines, each from its piece, its size and stops such as "0 30:a 100", which has
+// the notch "a" at 30 mm.
+pub fn straight_lines(lines: [(Str, Str, Str)]) -> Text {
   var table = "piece,size,x,y,notch\n"
-  for (piece, stops) in [("Cup", cup), ("Band", band)] {
+  for (piece, size, stops) in lines {
     for stop in stops.words() {
       (x, label) = stop.cut(':')
-      table.add("{piece},M,{x},0,{label else ""}\n")
+      table.add("{piece},{size},{x},0,{label else ""}\n")
     }
   }
 
   table
 }
 
-pub fn walking(cup: Str, band: Str) -> BrowserTab {
+pub fn cup_and_band(cup: Str, band: Str) -> Text {
+  straight_lines([("Cup", "M", cup), ("Band", "M", band)])
+}
+
+pub fn walking_table(table: Str) -> BrowserTab {
   tab = open_tab("/")
-  paste_table(tab, cup_and_band(cup, band))
+  paste_table(tab, table)
   tab.click("Walk these pieces")
   tab
 }
+
+pub fn walking(cup: Str, band: Str) -> BrowserTab { walking_table(cup_and_band(cup, band)) }
 
 // Each span's figure in Every size.
 pub fn figures(tab: BrowserTab) -> List<Text> { tab.texts(css("#grid .now")) }

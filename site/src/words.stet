@@ -1,5 +1,5 @@
 // How the page words its figures.
-import ./rules/allowance { Allowance, Side, Span }
+import ./rules/allowance { Allowance, Amount, Side, Span, Unit }
 import ./rules/seam { Refusal, Seam }
 import ./rules/units { Mm }
 
@@ -16,9 +16,12 @@ pub fn verdict(span: Span, seam: Seam) -> Text {
 
 pub fn intent(allowance: Allowance, seam: Seam) -> Text {
   if allowance.handling == :flat { return "Sewn flat" }
-  unit = if allowance.unit == :percent { "%" } else { " mm" }
-  amount = "{allowance.amount}"
-  "{seam.piece(allowance.side).name} {allowance.handling.name} {amount.strip_suffix(".0") else amount}{unit}"
+  "{seam.piece(allowance.side).name} {allowance.handling.name} {measure(allowance.amount, allowance.unit)}"
+}
+
+pub fn measure(amount: Amount, unit: Unit) -> Text {
+  number = "{amount}"
+  "{number.strip_suffix(".0") else number}{if unit == :mm { " " } else { "" }}{unit.label}"
 }
 
 pub fn summary(seam: Seam) -> Text {

@@ -9,8 +9,16 @@ pub fn Side.other(self) -> Side {
   if self == :first { :second } else { :first }
 }
 
-pub type Unit = percent | mm
 pub type Amount = Decimal(1) where 0 <= it <= 200, "Enter a number from 0 to 200."
+pub type Reduction = Amount where it <= 70, "Enter a number from 0 to 70."
+
+// 100 mm of elastic that's pulled by 10% of the shorter piece covers 110 mm. A reduction is a share
+// of the longer piece, so 85 mm that's pulled by 15% of that covers 100 mm.
+pub table Unit | label: Str     | limit: Amount {
+  percent      | "% of shorter" | 200
+  reduction    | "% of longer"  | 70
+  mm           | "mm"           | 200
+}
 
 // Marks are moved by tenths of a millimeter, which can leave a span 0.2 mm from its intent.
 pub type Tolerance = Mm where 0.2 <= it <= 10, "Enter a tolerance from 0.2 to 10 mm."
@@ -20,14 +28,12 @@ pub type WholeTolerance = Mm where 0.5 <= it <= 50, "Enter a tolerance from 0.5 
 // A piece that's gathered is cut longer than its partner, and one that's pulled is cut shorter.
 pub type Handling = flat | gathered | pulled
 
-// A percentage is always of the shorter piece. So 100 mm of elastic that's pulled by 10% covers
-// 110 mm, and 110 mm that's gathered by 10% fits onto 100 mm.
 pub data Allowance {
   handling: Handling = :flat,
   side: Side = :first,
   amount: Amount = 0,
   unit: Unit = :percent,
-}
+} where amount <= unit.limit
 
 Allowance is Json
 
@@ -43,11 +49,22 @@ pub fn Allowance.longer_side(self) -> Side {
   }
 }
 
+// How much longer the longer piece is meant to be, given what the two measure.
+fn Allowance.extra(self, longer: Length, shorter: Length) -> Microns {
+  if @handling == :flat { return 0 }
+  match @unit {
+    :percent => shorter * @amount.units / 1000
+    :reduction => longer * @amount.units / 1000
+    :mm => @amount.units * microns_per_tenth
+  }
+}
+
 // What the longer piece should measure, given the shorter.
 pub fn Allowance.longer_for(self, shorter: Length) -> Microns {
   if @handling == :flat { return shorter }
   match @unit {
     :percent => shorter + shorter * @amount.units / 1000
+    :reduction => shorter * 1000 / (1000 - @amount.units)
     :mm => shorter + @amount.units * microns_per_tenth
   }
 }
@@ -55,14 +72,16 @@ pub fn Allowance.longer_for(self, shorter: Length) -> Microns {
 // What the shorter piece should measure, given the longer. It's zero or less if the allowance
 // would take up the whole span.
 pub fn Allowance.shorter_for(self, longer: Length) -> Microns {
-  // Adding the allowance back gives the longer piece again, to within three micrometers.
+  // Adding the allowance back gives the longer piece again, to within a few micrometers.
+  spec slack = if @unit == :reduction { 4 } else { 3 }
   claim if result > 0 {
-    result <= longer and longer - 3 <= @longer_for(result) <= longer
+    result <= longer and longer - slack <= @longer_for(result) <= longer
   }
 
   if @handling == :flat { return longer }
   match @unit {
     :percent => longer * 1000 / (1000 + @amount.units)
+    :reduction => longer * (1000 - @amount.units) / 1000
     :mm => longer - @amount.units * microns_per_tenth
   }
 }
@@ -81,8 +100,8 @@ pub fn Span.length(self, side: Side) -> Length {
 // be shorter.
 pub fn Span.intended(self) -> Microns {
   match @allowance.longer_side() {
-    :first => @allowance.longer_for(@second) - @second
-    :second => @first - @allowance.longer_for(@first)
+    :first => @allowance.extra(@first, @second)
+    :second => -@allowance.extra(@second, @first)
   }
 }
 
@@ -122,10 +141,10 @@ spec fn exact_error(span: Span) -> Int {
     (partner, handled)
   }
 
-  extra = if allowance.unit == :percent {
-    shorter * allowance.amount.units
-  } else {
-    allowance.amount.units * 100_000
+  extra = match allowance.unit {
+    :percent => shorter * allowance.amount.units
+    :reduction => longer * allowance.amount.units
+    :mm => allowance.amount.units * 100_000
   }
 
   (longer - shorter) * 1000 - extra

@@ -35,6 +35,15 @@ test "an allowance in millimeters is the same however long the span is" {
   expect span(503, 500, eased).miss() == 0
 }
 
+test "a reduction is a share of the piece that's meant to be longer, even if it isn't" {
+  pulled = Allowance { handling: :pulled, side: :first, amount: 15, unit: :reduction }
+  expect span(425, 500, pulled).miss() == 0 and span(428, 500, pulled).miss() == 3
+  expect span(500, 400, pulled).miss() == 160
+
+  gathered = Allowance { ..pulled, handling: :gathered }
+  expect span(500, 425, gathered).miss() == 0 and span(500, 428, gathered).miss() == -3
+}
+
 test "working back from the longer piece gives the shorter" (allowance: Allowance, length: u16) {
   shorter = Int(length) * 100 + 1
   expect (allowance.shorter_for(allowance.longer_for(shorter)) - shorter).abs() <= 1

@@ -1,6 +1,8 @@
 // The fields that say how one span is meant to be sewn, in every size.
-import ../rules/allowance { Allowance, Handling, Side, Unit }
+import widgets/toasts
+import ../rules/allowance { Allowance, Amount, Handling, Reduction, Side, Unit }
 import ../state/work
+import ../words
 
 // One menu chooses both what's done and which piece it's done to.
 table Intent    | handling: Handling | side: Side | verb: Str {
@@ -27,6 +29,17 @@ pub view AllowanceFields(span: Size, allowance: Allowance) {
     })
   }
 
+  fn choose_unit(unit: Unit) {
+    if allowance.amount > unit.limit {
+      return toasts.show(
+        "The unit wasn’t changed, since {allowance.amount} is over the limit of {words.measure(unit.limit, unit)}.",
+        kind: :warning,
+      )
+    }
+
+    work.set_allowance(span, Allowance { ..allowance, unit })
+  }
+
   <div class="fields">
     <select
       class="intent"
@@ -45,22 +58,39 @@ pub view AllowanceFields(span: Size, allowance: Allowance) {
       }
     </select>
     if allowance.handling != :flat {
-      <input
-        inputmode="decimal"
-        form="correction"
-        required
-        aria-label="Amount for {@name}"
-        value={allowance.amount}
-        on.change={work.set_allowance(span, Allowance { ..allowance, amount: value })}
+      <AmountField
+        label="Amount for {@name}"
+        amount={allowance.amount}
+        unit={allowance.unit}
+        on.enter={work.set_allowance(span, Allowance { ..allowance, amount: value })}
       />
-      <select
-        aria-label="Unit for {@name}"
-        value={allowance.unit}
-        on.change={work.set_allowance(span, Allowance { ..allowance, unit: value })}
-      >
-        <option value={Unit.percent.name}>"%"</option>
-        <option value={Unit.mm.name}>"mm"</option>
+      <select aria-label="Unit for {@name}" value={allowance.unit} on.change={choose_unit(value)}>
+        for unit in Unit.all { <option value={unit.name}>{unit.label}</option> }
       </select>
     }
   </div>
+}
+
+// A field takes its range from its value's type, so a reduction needs one of its own.
+view AmountField(label: Str, amount: Amount, unit: Unit, on.enter: Amount) {
+  if unit == :reduction {
+    reduction: Reduction = amount
+    <input
+      inputmode="decimal"
+      form="correction"
+      required
+      aria-label={label}
+      value={reduction}
+      on.change={on.enter(value)}
+    />
+  } else {
+    <input
+      inputmode="decimal"
+      form="correction"
+      required
+      aria-label={label}
+      value={amount}
+      on.change={on.enter(value)}
+    />
+  }
 }

@@ -18,7 +18,7 @@ pub view Bench() {
     <footer>
       <p>
         "Lengths are in millimeters, along the stitching line. An allowance holds for every size, "
-        "and a percentage is of the shorter piece."
+        "and a percentage is of the piece that’s meant to be shorter, or longer."
       </p>
       <label>
         "Tolerance per span ±"

@@ -97,7 +97,7 @@ test "a sample opens at its first error, and asks before it replaces corrections
   open_sample(tab, "Elastic on a brief’s leg")
   expect tab.texts(css("[aria-selected=true] .size-name")) == ["L"]
   expect tab.texts(css("figcaption > *"))
-    == ["At Side back", "4.6 mm extra on Leg opening", "Elastic pulled 15%"]
+    == ["At Side back", "4.6 mm extra on Leg opening", "Elastic pulled 15% of shorter"]
 
   tab.click("Let Elastic yield")
   tab.click("Apply correction")
@@ -195,7 +195,7 @@ test "a lock and an allowance follow Band to BAND, and the dialog says when a lo
   warnings = tab.texts(css("dialog .warning"))
   tab.click("Walk these pieces")
   expect tab.is_disabled("Let BAND yield") and warnings == []
-  expect tab.texts(css("figcaption > *")).last() == "Cup gathered 5%"
+  expect tab.texts(css("figcaption > *")).last() == "Cup gathered 5% of shorter"
 
   paste_table(tab, table.replace("Band", "Wing"))
   expect tab.is_visible("BAND’s lock won’t be kept, since neither piece has its name.")

@@ -7,9 +7,11 @@ fn caption(tab: BrowserTab) -> List<Text> { tab.texts(css("figcaption > *")) }
 
 test "the pieces are stepped from notch to notch, and no further than the ends" {
   tab = open_tab("/")
-  expect caption(tab) == ["At Apex", "2.4 mm extra on Lower cup", "Lower cup gathered 8%"]
+  expect caption(tab)
+    == ["At Apex", "2.4 mm extra on Lower cup", "Lower cup gathered 8% of shorter"]
   tab.click("Next notch")
-  expect caption(tab) == ["At Outer", "2.3 mm extra on Upper cup", "Lower cup gathered 8%"]
+  expect caption(tab)
+    == ["At Outer", "2.3 mm extra on Upper cup", "Lower cup gathered 8% of shorter"]
   for _ in 0..3 { tab.click("Next notch") }
   expect caption(tab) == ["At Underarm", "Meets, 0.6 mm apart", "Sewn flat"]
   for _ in 0..5 { tab.click("Previous notch") }
