@@ -13,6 +13,7 @@
   --second: light-dark(#0b6e86, #67c6dc);
   --off: light-dark(#c2370f, #ff9268);
   --meets: light-dark(#2b7336, #7fcf8b);
+  --unset: light-dark(#7d5c00, #e3c05f);
 }
 
 html, body { background: var(--desk); }
@@ -62,6 +63,7 @@ b:is(.first, .second) { color: var(--piece); }
 
 .verdict { color: var(--meets); }
 .verdict.off { color: var(--off); font-weight: 600; }
+.verdict.unset { color: var(--unset); font-weight: 600; }
 
 /* A figure as it stands, which is followed by what the preview would make it. */
 .was { color: var(--muted-foreground); font-size: 0.9em; font-weight: 400; }

@@ -1,5 +1,5 @@
 // How the page words its figures.
-import ./rules/allowance { Allowance, Amount, Side, Span, Unit }
+import ./rules/allowance { Amount, Side, Span, Unit }
 import ./rules/seam { Refusal, Seam }
 import ./rules/units { Mm }
 
@@ -7,14 +7,18 @@ pub fn signed(length: Mm) -> Text {
   if length > 0 { "+{length}" } else if length < 0 { "−{length.abs()}" } else { "0.0" }
 }
 
+pub fn figure(miss: Mm?) -> Text { signed(miss else return "Not set") }
+
 pub fn verdict(span: Span, seam: Seam) -> Text {
-  if span.miss() == 0 { return "Meets exactly" }
-  if not span.is_off(seam.tolerance) { return "Meets, {span.miss().abs()} mm apart" }
-  longer: Side = if span.miss() > 0 { :first } else { :second }
-  "{span.miss().abs()} mm extra on {seam.piece(longer).name}"
+  miss = span.miss() else return "Not set"
+  if miss == 0 { return "Meets exactly" }
+  if not span.is_off(seam.tolerance) { return "Meets, {miss.abs()} mm apart" }
+  longer: Side = if miss > 0 { :first } else { :second }
+  "{miss.abs()} mm extra on {seam.piece(longer).name}"
 }
 
-pub fn intent(allowance: Allowance, seam: Seam) -> Text {
+pub fn intent(span: Span, seam: Seam) -> Text {
+  allowance = span.allowance else return "No amount for this size"
   if allowance.handling == :flat { return "Sewn flat" }
   "{seam.piece(allowance.side).name} {allowance.handling.name} {measure(allowance.amount, allowance.unit)}"
 }

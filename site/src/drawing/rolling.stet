@@ -21,12 +21,14 @@ pub fn Contact.on(self, side: Side) -> F64 {
 }
 
 // The pieces are lined up at a span's first mark, and the longer is fed in at the intended rate. So
-// when the shorter reaches its next mark, the longer is off its own by just the span's error.
+// when the shorter reaches its next mark, the longer is off its own by just the span's error. With
+// no amount there's no such rate, and no error to show, so each piece is fed from mark to mark.
 pub fn contact_at(seam: Seam, size: Size, place: Place) -> Contact {
   span = seam.walk(size)[place.span]
-  (first_feed, second_feed) = match span.allowance.longer_side() {
-    :first => (span.second + span.intended(), Int(span.second))
-    :second => (Int(span.first), span.first - span.intended())
+  (first_feed, second_feed) = match (span.allowance?.longer_side(), span.intended()) {
+    (some(:first), some(intended)) => (span.second + intended, Int(span.second))
+    (some(:second), some(intended)) => (Int(span.first), span.first - intended)
+    else => (Int(span.first), Int(span.second))
   }
 
   Contact {

@@ -26,7 +26,8 @@ test "at each mark the lines touch, and the gap between the marks is the error t
     contact = contact_at(seam, size, Place { span: i, share: 1.0 })
     first_left = mark_distances(seam, :first, size)[i + 1] - contact.first
     second_left = mark_distances(seam, :second, size)[i + 1] - contact.second
-    expect (first_left - second_left - F64(span.miss().units) / 10.0).abs() <= 0.0501
+    miss = span.miss() else panic("a sample has no blanks")
+    expect (first_left - second_left - F64(miss.units) / 10.0).abs() <= 0.0501
 
     rolled = pair.pose(contact).place(pair.first.at(contact.first))
     fixed = pair.second.at(contact.second)

@@ -154,7 +154,7 @@ pub fn Scene.piece(self, seam: Seam, size: Size, side: Side) -> PieceArt {
   marks = mark_distances(seam, side, size)
   walk = seam.walk(size)
   spans = List.filled_by(walk.size, i => {
-    allowance = walk[i].allowance
+    allowance = seam.allowances[i]
     handling = if allowance.side == side { allowance.handling } else { :flat }
     SpanArt {
       stitches: path_through(@stitches(side, marks[i], marks[i + 1])),

@@ -89,8 +89,15 @@ pub fn Allowance.shorter_for(self, longer: Length) -> Microns {
 // The upper limit is a kilometer. It's only there so that no sum can overflow.
 pub type Length = Microns where 1 <= it <= 1_000_000_000
 
-// One span in one size, with the length of each piece's stitching line over it.
-pub data Span { first: Length, second: Length, allowance: Allowance }
+// One span in one size, with the length of each piece's stitching line over it. It has no allowance
+// if its amount was left blank, and then it has no figure either.
+pub data Span { first: Length, second: Length, allowance: Allowance? }
+
+pub fn are_set(spans: [Span]) -> Bool {
+  claim result == every span in spans { span.allowance is not none }
+
+  spans.all(span => span.allowance is not none)
+}
 
 pub fn Span.length(self, side: Side) -> Length {
   if side == :first { @first } else { @second }
@@ -98,35 +105,46 @@ pub fn Span.length(self, side: Side) -> Length {
 
 // How much longer the first piece is meant to be than the second. It's negative if it's meant to
 // be shorter.
-pub fn Span.intended(self) -> Microns {
-  match @allowance.longer_side() {
-    :first => @allowance.extra(@first, @second)
-    :second => -@allowance.extra(@second, @first)
+pub fn Span.intended(self) -> Microns? {
+  allowance = try @allowance
+  match allowance.longer_side() {
+    :first => allowance.extra(@first, @second)
+    :second => -allowance.extra(@second, @first)
   }
 }
 
 // How much of the first piece is left over once the allowance has been used. It's negative if
 // that's the second piece.
-pub fn Span.left_over(self) -> Microns { @first - @second - @intended() }
+fn Span.left_over(self) -> Microns {
+  @first - @second - (@intended() else panic("a span that isn't set has no figure"))
+}
 
-pub fn Span.miss(self) -> Mm { to_mm(@left_over()) }
+pub fn Span.miss(self) -> Mm? {
+  claim (result is none) == (@allowance is none)
+
+  if @allowance is none { none } else { to_mm(@left_over()) }
+}
 
 // The verdict goes by the rounded figure, so it never disagrees with what the page shows.
 pub fn Span.is_off(self, tolerance: Tolerance) -> Bool {
-  @miss() > tolerance or @miss() < -tolerance
+  @miss() is some(miss) and (miss > tolerance or miss < -tolerance)
 }
 
 // What's left over along a whole seam. It's rounded once, after the spans are added up.
-pub fn whole_miss(spans: [Span]) -> Mm { to_mm(spans.sum(span => span.left_over())) }
+pub fn whole_miss(spans: [Span]) -> Mm? {
+  claim (result is none) == any span in spans { span.allowance is none }
+
+  if are_set(spans) { to_mm(spans.sum(span => span.left_over())) } else { none }
+}
 
 pub fn is_whole_off(spans: [Span], tolerance: WholeTolerance) -> Bool {
-  whole_miss(spans) > tolerance or whole_miss(spans) < -tolerance
+  whole_miss(spans) is some(miss) and (miss > tolerance or miss < -tolerance)
 }
 
 // The allowance again, without rounding or any of the code above. It's how far the span is from
-// its intent, in thousandths of a micrometer.
+// its intent, in thousandths of a micrometer. A blank isn't an error.
 spec fn exact_error(span: Span) -> Int {
-  allowance = span.allowance
+  allowance = span.allowance else return 0
   if allowance.handling == :flat { return (span.first - span.second) * 1000 }
 
   (handled, partner) = if allowance.side == :first {
@@ -151,7 +169,8 @@ spec fn exact_error(span: Span) -> Int {
 }
 
 pub spec fn is_as_intended(span: Span, tolerance: Tolerance) -> Bool {
-  -tolerance.units * 100_000 <= exact_error(span) <= tolerance.units * 100_000
+  span.allowance is not none
+    and -tolerance.units * 100_000 <= exact_error(span) <= tolerance.units * 100_000
 }
 
 // Rounding lets through 0.051 mm at most.
@@ -164,13 +183,16 @@ pub proof fn verdicts_are_fair(span: Span, tolerance: Tolerance) {
   // Gathering and pull that are as intended, or within the tolerance of that, are never an error.
   claim if is_as_intended(span, tolerance) { not span.is_off(tolerance) }
 
+  // Nor is a blank, whatever the pieces measure.
+  claim if span.allowance is none { not span.is_off(tolerance) }
+
   // No allowance can hide a real error.
   claim if is_plainly_wrong(span, tolerance) { span.is_off(tolerance) }
 }
 
 // The exact error again, with the sign that names the piece that has the extra length.
 spec fn extra_on_first(span: Span) -> Int {
-  allowance = span.allowance
+  allowance = span.allowance else return 0
   is_first_cut_longer =
     allowance.handling == :flat or (allowance.handling == :gathered) == (allowance.side == :first)
   if is_first_cut_longer { exact_error(span) } else { -exact_error(span) }
@@ -179,11 +201,15 @@ spec fn extra_on_first(span: Span) -> Int {
 // The figure that's shown is the true error to within 0.051 mm, and its sign names the piece that
 // has the extra length.
 pub proof fn figures_are_true(span: Span) {
-  claim -51_000 <= span.miss().units * 100_000 - extra_on_first(span) <= 51_000
+  claim if span.miss() is some(miss) {
+    -51_000 <= miss.units * 100_000 - extra_on_first(span) <= 51_000
+  }
 }
 
 // Working out a percentage loses under a micrometer in each span, and nothing in one that's exact.
 proof fn sums_are_close(spans: [Span]) {
+  require are_set(spans)
+
   spec drift = spans.sum(span => span.left_over()) * 1000 - spans.sum(span => extra_on_first(span))
   claim -1000 * spans.size <= drift <= 1000 * spans.size
   claim if every span in spans { exact_error(span) == 0 } {
@@ -194,12 +220,14 @@ proof fn sums_are_close(spans: [Span]) {
 }
 
 pub proof fn whole_verdicts_are_fair(spans: [Span], tolerance: WholeTolerance) {
+  require are_set(spans)
+
   spec error = spans.sum(span => extra_on_first(span))
   spec slack = 50_000 + 1000 * spans.size
   spec limit = tolerance.units * 100_000
 
   // The figure is the true error to within 0.05 mm, and a micrometer for each span.
-  claim -slack <= whole_miss(spans).units * 100_000 - error <= slack
+  claim whole_miss(spans) is some(miss) and -slack <= miss.units * 100_000 - error <= slack
 
   // Gathering and pull that are as intended never count, however many spans have them.
   claim if every span in spans { exact_error(span) == 0 } { whole_miss(spans) == 0 }

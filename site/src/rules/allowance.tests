@@ -48,3 +48,11 @@ test "working back from the longer piece gives the shorter" (allowance: Allowanc
   shorter = Int(length) * 100 + 1
   expect (allowance.shorter_for(allowance.longer_for(shorter)) - shorter).abs() <= 1
 }
+
+test "a blank isn't zero, and leaves its span and the whole seam with no figure" {
+  blank = Span { first: 110_000, second: 100_000, allowance: none }
+  expect blank.miss() is none and blank.intended() is none and not blank.is_off(1.0)
+
+  spans = [blank, span(105, 100, Allowance {})]
+  expect whole_miss(spans) is none and not is_whole_off(spans, 2.0)
+}

@@ -131,13 +131,13 @@ pub proof fn what_is_kept_stays(before: Seam, after: Seam, plan: Plan, size: Siz
 }
 
 // If the page's own suggestion for a size is accepted, none of its spans is left out of tolerance.
-// That needs an end that's free to move.
+// That needs an end that's free to move, and an amount for each span.
 pub proof fn suggestion_settles(before: Seam, after: Seam, plan: Plan, size: Size, span: Size) {
   require plan.fits(before) and size < before.sizes.size and span < before.span_count()
   require has_own_moves(plan.scope, size) and plan.hold is :mark(_)
   require every mark in 0..before.mark_names.size { not plan.by_hand.has((size, mark)) }
   require after.is_corrected_from(before, plan.correction(before))
-  claim not after.walk(size)[span].is_off(after.tolerance)
+  claim if before.is_set(size) { not after.walk(size)[span].is_off(after.tolerance) }
 }
 
 // Nor is its whole seam, unless that's all down to rounding each span to a tenth of a millimeter.

@@ -1,6 +1,6 @@
 // What a correction would do, found by making it on a copy and walking every size again.
 import ./allowance {
-  Span, Tolerance, WholeTolerance, is_as_intended, is_plainly_wrong, is_whole_off,
+  Span, Tolerance, WholeTolerance, are_set, is_as_intended, is_plainly_wrong, is_whole_off,
   verdicts_are_fair, whole_miss,
 }
 import ./seam { Correction, Seam }
@@ -12,17 +12,21 @@ pub data Recheck {
   after: List<Span>,
   tolerance: Tolerance,
   whole_tolerance: WholeTolerance,
-} where before.size == after.size
+}
+  where before.size == after.size
+    and not after.size.any_below(i => after[i].allowance != before[i].allowance)
 
 pub table Verdict | label: Str {
   meets           | "Meets"
+  not_set         | "Not set"
   still_off       | "Still off"
   worse           | "Worse"
   newly_off       | "Newly off"
 }
 
 // The verdict on one figure, which is a span's or the whole seam's.
-fn judge(before: Mm, after: Mm, tolerance: Mm) -> Verdict {
+fn judge(was: Mm?, now: Mm?, tolerance: Mm) -> Verdict {
+  (some(before), some(after)) = (was, now) else return :not_set
   if after.abs() <= tolerance { return :meets }
   if before.abs() <= tolerance { return :newly_off }
   if after.abs() > before.abs() { :worse } else { :still_off }
@@ -36,19 +40,30 @@ fn Recheck.has(self, verdict: Verdict) -> Bool {
 
 pub fn Recheck.is_whole_off(self) -> Bool { is_whole_off(@after, @whole_tolerance) }
 
+// Whether there are two figures, and the later is the larger, on whichever piece.
+spec fn grows(was: Mm?, now: Mm?) -> Bool {
+  was is some(before) and now is some(after) and after.abs() > before.abs()
+}
+
+// Whether there are two figures, and the later is no larger.
+spec fn is_no_larger(now: Mm?, was: Mm?) -> Bool {
+  was is some(before) and now is some(after) and after.abs() <= before.abs()
+}
+
 // Whether all that's off afterward was already off, by at least as much.
 spec fn Recheck.is_harmless(self) -> Bool {
-  (if @is_whole_off() { whole_miss(@after).abs() <= whole_miss(@before).abs() })
+  (if @is_whole_off() { is_no_larger(whole_miss(@after), whole_miss(@before)) })
     and every i, span in @after {
-      if span.is_off(@tolerance) { span.miss().abs() <= @before[i].miss().abs() }
+      if span.is_off(@tolerance) { is_no_larger(span.miss(), @before[i].miss()) }
     }
 }
 
 // A size gets the gravest verdict of any of its figures.
 pub fn Recheck.verdict(self) -> Verdict {
   spec was_whole_off = is_whole_off(@before, @whole_tolerance)
-  claim (result == :meets)
-    == (not @is_whole_off() and every span in @after { not span.is_off(@tolerance) })
+  spec has_no_error = not @is_whole_off() and every span in @after { not span.is_off(@tolerance) }
+  claim (result == :meets) == (has_no_error and are_set(@after))
+  claim (result == :not_set) == (has_no_error and not are_set(@after))
 
   // One span that's spoiled is enough, even in a size that had other errors.
   claim (result == :newly_off)
@@ -57,25 +72,31 @@ pub fn Recheck.verdict(self) -> Verdict {
     })
 
   // So is one error that grows, however much the others shrink.
-  spec has_grown = (was_whole_off and whole_miss(@after).abs() > whole_miss(@before).abs())
+  spec has_grown = (was_whole_off and grows(whole_miss(@before), whole_miss(@after)))
     or any i in 0..@after.size {
-      @before[i].is_off(@tolerance) and @after[i].miss().abs() > @before[i].miss().abs()
+      @before[i].is_off(@tolerance) and grows(@before[i].miss(), @after[i].miss())
     }
 
   claim (result == :worse) == (has_grown and result != :newly_off)
-  claim (result is :meets | :still_off) == @is_harmless()
+  claim (result is :meets | :not_set | :still_off) == @is_harmless()
 
   if @has(:newly_off) { return :newly_off }
   if @has(:worse) { return :worse }
-  if @has(:still_off) { :still_off } else { :meets }
+  if @has(:still_off) { return :still_off }
+  if @has(:not_set) { :not_set } else { :meets }
 }
 
-// The largest error among the spans, on whichever piece.
-pub fn worst(spans: [Span]) -> Mm {
-  claim every span in spans { -result <= span.miss() <= result }
-  claim spans.is_empty() or any span in spans { span.miss() == result or span.miss() == -result }
+// The largest error among the spans, on whichever piece. It's none if none of them is set.
+pub fn worst(spans: [Span]) -> Mm? {
+  claim every span in spans {
+    if span.miss() is some(miss) { result is some(most) and -most <= miss <= most }
+  }
 
-  spans.map(span => span.miss().abs()).max() else 0
+  claim if result is some(most) {
+    any span in spans { span.miss() == most or span.miss() == -most }
+  }
+
+  spans.filter_map(span => span.miss()?.abs()).max()
 }
 
 pub type Preview { pub readonly corrected: Seam, pub readonly rechecks: List<Recheck> }
@@ -154,7 +175,9 @@ pub proof fn verdicts_never_mislead(before: Seam, after: Seam, correction: Corre
   }
 
   // A size in which nothing moves is never "Newly off" or "Worse".
-  claim if every move in correction.moves[size] { move == 0 } { verdict is :meets | :still_off }
+  claim if every move in correction.moves[size] { move == 0 } {
+    verdict is :meets | :not_set | :still_off
+  }
 
   prove Preview(before, correction).rechecks[size].after == now
   prove every span in was + now {
@@ -176,10 +199,10 @@ pub proof fn no_error_grows_unasked(before: Seam, after: Seam, correction: Corre
   spec was = before.walk(size)
   spec now = after.walk(size)
   claim every i, span in now {
-    if span.is_off(after.tolerance) { span.miss().abs() <= was[i].miss().abs() }
+    if span.is_off(after.tolerance) { is_no_larger(span.miss(), was[i].miss()) }
   }
 
-  claim if after.is_whole_off(size) { whole_miss(now).abs() <= whole_miss(was).abs() }
+  claim if after.is_whole_off(size) { is_no_larger(whole_miss(now), whole_miss(was)) }
 
   prove Preview(before, correction).rechecks[size].after == now
 }

@@ -1,6 +1,6 @@
 // Two pieces that are sewn together, in every size.
 import json { Json }
-import ./allowance { Allowance, Side, Span, Tolerance, WholeTolerance, is_whole_off }
+import ./allowance { Allowance, Side, Span, Tolerance, WholeTolerance, are_set, is_whole_off }
 import ./edge { Edge, Obstacle }
 import ./units { Mm }
 
@@ -123,14 +123,29 @@ pub fn Seam.is_whole_off(self, size: Size) -> Bool {
   is_whole_off(@walk(size), @whole_tolerance)
 }
 
+// Whether each of one size's spans is flat or has an amount.
+pub fn Seam.is_set(self, size: Size) -> Bool {
+  require size < @sizes.size
+
+  are_set(@walk(size))
+}
+
+// Whether a span or the whole seam is out of tolerance. A size that isn't set may neither be off
+// nor meet.
+pub fn Seam.is_off(self, size: Size) -> Bool {
+  require size < @sizes.size
+
+  @count_off(size) > 0 or @is_whole_off(size)
+}
+
 // Whatever the page or an export says of a size as a whole, it goes by this.
 pub fn Seam.meets(self, size: Size) -> Bool {
   require size < @sizes.size
   claim result
     == (not is_whole_off(@walk(size), @whole_tolerance)
-      and every span in @walk(size) { not span.is_off(@tolerance) })
+      and every span in @walk(size) { span.allowance is not none and not span.is_off(@tolerance) })
 
-  @count_off(size) == 0 and not @is_whole_off(size)
+  @is_set(size) and not @is_off(size)
 }
 
 // Returns the size and the span of the first error, going size by size.

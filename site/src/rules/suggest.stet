@@ -1,5 +1,5 @@
 // Works out how to slide the yielding piece's marks in one size, so that its spans match.
-import ./allowance { Length, Side, Span, Tolerance, WholeTolerance, is_whole_off }
+import ./allowance { Length, Side, Span, Tolerance, WholeTolerance, are_set, is_whole_off }
 import ./units { Microns, Mm, to_microns, to_mm }
 
 // This is in tenths of a millimeter. No span is longer, so none can change by more.
@@ -8,13 +8,14 @@ const max_change = 10_000_000
 // What stays in place on the piece that yields.
 pub type Hold = both_ends | mark(Size)
 
-// What the piece on `side` should measure, given its partner.
+// What the piece on `side` should measure, given its partner. A blank asks for no change.
 fn wanted_length(span: Span, side: Side) -> Microns {
+  allowance = span.allowance else return span.length(side)
   partner = span.length(side.other())
-  if side == span.allowance.longer_side() {
-    span.allowance.longer_for(partner)
+  if side == allowance.longer_side() {
+    allowance.longer_for(partner)
   } else {
-    span.allowance.shorter_for(partner)
+    allowance.shorter_for(partner)
   }
 }
 
@@ -153,9 +154,12 @@ pub fn suggest(
   claim result.size == spans.size + 1
   claim match hold {
     :both_ends => result[0] == 0 and result[spans.size] == 0
-    :mark(held) => result[held] == 0 and every i, span in spans {
-      is_settled_by(span, side, result[i + 1].units - result[i].units, tolerance)
-    }
+    :mark(held) => result[held] == 0
+      and if are_set(spans) {
+        every i, span in spans {
+          is_settled_by(span, side, result[i + 1].units - result[i].units, tolerance)
+        }
+      }
   }
 
   claim if hold is :mark(_) and leaves_whole_off(spans, side, result, whole_tolerance) {
@@ -168,6 +172,12 @@ pub fn suggest(
     every move in result { move == 0 }
   }
 
+  // So is one with a blank, whatever is off in its other spans.
+  claim if not are_set(spans) {
+    every move in result { move == 0 }
+  }
+
+  if not are_set(spans) { return List.filled(spans.size + 1, Mm.units(0)) }
   if hold is :mark(held) {
     fewest = moves_around(spans, side, tolerance, held)
     if not leaves_whole_off(spans, side, fewest, whole_tolerance) { return fewest }

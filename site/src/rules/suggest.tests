@@ -55,3 +55,9 @@ test "every span gets its intended length, but only if fewer moves would leave t
   expect suggest(spans(cup, [41, 41, 41, 43]), :second, 1.0, 3.0, :mark(0)) == [0, 0, 0, 0, -3]
   expect suggest(spans(cup, [43, 37, 40, 40.5]), :second, 1.0, 2.0, :mark(0)) == [0, -3, 0, 0, 0]
 }
+
+test "no move is suggested beside a blank, even for a span that's off" (side: Side) {
+  var walk = spans([55, 53, 47], [50, 50, 50])
+  walk[0].allowance = none
+  expect suggest(walk, side, 1.0, 2.0, each(Hold.mark(0), :mark(3), :both_ends)) == [0, 0, 0, 0]
+}

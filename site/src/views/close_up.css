@@ -14,6 +14,7 @@ figcaption { display: grid; gap: 0.15rem; align-content: start; min-height: 6rem
 small { color: var(--muted-foreground); font-size: 0.85rem; }
 strong { color: var(--meets); font-size: 1.1rem; line-height: 1.25; }
 strong.off { color: var(--off); }
+strong.unset { color: var(--unset); }
 strong.ahead { color: var(--muted-foreground); }
 
 @media (width < 44rem) {

@@ -2,6 +2,7 @@
 import ../rules/allowance { whole_miss }
 import ../rules/plan { Plan }
 import ../rules/preview { Preview, Recheck, worst }
+import ../rules/units { Mm }
 import ../state/fitting
 import ../state/walker
 import ../state/work
@@ -36,15 +37,18 @@ view SizeRecheck(size: Size, recheck: Recheck) {
     <b>{work.seam.sizes.get(size) else ""}</b>
     <span class="state">{recheck.verdict().label}</span>
     <small>
-      "Span " <span class="worst">"{worst(recheck.before)} → {worst(recheck.after)}"</span>
+      "Span " <span class="worst">{change(worst(recheck.before), worst(recheck.after))}</span>
     </small>
     <small>
       "Seam "
-      <span class="in-all">
-        "{whole_miss(recheck.before).abs()} → {whole_miss(recheck.after).abs()}"
-      </span>
+      <span class="in-all">{change(whole_miss(recheck.before), whole_miss(recheck.after))}</span>
     </small>
   </button>
+}
+
+fn change(was: Mm?, now: Mm?) -> Text {
+  (some(before), some(after)) = (was, now) else return "not set"
+  "{before.abs()} → {after.abs()}"
 }
 
 fn advice(plan: Plan, preview: Preview) -> Text {

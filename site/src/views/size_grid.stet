@@ -5,7 +5,7 @@ import ../rules/allowance { whole_miss }
 import ../state/fitting
 import ../state/walker
 import ../state/work
-import ../words { signed }
+import ../words { figure }
 
 data Row { index: Size, name: Text }
 Row is fields.Fields
@@ -59,6 +59,7 @@ view Miss(size: Size, index: Size) {
   <button
     class="plain miss"
     class.off={span.is_off(work.seam.tolerance)}
+    class.unset={span.allowance is none}
     aria-label="{work.seam.sizes[size]}, {work.seam.span_name(index)}: {words.verdict(span, work.seam)}"
     aria-current={size == walker.size and index == walker.place.span}
     on.click={
@@ -67,8 +68,8 @@ view Miss(size: Size, index: Size) {
       Window.scroll_into_view("sizes")
     }
   >
-    if before.miss() != span.miss() { <span class="was">{signed(before.miss())}</span> }
-    <span class="now">{signed(span.miss())}</span>
+    if before.miss() != span.miss() { <span class="was">{figure(before.miss())}</span> }
+    <span class="now">{figure(span.miss())}</span>
   </button>
 }
 
@@ -78,9 +79,9 @@ view WholeSeam(size: Size) {
   (before, after) = (whole_miss(work.seam.walk(size)), whole_miss(fitting.shown.walk(size)))
   is_off = fitting.shown.is_whole_off(size)
 
-  <span class="miss" class.off={is_off}>
-    if before != after { <span class="was">{signed(before)}</span> }
-    <span class="whole">{signed(after)}</span>
+  <span class="miss" class.off={is_off} class.unset={after is none}>
+    if before != after { <span class="was">{figure(before)}</span> }
+    <span class="whole">{figure(after)}</span>
     if is_off { <span class="sr-only">" off"</span> }
   </span>
 }

@@ -37,11 +37,17 @@ view Cell(index: Size, field: Str) {
 
   match field {
     "span" => <span class.walked={index == walker.place.span}>{work.seam.span_name(index)}</span>
-    "intent" => <AllowanceFields span={index} allowance={span.allowance}/>
+    "intent" => <AllowanceFields span={index} allowance={work.seam.allowances[index]}/>
     "first" => <Length index={index} side={:first}/>
     "second" => <Length index={index} side={:second}/>
-    "allowance" => <span class="allowed">"{to_mm(span.intended()).abs()}"</span>
-    else => <span class="verdict" class.off={span.is_off(work.seam.tolerance)}>
+    "allowance" => <span class="allowed">
+      if span.intended() is some(intended) { "{to_mm(intended).abs()}" }
+    </span>
+    else => <span
+      class="verdict"
+      class.off={span.is_off(work.seam.tolerance)}
+      class.unset={span.allowance is none}
+    >
       {words.verdict(span, work.seam)}
     </span>
   }
