@@ -32,7 +32,7 @@ claim before work.correct(correction) {
   dialog.confirm returned true or spoils_nothing(work.seam, correction)
 }
 
-claim never uses Seam.correct except [work.correct, Seam.put_back, Preview.new]
+claim never uses Seam.correct except [work.correct, Preview.new]
 
 type Shortcut = undo | redo
 

@@ -84,6 +84,7 @@ pub fn refusal(reason: Refusal, seam: Seam) -> Text {
   names = seam.mark_names
   match reason {
     :locked => "That piece is locked."
+    :not_set(size, span) => "In {seam.sizes[size]}, {seam.span_name(span)} is not set. Give it an amount before moving that size’s marks."
     :blocked(size, :too_far(mark)) =>
       "In {seam.sizes[size]}, {names[mark]} would be over a meter from where it was drafted."
     :blocked(size, :crowded(span)) => "In {seam.sizes[size]}, {names[span]} and {names[span + 1]} would cross or come within 1 mm. Notches have to stay in order."

@@ -1,5 +1,5 @@
 import ../files/samples { Sample }
-import ../rules/allowance { Allowance }
+import ../rules/graded { GradedAllowance }
 import ../rules/fixtures { straight_seam }
 
 test "a whole number is the end of a span, and not the start of the next" {
@@ -11,7 +11,12 @@ test "a whole number is the end of a span, and not the start of the next" {
 
 test "a gathered piece is fed faster, and each span starts afresh from its marks" {
   var seam = straight_seam([[50, 80]], [[53, 102]])
-  seam.set_allowance(1, Allowance { handling: :gathered, side: :second, amount: 25 })
+  seam.set_allowance(1, GradedAllowance {
+    handling: :gathered,
+    side: :second,
+    amounts: :shared(25),
+  })
+
   expect contact_at(seam, 0, Place.at(1.5, 2)) == Contact { first: 90.0, second: 103.0 }
   expect contact_at(seam, 0, Place.at(2.0, 2)) == Contact { first: 130.0, second: 153.0 }
 }

@@ -1,5 +1,5 @@
 // Three made-up seams to try the page on. Each has intended allowances and some real mistakes.
-import ../rules/allowance { Allowance }
+import ../rules/graded { GradedAllowance }
 import ../rules/seam { Seam }
 import ./load { Source, load }
 import ./sketch { Sketch, table_of }
@@ -15,16 +15,40 @@ pub fn Sample.seam(self) -> Seam {
   var seam = loaded.seam
   match self {
     :cup_seam => {
-      seam.set_allowance(1, Allowance { handling: :gathered, side: :second, amount: 8 })
-      seam.set_allowance(2, Allowance { handling: :gathered, side: :second, amount: 8 })
+      seam.set_allowance(1, GradedAllowance {
+        handling: :gathered,
+        side: :second,
+        amounts: :shared(8),
+      })
+
+      seam.set_allowance(2, GradedAllowance {
+        handling: :gathered,
+        side: :second,
+        amounts: :shared(8),
+      })
     }
     :wire_line => {
-      seam.set_allowance(1, Allowance { handling: :gathered, side: :first, amount: 3, unit: :mm })
+      seam.set_allowance(1, GradedAllowance {
+        handling: :gathered,
+        side: :first,
+        amounts: :shared(3),
+        unit: :mm,
+      })
+
       seam.set_locked(:second, true)
     }
     :leg_elastic => {
-      seam.set_allowance(0, Allowance { handling: :pulled, side: :first, amount: 5 })
-      seam.set_allowance(2, Allowance { handling: :pulled, side: :first, amount: 15 })
+      seam.set_allowance(0, GradedAllowance {
+        handling: :pulled,
+        side: :first,
+        amounts: :shared(5),
+      })
+
+      seam.set_allowance(2, GradedAllowance {
+        handling: :pulled,
+        side: :first,
+        amounts: :shared(15),
+      })
     }
   }
 

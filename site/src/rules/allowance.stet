@@ -35,7 +35,7 @@ pub data Allowance {
   unit: Unit = :percent,
 } where amount <= unit.limit
 
-Allowance is Json
+pub Allowance is Json
 
 // The piece that's meant to be the longer. In a flat span neither is, and either will do.
 pub fn Allowance.longer_side(self) -> Side {

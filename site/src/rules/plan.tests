@@ -1,5 +1,6 @@
 import ./allowance { Allowance, Tolerance, WholeTolerance }
 import ./fixtures { straight_seam }
+import ./graded { GradedAllowance }
 import ./preview { Preview }
 
 fn three_sizes() -> Seam {
@@ -46,7 +47,7 @@ test "a suggestion round any held mark is accepted, and settles the seam" (
   var seam = straight_seam([[spans[0].0, spans[1].0]], [[spans[0].1, spans[1].1]])
   seam.tolerance = tolerance
   seam.whole_tolerance = whole_tolerance
-  for i, span in spans { seam.set_allowance(i, span.2) }
+  for i, span in spans { seam.set_allowance(i, GradedAllowance.uniform(span.2)) }
 
   plan = Plan { side, hold: :mark(Int(held) % 3) }
   corrected = Preview(seam, plan.correction(seam)).corrected

@@ -1,7 +1,9 @@
 // Two pieces that are sewn together, in every size.
 import json { Json }
-import ./allowance { Allowance, Side, Span, Tolerance, WholeTolerance, are_set, is_whole_off }
+import ./allowance { Side, Span, Tolerance, WholeTolerance, are_set, is_whole_off }
 import ./edge { Edge, Obstacle }
+import ./graded { GradedAllowance }
+import ./names { find_namesake }
 import ./units { Mm }
 
 const usual_tolerance: Tolerance = 1.0
@@ -19,7 +21,7 @@ pub type Seam {
   pub readonly second_mark_names: List<Text>? = none,
   pub readonly first: Piece,
   pub readonly second: Piece,
-  pub readonly allowances: List<Allowance>,
+  pub readonly allowances: List<GradedAllowance>,
   pub tolerance: Tolerance = usual_tolerance,
   pub whole_tolerance: WholeTolerance = usual_whole_tolerance,
 }
@@ -27,6 +29,11 @@ pub type Seam {
   // Marks pair one to one: in every size, both pieces have exactly one for each name.
   claim @first.fits(@sizes.size, @mark_names.size) and @second.fits(@sizes.size, @mark_names.size)
   claim if @second_mark_names is some(names) { names.size == @mark_names.size }
+  claim @allowances.all(allowance => allowance.fits(@sizes.size))
+  // Only a correction, or putting a piece back, moves a mark.
+  claim every method except [correct, put_back, slide] {
+    @first.edges == old @first.edges and @second.edges == old @second.edges
+  }
   // Whatever is done to a seam, what was drafted is kept, a locked piece isn't altered, and only
   // `set_locked` unlocks one.
   claim every method {
@@ -40,7 +47,7 @@ pub type Seam {
       and if old @second.is_locked { @second.is_locked }
   }
 
-pub Seam is Json
+pub Seam is Json { is_saved = true }
 
 pub fn Piece.fits(self, size_count: Int, mark_count: Int) -> Bool {
   @edges.size == size_count and @edges.all(edge => edge.marks.size == mark_count)
@@ -74,7 +81,7 @@ pub fn Seam.new(
   require first.fits(sizes.size, mark_names.size) and second.fits(sizes.size, mark_names.size)
   require if second_mark_names is some(names) { names.size == mark_names.size }
 
-  allowances = List.filled(mark_names.size - 1, Allowance {})
+  allowances = List.filled(mark_names.size - 1, GradedAllowance {})
   Seam { sizes, mark_names, second_mark_names, first, second, allowances }
 }
 
@@ -99,13 +106,13 @@ pub fn Seam.walk(self, size: Size) -> List<Span> {
     (first, second) = (@first.edges[size].marks, @second.edges[size].marks)
     span.first == first[i + 1].position() - first[i].position()
       and span.second == second[i + 1].position() - second[i].position()
-      and span.allowance == @allowances[i]
+      and span.allowance == @allowances[i].in_size(size)
   }
 
   List.filled_by(@span_count(), i => Span {
     first: @first.edges[size].span_length(i),
     second: @second.edges[size].span_length(i),
-    allowance: @allowances[i],
+    allowance: @allowances[i].in_size(size),
   })
 }
 
@@ -213,6 +220,12 @@ pub fn Seam.loses_lock(self, earlier: Seam, from: Side) -> Bool {
     and not @has_piece_of(:second, earlier, from)
 }
 
+// An earlier seam's allowances, with the amounts that are by size following the sizes' names.
+fn Seam.allowances_from(self, earlier: Seam) -> List<GradedAllowance> {
+  sources = List.filled_by(@sizes.size, size => find_namesake(@sizes, size, earlier.sizes))
+  earlier.allowances.map(allowance => allowance.for_sizes(sources))
+}
+
 // Takes over the locks of the seam that this one replaces, and if it's a revision of that, the
 // allowances and the tolerances too.
 pub fn Seam.inherit(edit self, earlier: Seam) {
@@ -241,14 +254,15 @@ pub fn Seam.inherit(edit self, earlier: Seam) {
   spec is_revision = (old self).has_piece_of(:first, earlier, :first)
     and (old self).has_piece_of(:second, earlier, :second)
     and old @mark_names == earlier.mark_names
-  claim @allowances == if is_revision { earlier.allowances } else { old @allowances }
+  claim @allowances
+    == if is_revision { (old self).allowances_from(earlier) } else { old @allowances }
   claim @tolerance == if is_revision { earlier.tolerance } else { old @tolerance }
   claim @whole_tolerance == if is_revision { earlier.whole_tolerance } else { old @whole_tolerance }
 
   if @inherits_lock(:first, earlier) { @first.is_locked = true }
   if @inherits_lock(:second, earlier) { @second.is_locked = true }
   if @is_revision_of(earlier) {
-    @allowances = earlier.allowances
+    @allowances = @allowances_from(earlier)
     @tolerance = earlier.tolerance
     @whole_tolerance = earlier.whole_tolerance
   }
@@ -274,7 +288,8 @@ pub proof fn case_is_ignored(earlier: Seam, loaded: Seam, side: Side) {
   spec is_revision = loaded.first.name.lower_ascii() == earlier.first.name.lower_ascii()
     and loaded.second.name.lower_ascii() == earlier.second.name.lower_ascii()
     and loaded.mark_names == earlier.mark_names
-  claim after.allowances == if is_revision { earlier.allowances } else { loaded.allowances }
+  claim after.allowances
+    == if is_revision { loaded.allowances_from(earlier) } else { loaded.allowances }
   claim after.tolerance == if is_revision { earlier.tolerance } else { loaded.tolerance }
   claim after.whole_tolerance
     == if is_revision { earlier.whole_tolerance } else { loaded.whole_tolerance }
@@ -286,8 +301,8 @@ fn inherited(loaded: Seam, earlier: Seam) -> Seam {
   seam
 }
 
-pub fn Seam.set_allowance(edit self, span: Size, allowance: Allowance) {
-  require span < @allowances.size
+pub fn Seam.set_allowance(edit self, span: Size, allowance: GradedAllowance) {
+  require span < @allowances.size and allowance.fits(@sizes.size)
   claim @first == old @first and @second == old @second
   claim every i, now in @allowances {
     now == if i == span { allowance } else { old @allowances[i] }
@@ -309,7 +324,10 @@ pub fn Seam.set_locked(edit self, side: Side, is_locked: Bool) {
 // `moves` says, for each size, how far each mark of the piece on `side` slides toward the end.
 pub data Correction { side: Side, moves: List<List<Mm>> }
 
-pub type Refusal = locked | blocked(size: Size, obstacle: Obstacle)
+pub type Refusal =
+  | locked
+  | not_set(size: Size, span: Size)
+  | blocked(size: Size, obstacle: Obstacle)
 
 pub fn Correction.fits(self, seam: Seam) -> Bool {
   @moves.size == seam.sizes.size and @moves.all(row => row.size == seam.mark_names.size)
@@ -333,6 +351,12 @@ pub spec fn Seam.is_corrected_from(self, before: Seam, correction: Correction) -
 }
 
 pub spec fn Seam.accepts(self, correction: Correction) -> Bool {
+  @has_room_for(correction) and every size, row in correction.moves {
+    @is_set(size) or every move in row { move == 0 }
+  }
+}
+
+spec fn Seam.has_room_for(self, correction: Correction) -> Bool {
   yielding = @piece(correction.side)
   not yielding.is_locked
     and every size, edge in yielding.edges { edge.has_room_for(correction.moves[size]) }
@@ -347,6 +371,21 @@ pub fn Seam.correct(edit self, correction: Correction) {
   // Whatever is asked for, a locked piece stays as it is.
   claim if old @first.is_locked { @first == old @first }
   claim if old @second.is_locked { @second == old @second }
+
+  for size, row in correction.moves {
+    if row.all(move => move == 0) { continue }
+    if @walk(size).find_where(span => span.allowance is none) is some(span) {
+      fail Refusal.not_set(size, span)
+    }
+  }
+
+  @slide(correction)
+}
+
+fn Seam.slide(edit self, correction: Correction) {
+  require correction.fits(self)
+  claim succeeds == (old self).has_room_for(correction)
+  claim if fails { identical(self, old self) } else { @is_corrected_from(old self, correction) }
 
   if @piece(correction.side).is_locked { fail Refusal.locked }
 
@@ -363,7 +402,8 @@ pub fn Seam.correct(edit self, correction: Correction) {
   }
 }
 
-// Takes back every correction that has been made to one piece.
+// Takes back every correction that has been made to one piece. That rests on no amount, so a blank
+// doesn't stop it.
 pub fn Seam.put_back(edit self, side: Side) {
   spec was = old @piece(side)
   claim succeeds == not was.is_locked
@@ -381,5 +421,5 @@ pub fn Seam.put_back(edit self, side: Side) {
   claim if succeeds { not @piece(side).is_corrected() }
 
   moves = @piece(side).edges.map(edge => edge.marks.map(mark => -mark.moved))
-  @correct(Correction { side, moves })
+  @slide(Correction { side, moves })
 }

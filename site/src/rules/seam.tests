@@ -1,3 +1,4 @@
+import ./allowance { Amount }
 import ./fixtures { straight_edge, straight_seam }
 
 test "each size is walked with its own lengths and the seam's allowances" {
@@ -5,7 +6,7 @@ test "each size is walked with its own lengths and the seam's allowances" {
   expect seam.walk(0).map(span => span.miss()) == [0, 6]
   expect seam.count_off(0) == 1 and seam.count_off(1) == 2
 
-  seam.set_allowance(1, Allowance { handling: :gathered, side: :first, amount: 10 })
+  seam.set_allowance(1, GradedAllowance { handling: :gathered, side: :first, amounts: :shared(10) })
   expect seam.walk(1).map(span => span.miss()) == [2, 0]
   expect seam.count_off(0) == 0 and seam.count_off(1) == 1
 
@@ -63,12 +64,12 @@ test "putting a piece back takes back all of its corrections, and none of its pa
 test "a revision with another notch keeps its locks, but not the allowances of other spans" {
   var earlier = two_sizes()
   earlier.set_locked(:second, true)
-  earlier.set_allowance(1, Allowance { handling: :gathered, amount: 10 })
+  earlier.set_allowance(1, GradedAllowance { handling: :gathered, amounts: :shared(10) })
 
   var renotched = straight_seam([[50, 30, 30]], [[50, 30, 30]])
   renotched.inherit(earlier)
   expect renotched.second.is_locked and not renotched.first.is_locked
-  expect renotched.allowances == List.filled(3, Allowance {})
+  expect renotched.allowances == List.filled(3, GradedAllowance {})
 }
 
 test "two pieces whose names differ only in case don't get each other's settings" {
@@ -76,9 +77,51 @@ test "two pieces whose names differ only in case don't get each other's settings
   (small, capital) = (Piece { name: "band", edges }, Piece { name: "BAND", edges })
   var earlier = Seam(["M"], ["Start", "End"], small, capital)
   earlier.set_locked(:first, true)
-  earlier.set_allowance(0, Allowance { handling: :gathered, amount: 10 })
+  earlier.set_allowance(0, GradedAllowance { handling: :gathered, amounts: :shared(10) })
 
   swapped = inherited(Seam(["M"], ["Start", "End"], capital, small), earlier)
   expect swapped.second.is_locked and not swapped.first.is_locked
   expect not swapped.has_settings()
+}
+
+fn gathered_by(amounts: List<Amount?>) -> GradedAllowance {
+  GradedAllowance { handling: :gathered, amounts: :by_size(amounts), unit: :mm }
+}
+
+test "each size is walked with its own amount, and a blank counts unless the span is flat" {
+  var seam = straight_seam([[104], [110], [130]], [[100], [110], [120]])
+  seam.set_allowance(0, gathered_by([4, none, 8]))
+  expect [0, 1, 2].map(size => seam.walk(size)[0].miss()) == [0, none, 2]
+  expect [0, 1, 2].map(size => (seam.meets(size), seam.is_off(size)))
+    == [(true, false), (false, false), (false, true)]
+
+  seam.set_allowance(0, GradedAllowance { ..seam.allowances[0], handling: :flat })
+  expect [0, 1, 2].map(size => seam.walk(size)[0].miss()) == [4, 0, 10] and seam.meets(1)
+}
+
+test "a blank stops a move of any of its size's marks, but not of another size's, nor putting back" {
+  var seam = two_sizes()
+  seam.correct(Correction { side: :first, moves: [[0, 1, 0], [0, 1, 0]] })
+  seam.set_allowance(1, gathered_by([0, none]))
+  expect seam.correct(Correction {
+    side: :second,
+    moves: [[0, 0, 0], [0.1, 0, 0]],
+  }) fails Refusal.not_set(1, 1)
+
+  seam.correct(Correction { side: :first, moves: [[0, 1, 0], [0, 0, 0]] })
+  seam.put_back(:first)
+  expect not seam.is_corrected()
+}
+
+fn in_sizes(sizes: List<Text>) -> Seam {
+  edges = List.filled(sizes.size, straight_edge([50]))
+  Seam(sizes, ["Start", "End"], Piece { name: "Cup", edges }, Piece { name: "Band", edges })
+}
+
+test "in a revision, amounts follow the sizes' names, whose case only counts to tell two apart" {
+  var earlier = in_sizes(["S", "M", "xl", "XL"])
+  earlier.set_allowance(0, gathered_by([1, 2, 3, 4]))
+  expect inherited(in_sizes(["XL", "m", "L", "xl"]), earlier).allowances
+    == [gathered_by([4, 2, none, 3])]
+  expect inherited(in_sizes(["s", "S", "Xl"]), earlier).allowances == [gathered_by([none, 1, none])]
 }

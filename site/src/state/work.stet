@@ -2,7 +2,8 @@
 import storage
 import extra/undo
 import ../files/samples { Sample }
-import ../rules/allowance { Allowance, Side, Tolerance, WholeTolerance }
+import ../rules/allowance { Side, Tolerance, WholeTolerance }
+import ../rules/graded { GradedAllowance }
 import ../rules/seam { Correction, Seam }
 
 live store = storage.slot("seam", Sample.cup_seam.seam(), on.outside_change: forget_history())
@@ -45,7 +46,7 @@ fn change<E>(make_change: pure fn(edit Seam) fails E) fails E {
 // This does nothing. It gives the claim in app.stet a call to be about.
 pub fn note_change(_before: Seam, _after: Seam) {}
 
-pub fn set_allowance(span: Size, allowance: Allowance) {
+pub fn set_allowance(span: Size, allowance: GradedAllowance) {
   change(it => it.set_allowance(span, allowance))
 }
 

@@ -1,6 +1,7 @@
 // The fields that say how one span is meant to be sewn, in every size.
 import widgets/toasts
-import ../rules/allowance { Allowance, Amount, Handling, Reduction, Side, Unit }
+import ../rules/allowance { Amount, Handling, Reduction, Side, Unit }
+import ../rules/graded { GradedAllowance }
 import ../state/work
 import ../words
 
@@ -13,16 +14,17 @@ table Intent    | handling: Handling | side: Side | verb: Str {
   pull_second   | :pulled            | :second    | "Pull"
 }
 
-fn Intent.of(allowance: Allowance) -> Intent {
+fn Intent.of(allowance: GradedAllowance) -> Intent {
   Intent.all.first_where(it => it.handling == allowance.handling and it.side == allowance.side)
     else :flat
 }
 
-pub view AllowanceFields(span: Size, allowance: Allowance) {
+pub view AllowanceFields(span: Size, allowance: GradedAllowance) {
   live name = work.seam.span_name(span)
+  live amount = allowance.amount_in(0) else panic("no span is by size yet")
 
   fn choose(intent: Intent) {
-    work.set_allowance(span, Allowance {
+    work.set_allowance(span, GradedAllowance {
       ..allowance,
       handling: intent.handling,
       side: intent.side,
@@ -30,14 +32,14 @@ pub view AllowanceFields(span: Size, allowance: Allowance) {
   }
 
   fn choose_unit(unit: Unit) {
-    if allowance.amount > unit.limit {
+    if @amount > unit.limit {
       return toasts.show(
-        "The unit wasn’t changed, since {allowance.amount} is over the limit of {words.measure(unit.limit, unit)}.",
+        "The unit wasn’t changed, since {@amount} is over the limit of {words.measure(unit.limit, unit)}.",
         kind: :warning,
       )
     }
 
-    work.set_allowance(span, Allowance { ..allowance, unit })
+    work.set_allowance(span, GradedAllowance { ..allowance, unit })
   }
 
   <div class="fields">
@@ -60,9 +62,12 @@ pub view AllowanceFields(span: Size, allowance: Allowance) {
     if allowance.handling != :flat {
       <AmountField
         label="Amount for {@name}"
-        amount={allowance.amount}
+        amount={@amount}
         unit={allowance.unit}
-        on.enter={work.set_allowance(span, Allowance { ..allowance, amount: value })}
+        on.enter={work.set_allowance(span, GradedAllowance {
+          ..allowance,
+          amounts: :shared(value),
+        })}
       />
       <select aria-label="Unit for {@name}" value={allowance.unit} on.change={choose_unit(value)}>
         for unit in Unit.all { <option value={unit.name}>{unit.label}</option> }

@@ -1,6 +1,6 @@
 import test_tabs { BrowserTab, css, open_tab }
 import ../files/samples { Sample }
-import ../page_steps { choose_size, enter, paste_table, summary, verdicts }
+import ../page_steps { choose_size, enter, figures, paste_table, summary, verdicts }
 
 with test_tabs
 
@@ -60,6 +60,33 @@ test "a seam that was saved before the whole seam had a tolerance gets 2.0" {
 
   // No span is off, so it opens at the first size whose whole seam is.
   expect tab.texts(css("[aria-selected=true] .size-name")) == ["38B"]
+}
+
+// This is what the page saved before amounts could be by size.
+const older_seam = """
+  \{"sizes":["M"],"mark_names":["Start","a","b","End"],
+  "first":\{"name":"Cup","is_locked":false,"edges":[\{
+    "points":[\{"x":0,"y":0},\{"x":155000,"y":0}],
+    "marks":[\{"drafted":0,"moved":0.0},\{"drafted":55000,"moved":0.0},
+      \{"drafted":103000,"moved":0.0},\{"drafted":155000,"moved":0.0}]}]},
+  "second":\{"name":"Band","is_locked":false,"edges":[\{
+    "points":[\{"x":0,"y":0},\{"x":155000,"y":0}],
+    "marks":[\{"drafted":0,"moved":0.0},\{"drafted":50000,"moved":0.0},
+      \{"drafted":100000,"moved":0.0},\{"drafted":155000,"moved":0.0}]}]},
+  "allowances":[\{"handling":"gathered","side":"first","amount":10.0,"unit":"percent"},
+    \{"handling":"pulled","side":"first","amount":3.0,"unit":"mm"},
+    \{"handling":"flat","side":"first","amount":150.0,"unit":"percent"}],
+  "tolerance":1.0,"whole_tolerance":2.0}
+  """
+
+test "a seam that was saved with one amount for each span opens with the same figures" {
+  tab = open_tab("/")
+  tab.store(:local, "seam", older_seam)
+  tab.reload()
+  expect figures(tab) == ["0.0", "+1.0", "−3.0"]
+  enter(tab, "Tolerance", "2")
+  tab.reload()
+  expect figures(tab) == ["0.0", "+1.0", "−3.0"] and tab.value("Unit for Start → a") == "percent"
 }
 
 test "changes can be undone and redone, and outlast a reload" {

@@ -1,0 +1,75 @@
+// What the technician intends for one span in every size.
+import json { Json }
+import ./allowance { Allowance, Amount, Handling, Side, Unit }
+
+// `by_size` has an entry for each of the seam's sizes, which is none if it was left blank.
+pub type Amounts = shared(Amount) | by_size(List<Amount?>)
+
+pub fn Amounts.are_within(self, unit: Unit) -> Bool {
+  match self {
+    :shared(amount) => amount <= unit.limit
+    :by_size(amounts) => not amounts.any(entry => entry is some(amount) and amount > unit.limit)
+  }
+}
+
+// A flat span keeps its amounts, unused, in case it's gathered or pulled again.
+pub data GradedAllowance {
+  handling: Handling = :flat,
+  side: Side = :first,
+  amounts: Amounts = :shared(0),
+  unit: Unit = :percent,
+} where amounts.are_within(unit)
+
+// Seams used to be saved with one Allowance for each span.
+pub GradedAllowance is Json {
+  version = 2
+  fn upgrade(take old: Allowance) -> GradedAllowance { GradedAllowance.uniform(old) }
+}
+
+pub fn GradedAllowance.uniform(allowance: Allowance) -> GradedAllowance {
+  claim every size: Size { result.fits(size) and result.in_size(size) == allowance }
+
+  GradedAllowance {
+    handling: allowance.handling,
+    side: allowance.side,
+    amounts: :shared(allowance.amount),
+    unit: allowance.unit,
+  }
+}
+
+pub fn GradedAllowance.fits(self, size_count: Int) -> Bool {
+  if @amounts is :by_size(amounts) { amounts.size == size_count } else { true }
+}
+
+pub fn GradedAllowance.amount_in(self, size: Size) -> Amount? {
+  match @amounts {
+    :shared(amount) => amount
+    :by_size(amounts) => amounts[size]
+  }
+}
+
+// Returns none if the size needs an amount, and hasn't got one.
+pub fn GradedAllowance.in_size(self, size: Size) -> Allowance? {
+  claim (result is none) == (@handling != :flat and @amount_in(size) is none)
+  claim if result is some(it) and @handling != :flat {
+    it.handling == @handling
+      and it.side == @side
+      and it.unit == @unit
+      and it.amount == @amount_in(size)
+  }
+
+  claim if @handling == :flat { result?.handling == :flat }
+
+  if @amount_in(size) is some(amount) {
+    return Allowance { handling: @handling, side: @side, amount, unit: @unit }
+  }
+
+  if @handling == :flat { Allowance {} } else { none }
+}
+
+// Returns this for another range of sizes. `sources` says which present size each of them is, or
+// that it's new.
+pub fn GradedAllowance.for_sizes(self, sources: [Size?]) -> GradedAllowance {
+  :by_size(amounts) = @amounts else return self
+  GradedAllowance { ..self, amounts: :by_size(sources.map(source => amounts[try source])) }
+}
