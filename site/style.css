@@ -59,6 +59,7 @@ b:is(.first, .second) { color: var(--piece); }
 
 .tally { display: inline-grid; place-items: center; grid-auto-flow: column; min-width: 1.15rem; height: 1.15rem; border-radius: 1rem; color: var(--meets); font-size: 0.75rem; font-weight: 650; }
 .tally.off { background: var(--off); color: var(--card); }
+.tally.unset { box-shadow: inset 0 0 0 1px var(--unset); color: var(--unset); }
 .tally.worded { padding-inline: 0.4rem; }
 
 .verdict { color: var(--meets); }

@@ -29,9 +29,23 @@ pub fn measure(amount: Amount, unit: Unit) -> Text {
 }
 
 pub fn summary(seam: Seam) -> Text {
-  off = List.filled_by(seam.sizes.size, size => Size(size)).filter(size => not seam.meets(size))
-  if off.is_empty() { return "Every span meets, in every size" }
+  sizes = List.filled_by(seam.sizes.size, size => Size(size))
+  if sizes.all(size => seam.meets(size)) { return "Every span meets, in every size" }
 
+  (off, unset) =
+    (sizes.filter(size => seam.is_off(size)), sizes.filter(size => not seam.is_set(size)))
+  if unset.is_empty() { return errors(seam, off) }
+
+  blanks: Text = if unset is [only] {
+    "{seam.sizes[only]} is not set"
+  } else {
+    "{unset.size} sizes are not set"
+  }
+
+  if off.is_empty() { blanks } else { "{errors(seam, off)}, and {blanks}" }
+}
+
+fn errors(seam: Seam, off: [Size]) -> Text {
   (spans, wholes) =
     (off.sum(size => seam.count_off(size)), off.count(size => seam.is_whole_off(size)))
   subject: Text = if spans == 0 {
@@ -45,11 +59,13 @@ pub fn summary(seam: Seam) -> Text {
   "{subject} off, in {off.size} of {seam.sizes.size.with_noun("size")}"
 }
 
-// Says whether a size meets, or else what's off in it.
+// Says whether a size meets, or else that it's not set, or what's off in it.
 pub fn standing(seam: Seam, size: Size) -> Text {
   if seam.meets(size) { return "meets" }
+  if not seam.is_off(size) { return "not set" }
 
   spans = seam.count_off(size)
+  if not seam.is_set(size) { return "not set, and {spans.with_noun("span")} off" }
   if spans == 0 { return "whole seam off" }
   "{spans.with_noun("span")}{if seam.is_whole_off(size) { " and whole seam" } else { "" }} off"
 }

@@ -17,11 +17,15 @@ pub live spans = fitting.shown.walk(@size)
 pub live contact = contact_at(fitting.shown, @size, @place)
 
 // A seam opens at the first span that's off, or else at the start of the first size whose whole
-// seam is, or else at the very start.
+// seam is, or else of the first that's not set, or else at the very start.
 fn opening_stop() -> (Size, F64) {
   if work.seam.first_off() is some((off_size, off_span)) { return (off_size, F64(off_span + 1)) }
   for each_size in 0..work.seam.sizes.size {
     if work.seam.is_whole_off(each_size) { return (each_size, 0.0) }
+  }
+
+  for each_size in 0..work.seam.sizes.size {
+    if not work.seam.is_set(each_size) { return (each_size, 0.0) }
   }
 
   (0, 0.0)

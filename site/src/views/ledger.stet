@@ -73,7 +73,9 @@ view SizeEntry(size: Size) {
         </p>
       }
       if not work.seam.meets(size) {
-        <p class="verdict off">{words.standing(work.seam, size)}</p>
+        <p class="verdict {if work.seam.is_off(size) { "off" } else { "unset" }}">
+          {words.standing(work.seam, size)}
+        </p>
       }
     </div>
     <button

@@ -7,6 +7,7 @@ p { margin: 0; font-size: 0.85rem; }
 
 .recheck { --tone: var(--meets); display: flex; flex-wrap: wrap; align-items: baseline; justify-content: space-between; gap: 0 0.25rem; padding: 0.35rem 0.4rem; border-radius: 0.4rem; background: color-mix(in srgb, var(--tone) 11%, transparent); font-size: 0.85rem; text-align: start; }
 .recheck.off { --tone: var(--off); }
+.recheck.unset { --tone: var(--unset); }
 .recheck[aria-current="true"] { box-shadow: inset 0 0 0 1.5px var(--tone); }
 .state { color: var(--tone); font-size: 0.75rem; font-weight: 600; }
 

@@ -1,5 +1,5 @@
 // What the correction would do in every size, or why it can't be made.
-import ../rules/allowance { whole_miss }
+import ../rules/allowance { are_set, whole_miss }
 import ../rules/plan { Plan }
 import ../rules/preview { Preview, Recheck, worst }
 import ../rules/units { Mm }
@@ -30,7 +30,8 @@ pub view Rechecks(plan: Plan) {
 view SizeRecheck(size: Size, recheck: Recheck) {
   <button
     class="plain recheck"
-    class.off={recheck.verdict() != :meets}
+    class.off={recheck.verdict() is not :meets | :not_set}
+    class.unset={recheck.verdict() == :not_set}
     aria-current={size == walker.size}
     on.click={walker.choose_size(size)}
   >
@@ -52,13 +53,28 @@ fn change(was: Mm?, now: Mm?) -> Text {
 }
 
 fn advice(plan: Plan, preview: Preview) -> Text {
-  unsettled = preview.rechecks.size - preview.count(:meets)
-  if unsettled == 0 {
+  if preview.count(:meets) == preview.rechecks.size {
     is_unchanged = preview.rechecks.all(recheck => recheck.before == recheck.after)
     return if is_unchanged { "Every size already meets." } else { "Every size would meet." }
   }
 
-  var sentences: List<Text> = ["{unsettled.with_noun("size")} would be off."]
+  var sentences = List<Text>()
+  off = preview.rechecks.filter(recheck => recheck.verdict() is not :meets | :not_set)
+  if not off.is_empty() { sentences.push("{off.size.with_noun("size")} would be off.") }
+
+  // No other plan would help a size that's not set.
+  if off.any(recheck => are_set(recheck.after)) { sentences += remedies(plan, preview) }
+
+  unset = preview.rechecks.count(recheck => not are_set(recheck.after))
+  if unset > 0 {
+    sentences.push("{unset.with_noun("size is", "sizes are")} not set, so no move is suggested there.")
+  }
+
+  sentences.join(" ")
+}
+
+fn remedies(plan: Plan, preview: Preview) -> List<Text> {
+  var sentences = List<Text>()
   needs_an_end = plan.hold == :both_ends and preview.rechecks.any(recheck => recheck.is_whole_off())
   if needs_an_end { sentences.push("For the whole seam, an end has to move.") }
 
@@ -72,5 +88,5 @@ fn advice(plan: Plan, preview: Preview) -> Text {
     sentences.push("With both ends kept, the spans can only share the difference. Let an end move.")
   }
 
-  sentences.join(" ")
+  sentences
 }

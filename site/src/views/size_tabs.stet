@@ -4,7 +4,8 @@ import ../state/fitting
 import ../state/walker
 import ../state/work
 
-// A tab for each size, which says how many of its spans are off, or that only its whole seam is.
+// A tab for each size, which says how many of its spans are off, or that only its whole seam is,
+// and whether it's not set.
 pub view SizeTabs() {
   live sizes = List.filled_by(work.seam.sizes.size, size => Size(size))
 
@@ -21,11 +22,12 @@ pub view SizeTabs() {
       <span class="size-name">{name}</span>
       if fitting.shown.meets(size) {
         <span class="tally" role="img" aria-label="meets"><Icon name={icons.check}/></span>
-      } else if off == 0 {
+      } else if fitting.shown.is_whole_off(size) and off == 0 {
         <span class="tally off worded">"whole seam"<span class="sr-only">" off"</span></span>
-      } else {
+      } else if off > 0 {
         <span class="tally off">"{off}"<span class="sr-only">" off"</span></span>
       }
+      if not fitting.shown.is_set(size) { <span class="tally unset worded">"not set"</span> }
     }
   </tabs.Tabs>
 }
