@@ -51,3 +51,31 @@ pub fn walking(cup: Str, band: Str) -> BrowserTab { walking_table(cup_and_band(c
 
 // Each span's figure in Every size.
 pub fn figures(tab: BrowserTab) -> List<Text> { tab.texts(css("#grid .now")) }
+
+// Cup is 4, 7 and 10 mm longer than Band.
+pub fn graded_table() -> Text {
+  straight_lines([
+    ("Cup", "S", "0 104"), ("Cup", "M", "0 117"), ("Cup", "L", "0 130"),
+    ("Band", "S", "0 100"), ("Band", "M", "0 110"), ("Band", "L", "0 120"),
+  ])
+}
+
+pub fn graded_seam_gathered_by_7() -> BrowserTab {
+  tab = walking_table(graded_table())
+  tab.type("Intent for Start → End", "Gather Cup")
+  tab.type("Unit for Start → End", "mm")
+  enter(tab, "Amount for Start → End", "7")
+  tab
+}
+
+pub fn graded_seam(amounts: [Str]) -> BrowserTab {
+  tab = graded_seam_gathered_by_7()
+  tab.click("By size for Start → End")
+  for i, size in ["S", "M", "L"] { enter(tab, "Amount for Start → End in {size}", amounts[i]) }
+  tab
+}
+
+// What's in the fields of a seam's only span.
+pub fn amounts_in(tab: BrowserTab, sizes: [Str]) -> List<Text> {
+  sizes.map(size => tab.value("Amount for Start → End in {size}"))
+}

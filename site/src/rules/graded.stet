@@ -67,6 +67,43 @@ pub fn GradedAllowance.in_size(self, size: Size) -> Allowance? {
   if @handling == :flat { Allowance {} } else { none }
 }
 
+// Gives every size an amount of its own, which at first is the one that it has.
+pub fn GradedAllowance.by_size(self, size_count: Size) -> GradedAllowance {
+  require @fits(size_count)
+  claim result.amounts is :by_size(_) and result.fits(size_count)
+  claim every size in 0..size_count { result.in_size(size) == @in_size(size) }
+
+  GradedAllowance {
+    ..self,
+    amounts: :by_size(List.filled_by(size_count, size => @amount_in(size))),
+  }
+}
+
+// Gives every size the amount of one. Returns none if that's blank.
+pub fn GradedAllowance.shared_from(self, size: Size) -> GradedAllowance? {
+  claim (result is none) == (@amount_in(size) is none)
+  claim if result is some(shared) {
+    every other: Size { shared.in_size(other) == @in_size(size) }
+  }
+
+  GradedAllowance { ..self, amounts: :shared(try @amount_in(size)) }
+}
+
+pub fn GradedAllowance.with_amount(self, size: Size, amount: Amount?) -> GradedAllowance {
+  require @amounts is :by_size(present) and size < present.size
+  claim result == GradedAllowance { ..self, amounts: result.amounts }
+  claim every other: Size {
+    if @amounts is :by_size(present) and other < present.size {
+      result.amount_in(other) == if other == size { amount } else { present[other] }
+    }
+  }
+
+  :by_size(present) = @amounts else panic("that was required")
+  var amounts = copy present
+  amounts[size] = amount
+  GradedAllowance { ..self, amounts: :by_size(amounts) }
+}
+
 // Returns this for another range of sizes. `sources` says which present size each of them is, or
 // that it's new.
 pub fn GradedAllowance.for_sizes(self, sources: [Size?]) -> GradedAllowance {

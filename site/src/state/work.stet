@@ -46,8 +46,21 @@ fn change<E>(make_change: pure fn(edit Seam) fails E) fails E {
 // This does nothing. It gives the claim in app.stet a call to be about.
 pub fn note_change(_before: Seam, _after: Seam) {}
 
+pub data Outdated {}
+
+// The allowance was made from the one that was on the page. If another tab has since changed that,
+// or the sizes, saving it would lose an amount or give one to the wrong size.
 pub fn set_allowance(span: Size, allowance: GradedAllowance) {
-  change(it => it.set_allowance(span, allowance))
+  seen = copy @seam
+  change(it => {
+    if not it.is_revision_of(seen)
+        or it.sizes != seen.sizes
+        or it.allowances[span] != seen.allowances[span] {
+      fail Outdated {}
+    }
+
+    it.set_allowance(span, allowance)
+  })
 }
 
 pub fn set_tolerance(tolerance: Tolerance) { change(it => it.tolerance = tolerance) }

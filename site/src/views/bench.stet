@@ -17,8 +17,8 @@ pub view Bench() {
     </tabs.Panel>
     <footer>
       <p>
-        "Lengths are in millimeters, along the stitching line. An allowance holds for every size, "
-        "and a percentage is of the piece that’s meant to be shorter, or longer."
+        "Lengths are in millimeters, along the stitching line. An amount holds for every size "
+        "unless it’s by size, and a percentage is of the piece that’s meant to be shorter, or longer."
       </p>
       <label>
         "Tolerance per span ±"

@@ -2,6 +2,8 @@
 .piece-name { margin: 0; color: var(--piece); font-size: 0.8rem; font-weight: 600; }
 
 svg { width: 100%; border: 1px solid var(--border); border-radius: 0.5rem; background: var(--paper); }
+/* With no amount, the picture can't say how the notches meet. */
+.close-up:has(.unset) svg { opacity: 0.35; }
 .cloth { fill: var(--piece); opacity: 0.15; }
 .ticks { fill: none; stroke: var(--piece); }
 .notch { fill: var(--piece); }

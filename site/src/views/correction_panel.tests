@@ -1,5 +1,5 @@
 import test_tabs { BrowserTab, css, open_tab }
-import ../page_steps { choose_size, enter, figures, summary, walking }
+import ../page_steps { choose_size, enter, figures, graded_seam, summary, walking }
 
 with test_tabs
 
@@ -218,4 +218,49 @@ test "Apply stays under the pointer when leaving a field changes the rechecks" {
   enter(tab, "Move a", "30")
   expect tab.texts(css(".recheck .state")) == ["Worse"]
   expect tab.bounding_box("Apply correction") == before
+}
+
+fn end_moves(tab: BrowserTab) -> List<Text> {
+  ["S", "M", "L"].map(size => {
+    choose_size(tab, size)
+    tab.value("Move End")
+  })
+}
+
+test "each size is corrected by its own amount" {
+  tab = graded_seam(["4", "7", "8"])
+  tab.click("Let Cup yield")
+  expect end_moves(tab) == ["0.0", "0.0", "-2.0"]
+
+  tab.type("Sizes", "All by L’s moves")
+  expect figures(tab) == ["−2.0", "−2.0", "0.0"]
+  expect tab.texts(css(".recheck .state")) == ["Newly off", "Newly off", "Meets"]
+  tab.click("Apply correction")
+  expect tab.is_visible("Apply this anyway?")
+}
+
+test "a size that's not set can't be moved, and the others are corrected without it" {
+  refusal = "In M, Start → End is not set. Give it an amount before moving that size’s marks."
+  tab = graded_seam(["4", "", "8"])
+  tab.click("Let Cup yield")
+  tab.type("Sizes", "All by L’s moves")
+  expect tab.texts(css(".panel .alert")) == [refusal] and tab.is_disabled("Apply correction")
+
+  tab.type("Sizes", "Each by its own walk")
+  choose_size(tab, "M")
+  enter(tab, "Move End", "-1")
+  expect tab.texts(css(".panel .alert")) == [refusal] and tab.is_disabled("Apply correction")
+
+  tab.click("Reset to the suggested moves")
+  expect end_moves(tab) == ["0.0", "0.0", "-2.0"]
+  expect tab.texts(css(".recheck .state")) == ["Meets", "Not set", "Meets"]
+  expect tab.texts(css(".recheck.unset small")) == ["Span not set", "Seam not set"]
+  expect tab.texts(css("#advice")) == ["1 size is not set, so no move is suggested there."]
+
+  tab.click("Apply correction")
+  expect summary(tab) == "M is not set"
+  expect tab.texts(css(".changes p"))
+    == ["No change", "No change", "not set", "Cup End: 2.0 mm, trims the edge"]
+  tab.click("Export all sizes")
+  expect tab.downloads()[0].text().lines()[2] == "M,,,,no change,,,,,not set"
 }

@@ -67,7 +67,9 @@ fn advice(plan: Plan, preview: Preview) -> Text {
 
   unset = preview.rechecks.count(recheck => not are_set(recheck.after))
   if unset > 0 {
-    sentences.push("{unset.with_noun("size is", "sizes are")} not set, so no move is suggested there.")
+    sentences.push(
+      "{unset.with_noun("size is", "sizes are")} not set, so no move is suggested there."
+    )
   }
 
   sentences.join(" ")

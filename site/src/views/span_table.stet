@@ -19,7 +19,7 @@ pub view SpanTable() {
   live rows = List.filled_by(walker.spans.size, index => Row { index })
   live columns = [
     data_table.column("span", "Span", cell_class: "wrap", has_data: false),
-    data_table.column("intent", "Intended", width: 290, has_data: false),
+    data_table.column("intent", "Intended", width: 310, has_data: false),
     length_column("first", work.seam.first.name),
     length_column("second", work.seam.second.name),
     length_column("allowance", "Allowance"),
