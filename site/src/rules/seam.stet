@@ -295,7 +295,7 @@ pub proof fn case_is_ignored(earlier: Seam, loaded: Seam, side: Side) {
     == if is_revision { earlier.whole_tolerance } else { loaded.whole_tolerance }
 }
 
-fn inherited(loaded: Seam, earlier: Seam) -> Seam {
+pub fn inherited(loaded: Seam, earlier: Seam) -> Seam {
   var seam = loaded
   seam.inherit(earlier)
   seam

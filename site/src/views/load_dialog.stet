@@ -8,7 +8,7 @@ import ../files/load { Loaded, Options, Source, load }
 import ../files/samples { Sample, is_untouched_sample }
 import ../files/traces { FileUnit }
 import ../rules/allowance { Side }
-import ../rules/seam { Seam }
+import ../rules/seam { Seam, inherited }
 import ../rules/units { to_mm }
 import ../state/work
 
@@ -125,10 +125,18 @@ view Instructions() {
   </p>
 }
 
+fn sizes_not_set(seam: Seam) -> List<Text> {
+  List
+    .filled_by(seam.sizes.size, size => Size(size))
+    .filter(size => not seam.is_set(size))
+    .map(size => seam.sizes[size])
+}
+
 view Findings(loaded: Loaded, edit options: Options, edit keeps_settings: Bool) {
   live seam = loaded.seam
   live length = to_mm(@seam.walk(0).sum(span => Int(span.first)))
   live has_own_settings = work.seam.has_settings() and not is_untouched_sample(work.seam)
+  live unset_sizes = sizes_not_set(inherited(@seam, work.seam))
 
   <div class="alert success found" role="status">
     <p><b>"{@seam.first.name} along {@seam.second.name}"</b>", in {@seam.sizes.join(", ")}"</p>
@@ -163,6 +171,12 @@ view Findings(loaded: Loaded, edit options: Options, edit keeps_settings: Bool) 
         "Keep the locks"
       }
     </label>
+  }
+  if @keeps_settings and not @unset_sizes.is_empty() {
+    <p class="warning">
+      "{@unset_sizes.join(", ")} will have no amount where a span is by size, and will be “Not set” "
+      "until you give one."
+    </p>
   }
   for side in Side.all {
     if @seam.loses_lock(work.seam, side) {

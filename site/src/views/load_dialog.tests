@@ -1,6 +1,7 @@
 import test_tabs { css, open_tab, role }
 import ../page_steps {
-  cup_and_band, enter, figures, open_sample, paste_table, summary, verdicts, walking,
+  amounts_in, cup_and_band, enter, figures, graded_seam, graded_seam_gathered_by_7, straight_lines,
+  open_sample, paste_table, summary, verdicts, walking,
 }
 
 with test_tabs
@@ -256,4 +257,39 @@ test "she can overrule the names, and the correction then names Band's own notch
   expect not tab.is_checked(overrule)
   tab.click("Walk these pieces")
   expect figures(tab) == ["0.0", "0.0", "0.0"]
+}
+
+fn regraded() -> Text {
+  straight_lines([
+    ("Cup", "l", "0 130"), ("Cup", "XL", "0 143"), ("Cup", "S", "0 104"),
+    ("Band", "l", "0 120"), ("Band", "XL", "0 130"), ("Band", "S", "0 100"),
+  ])
+}
+
+test "in a revision, amounts follow the sizes' names, and the dialog says that a new size has none" {
+  tab = graded_seam(["4.0", "7.0", "10.0"])
+  paste_table(tab, regraded())
+  expect tab.texts(css("dialog .warning"))
+    == ["XL will have no amount where a span is by size, and will be “Not set” until you give one."]
+  tab.click("Keep the allowances, tolerances and locks")
+  expect tab.texts(css("dialog .warning")) == []
+  tab.click("Keep the allowances, tolerances and locks")
+
+  tab.click("Walk these pieces")
+  expect amounts_in(tab, ["l", "XL", "S"]) == ["10.0", "", "4.0"]
+  expect figures(tab) == ["0.0", "Not set", "0.0"] and verdicts(tab) == ["Not set"]
+  enter(tab, "Amount for Start → End in XL", "13")
+  expect summary(tab) == "Every span meets, in every size"
+
+  paste_table(tab, straight_lines([("Cup", "xl", "0 143"), ("Band", "xl", "0 130")]))
+  tab.click("Walk these pieces")
+  expect amounts_in(tab, ["xl"]) == ["13.0"]
+}
+
+test "an amount that isn't by size goes to a revision's new size" {
+  tab = graded_seam_gathered_by_7()
+  paste_table(tab, regraded())
+  expect tab.texts(css("dialog .warning")) == []
+  tab.click("Walk these pieces")
+  expect figures(tab) == ["+3.0", "+6.0", "−3.0"]
 }
