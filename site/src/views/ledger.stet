@@ -1,8 +1,9 @@
-// The corrections that have been applied, by size, and the buttons that export them.
+// The corrections that have been applied, by size, and the buttons that export them and the sheet.
 import browser
 import icons { Icon }
 import widgets/toasts
 import ../files/export { changes_in, corrections_table, points_table }
+import ../files/sheet { sheet_table }
 import ../rules/allowance { Side }
 import ../state/fitting
 import ../state/work
@@ -30,10 +31,12 @@ pub view Ledger() {
       <ul>
         for size in @sizes { <SizeEntry size={size}/> }
       </ul>
-      if fitting.preview is not none {
-        <p class="warning">"The preview isn’t exported until you apply it."</p>
-      }
-      <div class="exports">
+    }
+    if fitting.preview is not none {
+      <p class="warning">"The preview isn’t exported until you apply it."</p>
+    }
+    <div class="exports">
+      if work.seam.is_corrected() {
         <button
           class.primary={fitting.plan is none}
           on.click={download(corrections_table(work.seam, @sizes), "corrections")}
@@ -43,14 +46,17 @@ pub view Ledger() {
         <button on.click={download(points_table(work.seam), "points in mm")}>
           <Icon name={icons.spline}/>"Export points"
         </button>
-      </div>
-      for side in Side.all {
-        piece = work.seam.piece(side)
-        if piece.is_corrected() {
-          <button class="link" disabled={piece.is_locked} on.click={put_back(side)}>
-            "Put {piece.name} back as it was loaded"
-          </button>
-        }
+      }
+      <button on.click={download(sheet_table(work.seam), "sheet")}>
+        <Icon name={icons.sheet}/>"Export sheet"
+      </button>
+    </div>
+    for side in Side.all {
+      piece = work.seam.piece(side)
+      if piece.is_corrected() {
+        <button class="link" disabled={piece.is_locked} on.click={put_back(side)}>
+          "Put {piece.name} back as it was loaded"
+        </button>
       }
     }
   </section>
