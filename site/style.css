@@ -72,3 +72,15 @@ b:is(.first, .second) { color: var(--piece); }
 
 /* The panel's buttons are at the right, so toasts keep to the left. */
 .toasts { --toasts-inset: auto auto 1rem 1rem; }
+
+/* The dialogs that load pieces and allowances. */
+.load { width: min(38rem, 100vw - 1rem); max-width: none; }
+.load[open] { display: grid; gap: 0.85rem; }
+.load > *, .load p { margin: 0; font-size: 0.9rem; }
+.load > h2 { font-size: 1.25rem; }
+.load .drop { display: flex; flex-wrap: wrap; align-items: center; justify-content: start; gap: 0.5rem 0.75rem; padding: 1rem; border: 1.5px dashed var(--border); border-radius: 0.6rem; background: var(--paper); }
+.load .drop.dropping { border-color: var(--first); }
+.load textarea { height: 6.5rem; field-sizing: fixed; font: 0.8rem var(--font-mono, monospace); white-space: pre; }
+.load .alert { overflow-wrap: anywhere; }
+.load .found { display: grid; gap: 0.15rem; }
+.load footer { display: flex; justify-content: end; gap: 0.5rem; }

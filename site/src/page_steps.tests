@@ -79,3 +79,8 @@ pub fn graded_seam(amounts: [Str]) -> BrowserTab {
 pub fn amounts_in(tab: BrowserTab, sizes: [Str]) -> List<Text> {
   sizes.map(size => tab.value("Amount for Start → End in {size}"))
 }
+
+pub fn paste_allowances(tab: BrowserTab, table: Str) {
+  tab.click("Load allowances")
+  tab.paste("Or paste the table", table)
+}

@@ -1,5 +1,6 @@
 // How the page words its figures.
 import ./rules/allowance { Amount, Side, Span, Unit }
+import ./rules/graded { GradedAllowance }
 import ./rules/seam { Refusal, Seam }
 import ./rules/units { Mm }
 
@@ -21,6 +22,21 @@ pub fn intent(span: Span, seam: Seam) -> Text {
   allowance = span.allowance else return "No amount for this size"
   if allowance.handling == :flat { return "Sewn flat" }
   "{seam.piece(allowance.side).name} {allowance.handling.name} {measure(allowance.amount, allowance.unit)}"
+}
+
+// Says how a span is sewn in every size, and which sizes have no amount.
+pub fn graded_intent(allowance: GradedAllowance, seam: Seam) -> Text {
+  if allowance.handling == :flat { return "Sewn flat" }
+
+  sewing = "{seam.piece(allowance.side).name} {allowance.handling.name}"
+  match allowance.amounts {
+    :shared(amount) => "{sewing} {measure(amount, allowance.unit)}"
+    :by_size(amounts) => {
+      blanks = List.filled_by(amounts.size, size => size).filter(size => amounts[size] is none)
+      if blanks.is_empty() { return "{sewing} by size, in {allowance.unit.label}" }
+      "{sewing} by size, in {allowance.unit.label}, and not set in {blanks.map(size => seam.sizes[size]).join(", ")}"
+    }
+  }
 }
 
 pub fn measure(amount: Amount, unit: Unit) -> Text {

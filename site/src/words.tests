@@ -1,5 +1,4 @@
 import ./rules/fixtures { straight_seam }
-import ./rules/graded { GradedAllowance }
 
 // The last size's second span is off.
 fn gathered_by(amounts: List<Amount?>) -> Seam {

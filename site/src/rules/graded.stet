@@ -109,8 +109,9 @@ pub fn GradedAllowance.shared_if_even(self, size_count: Size) -> GradedAllowance
   require @fits(size_count) and size_count >= 1
   claim result.fits(size_count)
   claim every size in 0..size_count { result.in_size(size) == @in_size(size) }
-  claim (result.amounts is :shared(_))
-    == every size in 0..size_count { @amount_in(size) is not none and @amount_in(size) == @amount_in(0) }
+  claim (result.amounts is :shared(_)) == every size in 0..size_count {
+    @amount_in(size) is not none and @amount_in(size) == @amount_in(0)
+  }
 
   if size_count.any_below(size => @amount_in(size) != @amount_in(0)) { return self }
   @shared_from(0) else self

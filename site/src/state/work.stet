@@ -2,6 +2,7 @@
 import storage
 import extra/undo
 import ../files/samples { Sample }
+import ../files/tech_pack { read_allowances }
 import ../rules/allowance { Side, Tolerance, WholeTolerance }
 import ../rules/graded { GradedAllowance }
 import ../rules/seam { Correction, Seam }
@@ -60,6 +61,14 @@ pub fn set_allowance(span: Size, allowance: GradedAllowance) {
     }
 
     it.set_allowance(span, allowance)
+  })
+}
+
+// The table is read against the newest seam, and all of it is one step.
+pub fn load_allowances(table: Str) {
+  change(it => {
+    allowances = read_allowances(table, it)
+    for span, allowance in allowances { it.set_allowance(span, allowance) }
   })
 }
 

@@ -5,7 +5,8 @@
 .tabletop :global(.stage) { align-content: center; border-right: 1px solid var(--border); border-radius: 0; background: var(--paper); }
 
 footer { display: flex; flex-wrap: wrap; align-items: center; gap: 0.5rem 1.5rem; padding: 0.6rem 1rem; }
-footer p { flex: 1 1 18rem; margin: 0; color: var(--muted-foreground); font-size: 0.8rem; }
+footer p { flex: 1 1 100%; margin: 0; color: var(--muted-foreground); font-size: 0.8rem; }
+footer button { margin-inline-end: auto; }
 footer label { display: flex; align-items: center; gap: 0.4rem; font-size: 0.85rem; }
 footer input { width: 3.5rem; min-height: 1.9rem; height: 1.9rem; padding: 0 0.4rem; text-align: end; }
 
