@@ -1,6 +1,6 @@
 import test_tabs { css, open_tab }
 import ./files/sketch { Sketch, table_of }
-import ./page_steps { summary }
+import ./page_steps { summary, verdicts }
 
 with test_tabs
 
@@ -14,7 +14,7 @@ test "the first screen walks a sample, and finds its mistakes but not its gather
   expect tab.texts(css(".first-length")) == ["50.0", "45.0", "45.0", "60.0"]
   expect tab.texts(css(".second-length")) == ["50.0", "51.8", "45.5", "61.8"]
   expect tab.texts(css(".allowed")) == ["0.0", "3.6", "3.6", "0.0"]
-  expect tab.texts(css("#spans .verdict")) == [
+  expect verdicts(tab) == [
     "Meets exactly",
     "3.2 mm extra on Lower cup",
     "3.1 mm extra on Upper cup",
@@ -23,7 +23,7 @@ test "the first screen walks a sample, and finds its mistakes but not its gather
 
   tab.click(css(".size-name", text: "32B"))
   expect tab.texts(css(".second-length")) == ["44.2", "43.2", "43.3", "52.0"]
-  expect tab.texts(css("#spans .verdict"))
+  expect verdicts(tab)
     == ["Meets, 0.2 mm apart", "Meets exactly", "Meets, 0.1 mm apart", "Meets exactly"]
 }
 

@@ -10,7 +10,8 @@ pub fn choose_size(tab: BrowserTab, size: Str) { tab.click(css(".size-name", tex
 
 pub fn summary(tab: BrowserTab) -> Text { tab.texts(css("#summary"))[0] }
 
-pub fn verdicts(tab: BrowserTab) -> List<Text> { tab.texts(css("#spans .verdict")) }
+// Each span's verdict in the table under the drawing.
+pub fn verdicts(tab: BrowserTab) -> List<Text> { tab.texts(css("#spans .verdict:not(.whole)")) }
 
 pub fn open_sample(tab: BrowserTab, label: Str) {
   tab.click("Samples")

@@ -11,9 +11,13 @@ pub fn signed(length: Mm) -> Text {
 pub fn figure(miss: Mm?) -> Text { signed(miss else return "Not set") }
 
 pub fn verdict(span: Span, seam: Seam) -> Text {
-  miss = span.miss() else return "Not set"
+  verdict_on(span.miss(), span.is_off(seam.tolerance), seam)
+}
+
+pub fn verdict_on(left_over: Mm?, is_off: Bool, seam: Seam) -> Text {
+  miss = left_over else return "Not set"
   if miss == 0 { return "Meets exactly" }
-  if not span.is_off(seam.tolerance) { return "Meets, {miss.abs()} mm apart" }
+  if not is_off { return "Meets, {miss.abs()} mm apart" }
   longer: Side = if miss > 0 { :first } else { :second }
   "{miss.abs()} mm extra on {seam.piece(longer).name}"
 }

@@ -1,6 +1,6 @@
 // The sheet, which records how every span of every size is meant to be sewn, and how it measures.
 import csv
-import ../rules/allowance { Handling, Side, Span, whole_miss }
+import ../rules/allowance { Handling, Side, Span, whole_length, whole_miss }
 import ../rules/seam { Seam }
 import ../rules/units { Mm, to_mm }
 
@@ -76,9 +76,7 @@ fn whole_row(seam: Seam, size: Size, spans: [Span]) -> List<Text> {
   ]
 }
 
-fn lengths(spans: [Span]) -> List<Text> {
-  Side.all.map(side => cell(to_mm(spans.sum(span => Int(span.length(side))))))
-}
+fn lengths(spans: [Span]) -> List<Text> { Side.all.map(side => cell(whole_length(spans, side))) }
 
 // A spreadsheet wouldn't read the page's − as a minus, so numbers are written plainly.
 fn cell(number: Mm?) -> Text { "{number else return ""}" }

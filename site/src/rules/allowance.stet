@@ -130,6 +130,10 @@ pub fn Span.is_off(self, tolerance: Tolerance) -> Bool {
   @miss() is some(miss) and (miss > tolerance or miss < -tolerance)
 }
 
+pub fn whole_length(spans: [Span], side: Side) -> Mm {
+  to_mm(spans.sum(span => Int(span.length(side))))
+}
+
 // What's left over along a whole seam. It's rounded once, after the spans are added up.
 pub fn whole_miss(spans: [Span]) -> Mm? {
   claim (result is none) == any span in spans { span.allowance is none }

@@ -1,13 +1,16 @@
-// The spans of the size that's on the table, with their lengths and verdicts.
+// The spans of the size that's on the table, and then its whole seam, with their lengths and
+// verdicts.
 import fields
 import extra/data_table
-import ../rules/allowance { Side }
+import ../rules/allowance { Side, whole_length, whole_miss }
 import ../rules/units { to_mm }
+import ../state/fitting
 import ../state/walker
 import ../state/work
 import ./allowance_fields { AllowanceFields }
 import ../words
 
+// The row after the last span is the whole seam's.
 data Row { index: Size }
 Row is fields.Fields
 
@@ -16,7 +19,7 @@ fn length_column(field: Str, label: Str) -> data_table.Column {
 }
 
 pub view SpanTable() {
-  live rows = List.filled_by(walker.spans.size, index => Row { index })
+  live rows = List.filled_by(walker.spans.size + 1, index => Row { index })
   live columns = [
     data_table.column("span", "Span", cell_class: "wrap", has_data: false),
     data_table.column("intent", "Intended", width: 310, has_data: false),
@@ -28,7 +31,13 @@ pub view SpanTable() {
   live table = data_table.table(@rows, row => "{row.index}", @columns, is_paged: false)
 
   <data_table.Table table={@table} label="Spans" id="spans" class="spans">
-    view cell(row, field) { <Cell index={row.index} field={field}/> }
+    view cell(row, field) {
+      if row.index == walker.spans.size {
+        <WholeCell field={field}/>
+      } else {
+        <Cell index={row.index} field={field}/>
+      }
+    }
   </data_table.Table>
 }
 
@@ -51,6 +60,28 @@ view Cell(index: Size, field: Str) {
       {words.verdict(span, work.seam)}
     </span>
   }
+}
+
+view WholeCell(field: Str) {
+  (miss, is_off) = (whole_miss(walker.spans), fitting.shown.is_whole_off(walker.size))
+
+  match field {
+    "span" => <b class="whole-row">"Whole seam"</b>
+    "first" => <WholeLength side={:first}/>
+    "second" => <WholeLength side={:second}/>
+    "verdict" => <span class="verdict whole" class.off={is_off} class.unset={miss is none}>
+      {words.verdict_on(miss, is_off, work.seam)}
+    </span>
+    else => <span class="unused"></span>
+  }
+}
+
+view WholeLength(side: Side) {
+  (before, after) =
+    (whole_length(work.seam.walk(walker.size), side), whole_length(walker.spans, side))
+
+  if before != after { <span class="was">"{before}"</span>" " }
+  <span class="whole">"{after}"</span>
 }
 
 // During a preview, a length that would change has its present figure before it.
