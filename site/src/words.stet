@@ -116,6 +116,13 @@ pub fn direction(names: [Text], mark: Size, move: Mm) -> Text {
   "toward {names[if move > 0 { mark + 1 } else { mark - 1 }]}"
 }
 
+// What one piece calls each mark. Where the names were overruled, one name can mean either end of
+// the seam, so each says whose it is.
+pub fn marks_of(seam: Seam, side: Side) -> List<Text> {
+  if seam.second_mark_names is none { return seam.mark_names }
+  seam.names_on(side).map(name => "{seam.piece(side).name}’s {name}")
+}
+
 pub fn refusal(reason: Refusal, seam: Seam) -> Text {
   names = seam.mark_names
   match reason {

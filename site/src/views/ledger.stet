@@ -75,7 +75,7 @@ view SizeEntry(size: Size) {
         <p>
           <b class={change.side.name}>{work.seam.piece(change.side).name}</b>
           " {names[change.mark]}: {change.move.abs()} mm, "
-          {words.direction(names, change.mark, change.move)}
+          {words.direction(words.marks_of(work.seam, change.side), change.mark, change.move)}
         </p>
       }
       if not work.seam.meets(size) {

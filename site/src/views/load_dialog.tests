@@ -245,9 +245,11 @@ test "she can overrule the names, and the correction then names Band's own notch
 
   tab.click("Let Band yield")
   expect tab.texts(css(".moved .own-name")) == ["Band’s Notch 2"]
+  expect tab.texts(css(".moved .direction")) == ["toward Band’s End"]
+  expect tab.is_visible("mm, + is toward Band’s Start")
   tab.click("Apply correction")
   tab.reload()
-  expect tab.texts(css(".changes p")) == ["Band Notch 2: 3.0 mm, toward End"]
+  expect tab.texts(css(".changes p")) == ["Band Notch 2: 3.0 mm, toward Band’s End"]
   tab.click("Export all sizes")
   expect tab.downloads()[0].text().lines()[1..]
     == ["M,Band,Notch 2,3.0,toward End,117.000,0.000,120.000,0.000,meets"]
@@ -257,6 +259,17 @@ test "she can overrule the names, and the correction then names Band's own notch
   expect not tab.is_checked(overrule)
   tab.click("Walk these pieces")
   expect figures(tab) == ["0.0", "0.0", "0.0"]
+}
+
+test "with the names overruled, the first piece's moves say whose mark they're toward too" {
+  tab = open_tab("/")
+  paste_table(tab, cup_and_band("0 30:1 80:2 150", "0 70:1 123:2 150"))
+  tab.click(overrule)
+  tab.click("Walk these pieces")
+  tab.click("Let Cup yield")
+  expect tab.texts(css(".moved .direction")) == ["toward Cup’s Start"]
+  tab.click("Apply correction")
+  expect tab.texts(css(".changes p")) == ["Cup Notch 1: 3.0 mm, toward Cup’s Start"]
 }
 
 fn regraded() -> Text {

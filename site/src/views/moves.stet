@@ -23,12 +23,13 @@ fn nudge(mark: Size, text: Str, step: Mm) {
 
 pub view Moves(plan: Plan) {
   live moves = fitting.correction?.moves.get(walker.size) else []
+  live own_marks = words.marks_of(work.seam, plan.side)
 
   <div>
     <header>
       <h3>
         "Moves in {work.seam.sizes[walker.size]} "
-        <small>"mm, + is toward {work.seam.mark_names[work.seam.span_count()]}"</small>
+        <small>"mm, + is toward {@own_marks[work.seam.span_count()]}"</small>
       </h3>
       // This always has its place, so that Apply doesn't shift under the pointer when a field is
       // left.
@@ -72,7 +73,7 @@ pub view Moves(plan: Plan) {
             } else if unread is not none {
               "can’t be read"
             } else {
-              {words.direction(work.seam.mark_names, mark, move)}
+              {words.direction(@own_marks, mark, move)}
             }
           </small>
         </li>
