@@ -194,6 +194,29 @@ pub proof fn verdicts_are_fair(span: Span, tolerance: Tolerance) {
   claim if is_plainly_wrong(span, tolerance) { span.is_off(tolerance) }
 }
 
+// Whether a length is the wanted one, to the nearest tenth of a millimeter.
+spec fn is_near(length: Int, wanted: Int) -> Bool { -50 <= length - wanted <= 50 }
+
+proof fn rounding_is_small(allowance: Allowance, longer: Length, shorter: Length) {
+  spec left = longer - shorter - allowance.extra(longer, shorter)
+  claim if is_near(longer, allowance.longer_for(shorter)) { -200 <= left <= 200 }
+  claim if is_near(shorter, allowance.shorter_for(longer)) { -200 <= left <= 200 }
+}
+
+// A span meets once either piece has the length that its partner calls for, in any unit.
+pub proof fn wanted_lengths_meet(span: Span, allowance: Allowance, tolerance: Tolerance) {
+  require span.allowance == allowance
+
+  spec longer = span.length(allowance.longer_side())
+  spec shorter = span.length(allowance.longer_side().other())
+  claim if is_near(longer, allowance.longer_for(shorter))
+      or is_near(shorter, allowance.shorter_for(longer)) {
+    not span.is_off(tolerance)
+  }
+
+  rounding_is_small(allowance, longer, shorter)
+}
+
 // The exact error again, with the sign that names the piece that has the extra length.
 spec fn extra_on_first(span: Span) -> Int {
   allowance = span.allowance else return 0

@@ -42,6 +42,9 @@ pub fn GradedAllowance.fits(self, size_count: Int) -> Bool {
 }
 
 pub fn GradedAllowance.amount_in(self, size: Size) -> Amount? {
+  claim if @amounts is :shared(amount) { result == amount }
+  claim if @amounts is :by_size(amounts) { result == amounts[size] }
+
   match @amounts {
     :shared(amount) => amount
     :by_size(amounts) => amounts[size]
@@ -50,6 +53,8 @@ pub fn GradedAllowance.amount_in(self, size: Size) -> Amount? {
 
 // Returns none if the size needs an amount, and hasn't got one.
 pub fn GradedAllowance.in_size(self, size: Size) -> Allowance? {
+  require if @amounts is :by_size(amounts) { size < amounts.size }
+  claim never panics
   claim (result is none) == (@handling != :flat and @amount_in(size) is none)
   claim if result is some(it) and @handling != :flat {
     it.handling == @handling

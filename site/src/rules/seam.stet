@@ -3,7 +3,7 @@ import json { Json }
 import ./allowance { Side, Span, Tolerance, WholeTolerance, are_set, is_whole_off }
 import ./edge { Edge, Obstacle }
 import ./graded { GradedAllowance }
-import ./names { find_namesake }
+import ./names { find_namesake, is_only_one_like }
 import ./units { Mm }
 
 const usual_tolerance: Tolerance = 1.0
@@ -29,7 +29,7 @@ pub type Seam {
   // Marks pair one to one: in every size, both pieces have exactly one for each name.
   claim @first.fits(@sizes.size, @mark_names.size) and @second.fits(@sizes.size, @mark_names.size)
   claim if @second_mark_names is some(names) { names.size == @mark_names.size }
-  claim @allowances.all(allowance => allowance.fits(@sizes.size))
+  claim every allowance in @allowances { allowance.fits(@sizes.size) }
   // Only a correction, or putting a piece back, moves a mark.
   claim every method except [correct, put_back, slide] {
     @first.edges == old @first.edges and @second.edges == old @second.edges
@@ -101,6 +101,7 @@ pub fn Seam.span_name(self, span: Size) -> Text { "{@mark_names[span]} → {@mar
 // Returns each span of one size, from the start of the seam to its end.
 pub fn Seam.walk(self, size: Size) -> List<Span> {
   require size < @sizes.size
+  claim never panics
   claim result.size == @allowances.size
   claim every i, span in result {
     (first, second) = (@first.edges[size].marks, @second.edges[size].marks)
@@ -295,6 +296,31 @@ pub proof fn case_is_ignored(earlier: Seam, loaded: Seam, side: Side) {
     == if is_revision { earlier.whole_tolerance } else { loaded.whole_tolerance }
 }
 
+// In a revision, a size only gets an amount that was given for every size, or for one of its name.
+pub proof fn amounts_follow_names(earlier: Seam, loaded: Seam, span: Size, size: Size) {
+  require loaded.is_revision_of(earlier)
+    and span < earlier.span_count()
+    and size < loaded.sizes.size
+
+  spec name = loaded.sizes[size]
+  spec was = earlier.allowances[span]
+  spec now = inherited(loaded, earlier).allowances[span]
+  claim now.handling == was.handling and now.side == was.side and now.unit == was.unit
+  claim if was.amounts is :shared(_) { now == was }
+  claim if was.amounts is :by_size(amounts) and now.amount_in(size) is not none {
+    any from, other in earlier.sizes {
+      other.lower_ascii() == name.lower_ascii() and amounts[from] == now.amount_in(size)
+    }
+  }
+
+  // It does get that, unless two sizes' names differ only in case.
+  claim every from in 0..earlier.sizes.size {
+    if is_only_one_like(earlier.sizes, from, name) and is_only_one_like(loaded.sizes, size, name) {
+      now.amount_in(size) == was.amount_in(from)
+    }
+  }
+}
+
 pub fn inherited(loaded: Seam, earlier: Seam) -> Seam {
   var seam = loaded
   seam.inherit(earlier)
@@ -400,6 +426,25 @@ fn Seam.slide(edit self, correction: Correction) {
     :first => @first.edges = edges
     :second => @second.edges = edges
   }
+}
+
+// A size with a blank in a span that's gathered or pulled is neither passed nor corrected.
+pub proof fn blanks_are_never_guessed(
+  before: Seam,
+  correction: Correction,
+  span: Size,
+  size: Size,
+) {
+  require correction.fits(before) and span < before.span_count() and size < before.sizes.size
+  require before.allowances[span].handling != :flat
+  require before.allowances[span].amounts is :by_size(amounts) and amounts[size] is none
+
+  claim not before.meets(size) and not before.is_whole_off(size)
+  claim if before.accepts(correction) {
+    every move in correction.moves[size] { move == 0 }
+  }
+
+  prove before.walk(size)[span].allowance is none
 }
 
 // Takes back every correction that has been made to one piece. That rests on no amount, so a blank

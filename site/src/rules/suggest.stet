@@ -1,5 +1,7 @@
 // Works out how to slide the yielding piece's marks in one size, so that its spans match.
-import ./allowance { Length, Side, Span, Tolerance, WholeTolerance, are_set, is_whole_off }
+import ./allowance {
+  Length, Side, Span, Tolerance, WholeTolerance, are_set, is_whole_off, wanted_lengths_meet,
+}
 import ./units { Microns, Mm, to_microns, to_mm }
 
 // This is in tenths of a millimeter. No span is longer, so none can change by more.
@@ -48,6 +50,7 @@ fn next_move(span: Span, side: Side, tolerance: Tolerance, near_move: Mm) -> Mm 
     return 0
   }
 
+  proof exact_change_settles(span, side, tolerance)
   near_move + exact_change(span, side)
 }
 
@@ -85,6 +88,11 @@ pub spec fn are_exact(spans: [Span], side: Side, moves: [Mm]) -> Bool {
 
 proof fn exact_change_settles(span: Span, side: Side, tolerance: Tolerance) {
   claim is_settled_by(span, side, exact_change(span, side).units, tolerance)
+
+  allowance = span.allowance else return
+  if resized(span, side, exact_change(span, side)) is some(changed) {
+    wanted_lengths_meet(changed, allowance, tolerance)
+  }
 }
 
 fn exact_moves(spans: [Span], side: Side, held: Size) -> List<Mm> {

@@ -52,6 +52,9 @@ pub data Outdated {}
 // The allowance was made from the one that was on the page. If another tab has since changed that,
 // or the sizes, saving it would lose an amount or give one to the wrong size.
 pub fn set_allowance(span: Size, allowance: GradedAllowance) {
+  claim never uses Seam.correct
+  claim never uses Seam.put_back
+
   seen = copy @seam
   change(it => {
     if not it.is_revision_of(seen)
@@ -66,6 +69,9 @@ pub fn set_allowance(span: Size, allowance: GradedAllowance) {
 
 // The table is read against the newest seam, and all of it is one step.
 pub fn load_allowances(table: Str) {
+  claim never uses Seam.correct
+  claim never uses Seam.put_back
+
   change(it => {
     allowances = read_allowances(table, it)
     for span, allowance in allowances { it.set_allowance(span, allowance) }
