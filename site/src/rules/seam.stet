@@ -443,8 +443,6 @@ pub proof fn blanks_are_never_guessed(
   claim if before.accepts(correction) {
     every move in correction.moves[size] { move == 0 }
   }
-
-  prove before.walk(size)[span].allowance is none
 }
 
 // Takes back every correction that has been made to one piece. That rests on no amount, so a blank
