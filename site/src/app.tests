@@ -1,6 +1,6 @@
 import test_tabs { css, open_tab }
 import ./files/sketch { Sketch, table_of }
-import ./page_steps { summary, verdicts }
+import ./page_steps { enter, graded_seam, paste_allowances, summary, verdicts, walking_table }
 
 with test_tabs
 
@@ -44,6 +44,16 @@ test "nothing that's clicked or typed makes the page panic" {
   tab.run_random_steps(120)
 }
 
+test "nor does it when amounts are by size, and one is blank" {
+  set_time_limit(120s)
+  tab = graded_seam(["4", "", "8"])
+  tab.set_frame_rate(5)
+  tab.click("Let Cup yield")
+  tab.run_random_steps(120)
+}
+
+fn size_name(size: Int) -> Text { "{30 + size / 4 * 2}{["B", "C", "D", "DD"][size % 4]}" }
+
 // Every third size of the side panel has 2 mm too much in its fourth span.
 fn full_range() -> Text {
   front = List.filled_by(24, size => List.filled(12, 30.0 + F64(size)))
@@ -59,7 +69,7 @@ fn full_range() -> Text {
       Sketch { name: "Front panel, outer layer", turn: 80.0, tightness: 0.2, lengths: front },
       Sketch { name: "Side panel", turn: -30.0, tightness: 0.2, lengths: side },
     ],
-    List.filled_by(24, size => "{30 + size / 4 * 2}{["B", "C", "D", "DD"][size % 4]}"),
+    List.filled_by(24, size => size_name(size)),
     List.filled_by(13, mark => "{mark}"),
   )
 }
@@ -77,4 +87,39 @@ test "a range of 24 sizes with 11 notches is loaded and corrected" {
   tab.click("Apply correction")
   expect summary(tab) == "Every span meets, in every size"
   expect not tab.overflows_horizontally(css("html"))
+}
+
+// The fourth span's gathering is just what the side panel has, and the last size is left out.
+fn full_tech_pack() -> Text {
+  var table = "size\tfrom\tto\tintent\tpiece\tamount\tunit\n"
+  for size in 0..23 {
+    for span in 1..11 {
+      amount = if size % 3 == 0 and span == 3 { 2 } else { 0 }
+      table.add(
+        "{size_name(size)}\tNotch {span}\tNotch {span + 1}\tgather\tSide panel\t{amount}\tmm\n"
+      )
+    }
+  }
+
+  table
+}
+
+test "ten spans take amounts for 24 sizes, which can all be seen and changed on a phone" {
+  set_time_limit(120s)
+  tab = walking_table(full_range())
+  tab.resize(320, 740)
+  paste_allowances(tab, full_tech_pack())
+  tab.click("Use these allowances")
+  expect summary(tab) == "40DD is not set" and tab.count(css("#spans .amounts input")) == 240
+  expect tab.bounding_boxes(css("#spans input"))
+    .all(box => box.x >= 0.0 and box.x + box.width <= 320.0)
+  expect not tab.overflows_horizontally(css("html"))
+
+  for span in 1..11 {
+    enter(tab, "Amount for Notch {span} → Notch {span + 1} in 40DD", "0")
+  }
+
+  expect summary(tab) == "Every span meets, in every size"
+  tab.resize(1280, 900)
+  expect not tab.overflows_horizontally(css("#spans"))
 }

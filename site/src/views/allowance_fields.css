@@ -9,7 +9,7 @@ select { padding-inline: 0.5rem 1.4rem; text-overflow: ellipsis; }
 
 .by-size { display: flex; align-items: center; gap: 0.35rem; min-height: 1.9rem; margin-inline-start: auto; font-size: 0.85rem; font-weight: 400; white-space: nowrap; }
 
-.amounts { display: grid; grid-template-columns: repeat(auto-fill, minmax(3.4rem, 1fr)); align-items: end; gap: 0.25rem; width: 100%; margin-bottom: 0.25rem; }
+.amounts { display: grid; grid-template-columns: repeat(auto-fill, minmax(3.2rem, 1fr)); align-items: end; gap: 0.25rem; width: 100%; margin-bottom: 0.25rem; }
 .amounts label { gap: 0; color: var(--muted-foreground); font-size: 0.75rem; font-weight: 400; text-align: center; white-space: normal; overflow-wrap: anywhere; }
 .amounts .shown { color: var(--foreground); font-weight: 650; }
 .amounts .amount { width: 100%; padding-inline: 0.25rem; }

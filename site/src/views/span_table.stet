@@ -22,10 +22,10 @@ pub view SpanTable() {
   live rows = List.filled_by(walker.spans.size + 1, index => Row { index })
   live columns = [
     data_table.column("span", "Span", cell_class: "wrap", has_data: false),
-    data_table.column("intent", "Intended", width: 310, has_data: false),
+    data_table.column("intent", "Intended", width: 290, has_data: false),
     length_column("first", work.seam.first.name),
     length_column("second", work.seam.second.name),
-    length_column("allowance", "Allowance"),
+    data_table.column("allowance", "Allowance", width: 88, numeric: true, has_data: false),
     data_table.column("verdict", "Result", cell_class: "wrap", has_data: false),
   ]
   live table = data_table.table(@rows, row => "{row.index}", @columns, is_paged: false)
