@@ -1,4 +1,4 @@
-.fields { display: flex; flex-wrap: wrap; align-items: center; gap: 0.25rem; }
+.fields { display: flex; flex-wrap: wrap; align-items: center; gap: 0.25rem; padding-block: 0.3rem; }
 select, .amount { min-width: 0; min-height: 1.9rem; height: 1.9rem; padding-block: 0; font-size: 0.85rem; }
 select { padding-inline: 0.5rem 1.4rem; text-overflow: ellipsis; }
 .amount { width: 3.5rem; padding-inline: 0.4rem; text-align: end; }

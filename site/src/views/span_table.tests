@@ -1,5 +1,5 @@
 import test_tabs { css }
-import ../page_steps { choose_size, enter, graded_seam, walking }
+import ../page_steps { choose_size, enter, graded_seam, graded_seam_gathered_by_7, walking }
 
 with test_tabs
 
@@ -22,4 +22,15 @@ test "the whole seam's row follows the size, and has no figure if that's not set
   expect tab.texts(css("#spans .whole")) == ["104.0", "100.0", "Meets exactly"]
   choose_size(tab, "M")
   expect tab.texts(css("#spans .whole")) == ["117.0", "110.0", "Not set"]
+}
+
+test "a span's two lines of fields stand clear of its row's borders" {
+  tab = graded_seam_gathered_by_7()
+  tab.resize(1280, 900)
+  row = tab.bounding_boxes(css("#spans tr:has(.fields)"))[0]
+  controls = tab.bounding_boxes(css("#spans :is(select, input)"))
+  expect controls.size == 4
+  for box in controls {
+    expect box.y >= row.y + 6.0 and box.y + box.height <= row.y + row.height - 6.0
+  }
 }
