@@ -14,12 +14,19 @@ pub const min_span = 1000
 pub type Distance = Microns where 0 <= it <= max_line_length
 pub type Move = Mm where -max_move <= it <= max_move
 
+// A place on the line, or on where it's carried on past an end.
+pub type Position = Microns
+  where -to_microns(max_move) <= it <= max_line_length + to_microns(max_move)
+
 // `drafted` is how far along the line the mark was when it was loaded, and `moved` is how far
-// corrections have slid it since, toward the end.
-pub data Mark { drafted: Distance, moved: Move = 0 }
+// corrections have slid it since, toward the end. A notch that was added on the page has slid from
+// `added_at` instead, and its `drafted` is where it would have been added had nothing been moved.
+pub data Mark { drafted: Distance, moved: Move = 0, added_at: Position? = none }
 Mark is Json
 
-pub fn Mark.position(self) -> Microns { @drafted + to_microns(@moved) }
+pub fn Mark.position(self) -> Microns { (@added_at else @drafted) + to_microns(@moved) }
+
+pub fn Mark.is_added(self) -> Bool { @added_at is not none }
 
 // The marks are the start, then each notch, and then the end.
 pub type Edge { pub readonly points: List<Point>, pub readonly marks: List<Mark> }
@@ -80,6 +87,7 @@ pub spec fn Edge.has_room_for(self, moves: [Mm]) -> Bool {
 pub spec fn Edge.is_slid_from(self, before: Edge, moves: [Mm]) -> Bool {
   @points == before.points and @marks.size == before.marks.size and every i, mark in @marks {
     mark.drafted == before.marks[i].drafted
+      and mark.added_at == before.marks[i].added_at
       and mark.moved.units == before.marks[i].moved.units + moves[i].units
   }
 }
@@ -103,6 +111,33 @@ pub fn Edge.slid(self, moves: [Mm]) -> Edge {
     marks.push(Mark { ..mark, moved: mark.moved + moves[i] })
     if i > 0 and are_crowded(marks[i - 1], marks[i]) { fail Obstacle.crowded(i - 1) }
   }
+
+  Edge { points: @points, marks }
+}
+
+// Returns this edge with every mark where it was drafted. An added notch still counts as added.
+pub fn Edge.as_drafted(self) -> Edge {
+  marks = @marks.map(mark => Mark {
+    drafted: mark.drafted,
+    added_at: if mark.is_added() { mark.drafted } else { none },
+  })
+
+  Edge { points: @points, marks }
+}
+
+// Returns this edge with a notch halfway along a span. It's none if the span was drafted too short
+// to hold one, since the edge then couldn't be put back.
+pub fn Edge.notched(self, span: Size) -> Edge? {
+  require span + 1 < @marks.size and @span_length(span) >= 2
+
+  (from, to) = (@marks[span], @marks[span + 1])
+  if to.drafted - from.drafted < 2 { return none }
+
+  var marks = copy @marks
+  marks.insert(span + 1, Mark {
+    drafted: (from.drafted + to.drafted) / 2,
+    added_at: from.position() + @span_length(span) / 2,
+  })
 
   Edge { points: @points, marks }
 }

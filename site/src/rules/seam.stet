@@ -170,7 +170,7 @@ pub fn Piece.is_corrected(self) -> Bool {
     any mark in edge.marks { mark.position() != mark.drafted }
   }
 
-  @edges.any(edge => edge.marks.any(mark => mark.moved != 0))
+  @edges.any(edge => edge.marks.any(mark => mark.position() != mark.drafted))
 }
 
 pub fn Seam.is_corrected(self) -> Bool { @first.is_corrected() or @second.is_corrected() }
@@ -463,6 +463,11 @@ pub fn Seam.put_back(edit self, side: Side) {
 
   claim if succeeds { not @piece(side).is_corrected() }
 
-  moves = @piece(side).edges.map(edge => edge.marks.map(mark => -mark.moved))
-  @slide(Correction { side, moves })
+  if @piece(side).is_locked { fail Refusal.locked }
+
+  edges = @piece(side).edges.map(edge => edge.as_drafted())
+  match side {
+    :first => @first.edges = edges
+    :second => @second.edges = edges
+  }
 }
