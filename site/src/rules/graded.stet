@@ -128,3 +128,21 @@ pub fn GradedAllowance.for_sizes(self, sources: [Size?]) -> GradedAllowance {
   :by_size(amounts) = @amounts else return self
   GradedAllowance { ..self, amounts: :by_size(sources.map(source => amounts[try source])) }
 }
+
+// Returns the allowances for the two halves of this span. A percentage holds for each, but
+// millimeters are shared out, and the first half gets an odd tenth.
+pub fn GradedAllowance.halves(self) -> (GradedAllowance, GradedAllowance) {
+  if @unit != :mm { return (self, self) }
+  (@map_amounts(amount => amount - smaller_half(amount)), @map_amounts(smaller_half))
+}
+
+fn smaller_half(amount: Amount) -> Amount { Amount.units(amount.units / 2) }
+
+fn GradedAllowance.map_amounts(self, change: fn(Amount) -> Amount) -> GradedAllowance {
+  amounts: Amounts = match @amounts {
+    :shared(amount) => :shared(change(amount))
+    :by_size(entries) => :by_size(entries.map(entry => change(try entry)))
+  }
+
+  GradedAllowance { ..self, amounts }
+}

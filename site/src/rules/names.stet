@@ -36,3 +36,13 @@ pub fn find_namesake(names: [Text], at: Size, earlier: [Text]) -> Size? {
 
 expect find_namesake(["l", "S"], 0, ["S", "L"]) == 1
 expect find_namesake(["l", "L"], 0, ["L"]) is none and find_namesake(["l", "L"], 1, ["L"]) == 0
+
+// Returns the first of "Mid 1", "Mid 2" and so on that isn't taken, in any case.
+pub fn unused_mid_name(taken: [Text]) -> Text {
+  var number = 1
+  while taken.any(name => name.lower_ascii() == "Mid {number}".lower_ascii()) { number += 1 }
+  "Mid {number}"
+}
+
+expect unused_mid_name(["Start", "Mid", "Mid 10", "End"]) == "Mid 1"
+expect unused_mid_name(["MID 2", "mid 1", "Mid 4"]) == "Mid 3"

@@ -3,11 +3,12 @@ import json { Json }
 import ./allowance { Side, Span, Tolerance, WholeTolerance, are_set, is_whole_off }
 import ./edge { Edge, Obstacle }
 import ./graded { GradedAllowance }
-import ./names { find_namesake, is_only_one_like }
-import ./units { Mm }
+import ./names { find_namesake, is_only_one_like, unused_mid_name }
+import ./units { Mm, to_microns }
 
 const usual_tolerance: Tolerance = 1.0
 const usual_whole_tolerance: WholeTolerance = 2.0
+const min_span_to_halve: Mm = 10
 
 // `edges` has one edge for each of the seam's sizes.
 pub data Piece { name: Text, edges: List<Edge>, is_locked: Bool = false }
@@ -30,13 +31,13 @@ pub type Seam {
   claim @first.fits(@sizes.size, @mark_names.size) and @second.fits(@sizes.size, @mark_names.size)
   claim if @second_mark_names is some(names) { names.size == @mark_names.size }
   claim every allowance in @allowances { allowance.fits(@sizes.size) }
-  // Only a correction, or putting a piece back, moves a mark.
-  claim every method except [correct, put_back, slide] {
+  // Only a correction, or putting a piece back, moves a mark. `add_notch` claims that for itself.
+  claim every method except [correct, put_back, slide, add_notch] {
     @first.edges == old @first.edges and @second.edges == old @second.edges
   }
   // Whatever is done to a seam, what was drafted is kept, a locked piece isn't altered, and only
   // `set_locked` unlocks one.
-  claim every method {
+  claim every method except [add_notch] {
     @first.is_drafted_as(old @first) and @second.is_drafted_as(old @second)
   }
   claim every method {
@@ -470,4 +471,41 @@ pub fn Seam.put_back(edit self, side: Side) {
     :first => @first.edges = edges
     :second => @second.edges = edges
   }
+}
+
+pub type NotchRefusal =
+  | locked(Side)
+  | too_short(size: Size, side: Side)
+  | drafted_too_short(size: Size, side: Side)
+
+// Adds a notch halfway along a span, to both pieces in every size, or else to none.
+pub fn Seam.add_notch(edit self, span: Size) {
+  require span < @allowances.size
+
+  if @first.is_locked { fail NotchRefusal.locked(:first) }
+  if @second.is_locked { fail NotchRefusal.locked(:second) }
+
+  var first_edges = List<Edge>(), second_edges = List<Edge>()
+  for size in 0..@sizes.size {
+    first_edges.push(@notched_edge(:first, size, span))
+    second_edges.push(@notched_edge(:second, size, span))
+  }
+
+  name = unused_mid_name(@names_on(:first) + @names_on(:second))
+  (first_half, second_half) = @allowances[span].halves()
+  @first.edges = first_edges
+  @second.edges = second_edges
+  @mark_names.insert(span + 1, name)
+  if edit @second_mark_names is some(names) { names.insert(span + 1, name) }
+  @allowances[span] = first_half
+  @allowances.insert(span + 1, second_half)
+}
+
+fn Seam.notched_edge(self, side: Side, size: Size, span: Size) -> Edge {
+  edge = @piece(side).edges[size]
+  if edge.span_length(span) < to_microns(min_span_to_halve) {
+    fail NotchRefusal.too_short(size, side)
+  }
+
+  edge.notched(span) else fail NotchRefusal.drafted_too_short(size, side)
 }

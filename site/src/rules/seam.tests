@@ -125,3 +125,74 @@ test "in a revision, amounts follow the sizes' names, whose case only counts to 
     == [gathered_by([4, 2, none, 3])]
   expect inherited(in_sizes(["s", "S", "Xl"]), earlier).allowances == [gathered_by([none, 1, none])]
 }
+
+fn misses(seam: Seam, size: Size) -> List<Mm?> { seam.walk(size).map(span => span.miss()) }
+
+test "a notch halves one span on both pieces in every size, and each half keeps a percentage" {
+  var seam = straight_seam([[20, 110, 31], [22, 132, 30]], [[20, 100, 30], [20, 120, 30]])
+  gathered = GradedAllowance { handling: :gathered, amounts: :shared(10) }
+  seam.set_allowance(1, gathered)
+  seam.set_allowance(2, gathered_by([1, 3]))
+  seam.add_notch(1)
+  expect seam.mark_names == ["Mark 0", "Mark 1", "Mid 1", "Mark 2", "Mark 3"]
+  expect seam.allowances == [GradedAllowance {}, gathered, gathered, gathered_by([1, 3])]
+  expect seam.walk(1).map(span => span.first) == [22_000, 66_000, 66_000, 30_000]
+  expect misses(seam, 0) == [0, 0, 0, 0] and misses(seam, 1) == [2, 0, 0, -3]
+}
+
+test "millimeters are shared between the halves, with no tenth lost, and a blank stays blank" {
+  var seam = straight_seam([[104], [110], [124.5]], [[100], [110], [120]])
+  seam.set_allowance(0, gathered_by([4, none, 4.5]))
+  seam.add_notch(0)
+  expect seam.allowances == [gathered_by([2, none, 2.3]), gathered_by([2, none, 2.2])]
+  expect [0, 1, 2].map(size => seam.meets(size)) == [true, false, true]
+}
+
+test "a flat span's unused millimeters are shared too, in case it's gathered again" {
+  var seam = two_sizes()
+  seam.set_allowance(0, GradedAllowance { amounts: :shared(2), unit: :mm })
+  seam.add_notch(0)
+  expect seam.allowances[..2] == List.filled(2, GradedAllowance { amounts: :shared(1), unit: :mm })
+}
+
+test "a span that's under 10 mm on one piece in one size gets a notch in none" {
+  short = straight_seam([[10], [10]], [[10], [9.9]])
+  var seam = copy short
+  expect seam.add_notch(0) fails NotchRefusal.too_short(1, :second)
+  expect seam == short
+
+  // It's the length as corrected that counts.
+  seam.correct(Correction { side: :second, moves: [[0, -0.1], [0, 0.1]] })
+  expect seam.add_notch(0) fails NotchRefusal.too_short(0, :second)
+  seam.correct(Correction { side: :second, moves: [[0, 0.1], [0, 0]] })
+  seam.add_notch(0)
+  expect seam.walk(1).map(span => span.second) == [5000, 5000]
+}
+
+test "a lock on either piece keeps a notch off both" (side: Side) {
+  var seam = two_sizes()
+  seam.set_locked(side, true)
+  locked = copy seam
+  expect seam.add_notch(0) fails NotchRefusal.locked(_)
+  expect seam == locked
+}
+
+test "a notch's name is new to both pieces, even if each has its own names" {
+  edges: List<Edge> = [straight_edge([50, 50])]
+  (cup, band) = (Piece { name: "Cup", edges }, Piece { name: "Band", edges })
+  var seam =
+    Seam(["M"], ["mid 1", "a", "End"], cup, band, second_mark_names: ["MID 2", "a", "Start"])
+  seam.add_notch(0)
+  expect seam.names_on(:first) == ["mid 1", "Mid 3", "a", "End"]
+  expect seam.names_on(:second) == ["MID 2", "Mid 3", "a", "Start"]
+}
+
+test "a piece can be put back while only its added notch is out of place" {
+  var seam = straight_seam([[100]], [[104]])
+  seam.correct(Correction { side: :second, moves: [[0, -4]] })
+  seam.add_notch(0)
+  seam.correct(Correction { side: :second, moves: [[0, 0, 4]] })
+  expect seam.second.is_corrected() and not seam.first.is_corrected()
+  seam.put_back(:second)
+  expect misses(seam, 0) == [-2, -2] and not seam.second.is_corrected()
+}
