@@ -106,6 +106,8 @@ pub fn harm(spoiled: Int, worsened: Int) -> Text {
   sentences.join(" ")
 }
 
+pub const new_notch = "new notch"
+
 // Says which way a mark moves, by its neighbor or by what happens to the edge.
 pub fn direction(names: [Text], mark: Size, move: Mm) -> Text {
   if move == 0 { return "stays" }

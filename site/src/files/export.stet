@@ -3,28 +3,36 @@
 import csv
 import ../drawing/curve { Curve, Spot, in_mm }
 import ../rules/allowance { Side }
-import ../rules/edge { Edge }
+import ../rules/edge { Edge, Mark }
 import ../rules/seam { Seam }
 import ../rules/units { Mm }
 import ../words
 import ./traces { column_names }
 
-// One mark that's no longer where it was drafted.
-pub data Change { side: Side, mark: Size, move: Mm }
+// One mark that's no longer where it was drafted, or a new notch, which has no move.
+pub data Change { side: Side, mark: Size, move: Mm? }
+
+spec fn is_listed(changes: [Change], side: Side, index: Size, mark: Mark) -> Bool {
+  if mark.added_at is not none { return changes.has(Change { side, mark: index, move: none }) }
+  mark.moved == 0 or changes.has(Change { side, mark: index, move: mark.moved })
+}
+
+spec fn Change.is_true_of(self, mark: Mark) -> Bool {
+  if mark.added_at is not none { @move is none } else { mark.moved != 0 and @move == mark.moved }
+}
 
 pub fn changes_in(seam: Seam, size: Size) -> List<Change> {
   require size < seam.sizes.size
 
-  // Every mark that has moved is listed once, with its whole move, and nothing else is.
+  // Every added notch is listed once, as is every other mark that has moved, with its whole move.
+  // Nothing else is.
   claim every side: Side {
-    every i, mark in seam.piece(side).edges[size].marks {
-      mark.moved == 0 or result.has(Change { side, mark: i, move: mark.moved })
-    }
+    every i, mark in seam.piece(side).edges[size].marks { is_listed(result, side, i, mark) }
   }
 
   claim every change in result {
     marks = seam.piece(change.side).edges[size].marks
-    change.mark < marks.size and change.move != 0 and change.move == marks[change.mark].moved
+    change.mark < marks.size and change.is_true_of(marks[change.mark])
   }
 
   claim every i in 0..result.size {
@@ -38,17 +46,16 @@ fn changes_to(edge: Edge, side: Side) -> List<Change> {
   var changes = List<Change>()
   for i, mark in edge.marks {
     invariant every change in changes {
-      change.side == side
-        and change.mark < i
-        and change.move != 0
-        and change.move == edge.marks[change.mark].moved
+      change.side == side and change.mark < i and change.is_true_of(edge.marks[change.mark])
     }
 
-    invariant every k in 0..i {
-      edge.marks[k].moved == 0 or changes.has(Change { side, mark: k, move: edge.marks[k].moved })
-    }
+    invariant every k in 0..i { is_listed(changes, side, k, edge.marks[k]) }
 
-    if mark.moved != 0 { changes.push(Change { side, mark: i, move: mark.moved }) }
+    if mark.is_added() {
+      changes.push(Change { side, mark: i, move: none })
+    } else if mark.moved != 0 {
+      changes.push(Change { side, mark: i, move: mark.moved })
+    }
   }
 
   changes
@@ -81,15 +88,16 @@ fn describe(seam: Seam, size: Size, change: Change) -> List<Text> {
   piece = seam.piece(change.side)
   curve = Curve(piece.edges[size].points)
   mark = piece.edges[size].marks[change.mark]
-  names: List<Text> = [
-    seam.sizes[size],
-    piece.name,
-    seam.names_on(change.side)[change.mark],
-    "{change.move.abs()}",
-    words.direction(seam.names_on(change.side), change.mark, change.move),
-  ]
+  own_names = seam.names_on(change.side)
+  names: List<Text> = [seam.sizes[size], piece.name, own_names[change.mark]]
+  history: List<Text> = if change.move is some(move) {
+    ["{move.abs()}", words.direction(own_names, change.mark, move)]
+      + cells_of(curve.at(in_mm(mark.drafted)))
+  } else {
+    ["", words.new_notch, "", ""]
+  }
 
-  names + cells_of(curve.at(in_mm(mark.drafted))) + cells_of(curve.at(in_mm(mark.position())))
+  names + history + cells_of(curve.at(in_mm(mark.position())))
 }
 
 fn cells_of(spot: Spot) -> List<Text> {

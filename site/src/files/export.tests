@@ -237,3 +237,85 @@ fn without_repeats(points: [Point]) -> List<Point> {
 
   kept
 }
+
+// A mark in a plain model of a seam with added notches. `at` and `home` have how far along each
+// line it is, and would be once put back, in millimeters by piece and size.
+data ModelMark { names: List<Text>, is_added: Bool, at: List<List<F64>>, home: List<List<F64>> }
+
+fn Job.on_each_line(self, distance: fn(Int, Int) -> F64) -> List<List<F64>> {
+  List.filled_by(2, piece => List.filled_by(@pattern.sizes.size, size => distance(piece, size)))
+}
+
+// Goes on from a random job by adding notches, correcting and putting back, in any order.
+fn notched_job(seed: u32) -> (Job, List<ModelMark>) {
+  var job = random_job(seed), rng = random.new(seed)
+  var marks = List.filled_by(job.pattern.marks.size, mark => ModelMark {
+    names: job.names.map(names => names[mark]),
+    is_added: false,
+    at: job.on_each_line((piece, size) => job.position(piece, size, mark)),
+    home: job.on_each_line(
+      (piece, size) => job.position(piece, size, mark) - job.move(piece, size, mark)
+    ),
+  })
+
+  for _ in 0..8 {
+    (piece, span) = (rng.below(2), rng.below(marks.size - 1))
+    match rng.below(4) {
+      0 => {
+        job.seam.put_back(Side.all[piece])
+        for edit mark in marks { mark.at[piece] = copy mark.home[piece] }
+      }
+      1 => {
+        tenths = List.filled_by(marks.size, _ => rng.between(-15, 15))
+        moves = List.filled(job.pattern.sizes.size, tenths.map(move => Mm.units(move)))
+        job.seam.correct(Correction { side: Side.all[piece], moves }) catch _ { continue }
+        for i, move in tenths {
+          for edit at in marks[i].at[piece] { at += F64(move) / 10.0 }
+        }
+      }
+      else => {
+        (from, to) = (copy marks[span], copy marks[span + 1])
+        lengths = job.on_each_line((on, size) => to.at[on][size] - from.at[on][size])
+        job.seam.add_notch(span) catch _ {
+          expect lengths.any(row => row.any(length => length < 10.003))
+          continue
+        }
+
+        expect lengths.all(row => row.all(length => length > 9.997))
+        marks.insert(span + 1, ModelMark {
+          names: List.filled(2, "Mid {marks.count(mark => mark.is_added) + 1}"),
+          is_added: true,
+          at: job.on_each_line((on, size) => (from.at[on][size] + to.at[on][size]) / 2.0),
+          home: job.on_each_line((on, size) => (from.home[on][size] + to.home[on][size]) / 2.0),
+        })
+      }
+    }
+  }
+
+  (job, marks)
+}
+
+test "any pattern's added notches are exported once for each piece and size, where they are now" (
+  seed: u32,
+) {
+  (job, marks) = notched_job(seed)
+  points = csv.rows(points_table(job.seam), ',')
+  for size, size_name in job.pattern.sizes {
+    corrections = csv.rows(corrections_table(job.seam, [size]), ',')
+    for piece, piece_name in job.pattern.pieces {
+      labeled = points.filter(row => row[..2] == [piece_name, size_name] and row[4] != "")
+      expect labeled.map(row => row[4]) == marks.map(mark => mark.names[0])
+      for i, mark in marks {
+        place = job.pattern.lines[piece][size].place(mark.at[piece][size])
+        expect gap(place_in(labeled[i][2..4]), place) < 0.005
+        if not mark.is_added { continue }
+
+        rows = corrections.filter(row => row[..3] == [size_name, piece_name, mark.names[piece]])
+        expect rows.map(row => row[3..7].join("|")) == ["|new notch||"]
+        expect gap(place_in(rows[0][7..9]), place) < 0.005
+      }
+    }
+  }
+
+  expect loaded(points_table(job.seam)).is_revision_of(job.seam)
+}

@@ -174,7 +174,11 @@ pub fn Piece.is_corrected(self) -> Bool {
   @edges.any(edge => edge.marks.any(mark => mark.position() != mark.drafted))
 }
 
-pub fn Seam.is_corrected(self) -> Bool { @first.is_corrected() or @second.is_corrected() }
+// Whether there's anything to export: a mark that has moved, or a notch that was added. Every edge
+// gets such a notch, so one is enough to look at.
+pub fn Seam.is_corrected(self) -> Bool {
+  @first.is_corrected() or @second.is_corrected() or @first.edges[0].marks.any(mark => mark.is_added())
+}
 
 // Whether any span has an allowance, or a tolerance isn't the one that a new seam gets.
 pub fn Seam.has_settings(self) -> Bool {

@@ -74,8 +74,13 @@ view SizeEntry(size: Size) {
         names = work.seam.names_on(change.side)
         <p>
           <b class={change.side.name}>{work.seam.piece(change.side).name}</b>
-          " {names[change.mark]}: {change.move.abs()} mm, "
-          {words.direction(words.marks_of(work.seam, change.side), change.mark, change.move)}
+          " {names[change.mark]}: "
+          if change.move is some(move) {
+            "{move.abs()} mm, "
+            {words.direction(words.marks_of(work.seam, change.side), change.mark, move)}
+          } else {
+            {words.new_notch}
+          }
         </p>
       }
       if not work.seam.meets(size) {
