@@ -1,7 +1,7 @@
 // How the page words its figures.
 import ./rules/allowance { Amount, Side, Span, Unit }
 import ./rules/graded { GradedAllowance }
-import ./rules/seam { Refusal, Seam }
+import ./rules/seam { NotchRefusal, Refusal, Seam, min_span_to_halve }
 import ./rules/units { Mm }
 
 pub fn signed(length: Mm) -> Text {
@@ -133,5 +133,15 @@ pub fn refusal(reason: Refusal, seam: Seam) -> Text {
     :blocked(size, :too_far(mark)) =>
       "In {seam.sizes[size]}, {names[mark]} would be over a meter from where it was drafted."
     :blocked(size, :crowded(span)) => "In {seam.sizes[size]}, {names[span]} and {names[span + 1]} would cross or come within 1 mm. Notches have to stay in order."
+  }
+}
+
+pub fn notch_refusal(reason: NotchRefusal, seam: Seam, span: Size) -> Text {
+  name = seam.span_name(span)
+  match reason {
+    :locked(side) => "{seam.piece(side).name} is locked, and a notch has to go on both pieces."
+    :too_short(size, side) =>
+      "In {seam.sizes[size]}, {name} is under {min_span_to_halve} mm on {seam.piece(side).name}."
+    :drafted_too_short(size, side) => "In {seam.sizes[size]}, {name} would have no room for one if {seam.piece(side).name} were put back."
   }
 }

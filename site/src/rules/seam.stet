@@ -8,7 +8,7 @@ import ./units { Mm, to_microns }
 
 const usual_tolerance: Tolerance = 1.0
 const usual_whole_tolerance: WholeTolerance = 2.0
-const min_span_to_halve: Mm = 10
+pub const min_span_to_halve: Mm = 10
 
 // `edges` has one edge for each of the seam's sizes.
 pub data Piece { name: Text, edges: List<Edge>, is_locked: Bool = false }
@@ -177,7 +177,9 @@ pub fn Piece.is_corrected(self) -> Bool {
 // Whether there's anything to export: a mark that has moved, or a notch that was added. Every edge
 // gets such a notch, so one is enough to look at.
 pub fn Seam.is_corrected(self) -> Bool {
-  @first.is_corrected() or @second.is_corrected() or @first.edges[0].marks.any(mark => mark.is_added())
+  @first.is_corrected()
+    or @second.is_corrected()
+    or @first.edges[0].marks.any(mark => mark.is_added())
 }
 
 // Whether any span has an allowance, or a tolerance isn't the one that a new seam gets.

@@ -43,6 +43,11 @@ pub fn go_to(progress: F64) {
   @chosen_progress = progress.clamp(0.0, F64(work.seam.span_count()))
 }
 
+// Keeps the walk where it was on the seam, now that `span` counts as two.
+pub fn allow_for_notch(span: Size, earlier_progress: F64) {
+  go_to(earlier_progress + (earlier_progress - F64(span)).clamp(0.0, 1.0))
+}
+
 pub fn go_to_next_mark() { go_to(@progress.floor() + 1.0) }
 
 pub fn go_to_previous_mark() { go_to(@progress.ceil() - 1.0) }

@@ -11,7 +11,7 @@ live store = storage.slot("seam", Sample.cup_seam.seam(), on.outside_change: for
 
 var history = undo.History<Seam>.new(max_steps: 100)
 
-// This counts the times that the pieces may have been moved or replaced.
+// This counts the times that the pieces may have been moved, notched or replaced.
 pub var edition = 0
 
 pub live seam = @store.value
@@ -93,6 +93,17 @@ pub fn correct(correction: Correction) {
 
 pub fn put_back(side: Side) {
   change(it => it.put_back(side))
+  @edition += 1
+}
+
+// If another tab has just changed the marks, `span` may no longer be the one that she chose.
+pub fn add_notch(span: Size) {
+  seen = copy @seam
+  change(it => {
+    if not it.is_revision_of(seen) { fail Outdated {} }
+    it.add_notch(span)
+  })
+
   @edition += 1
 }
 

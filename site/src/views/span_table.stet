@@ -2,7 +2,9 @@
 // verdicts.
 import fields
 import extra/data_table
+import widgets/toasts
 import ../rules/allowance { Side, whole_length, whole_miss }
+import ../rules/seam { NotchRefusal }
 import ../rules/units { to_mm }
 import ../state/fitting
 import ../state/walker
@@ -16,6 +18,20 @@ Row is fields.Fields
 
 fn length_column(field: Str, label: Str) -> data_table.Column {
   data_table.column(field, label, width: 108, numeric: true, has_data: false)
+}
+
+fn add_notch(span: Size) {
+  progress = walker.progress
+  work.add_notch(span) catch problem {
+    reason: Text = match problem {
+      NotchRefusal(refusal) => words.notch_refusal(refusal, work.seam, span)
+      work.Outdated(_) => "The seam has changed."
+    }
+
+    return toasts.show("No notch was added. {reason}", kind: :warning)
+  }
+
+  walker.allow_for_notch(span, progress)
 }
 
 pub view SpanTable() {
@@ -43,10 +59,17 @@ pub view SpanTable() {
 
 view Cell(index: Size, field: Str) {
   span = walker.spans.get(index) else return
+  name = work.seam.span_name(index)
 
   match field {
-    "span" => <span class.walked={index == walker.place.span}>{work.seam.span_name(index)}</span>
-    "intent" => <AllowanceFields span={index} allowance={work.seam.allowances[index]}/>
+    "span" => <div class="span-title">
+      <span class="span-name" class.walked={index == walker.place.span}>{name}</span>
+      <button class="small" aria-label="Add notch in {name}" on.click={add_notch(index)}>
+        "Add notch"
+      </button>
+    </div>
+    // A new notch puts other spans in the rows below it, which mustn't inherit half-typed text.
+    "intent" => <AllowanceFields key={name} span={index} allowance={work.seam.allowances[index]}/>
     "first" => <Length index={index} side={:first}/>
     "second" => <Length index={index} side={:second}/>
     "allowance" => <span class="allowed">
