@@ -53,7 +53,9 @@ fn gather(sources: [Source], unit: FileUnit) -> List<Line> fails Unusable {
 spec fn is_measured_from(edge: Edge, line: Line) -> Bool {
   marked = marked_points(line)
   edge.points == line.points and edge.marks.size == marked.size and every k, mark in edge.marks {
-    mark.drafted == distance_to(line.points, marked[k]) and mark.moved == 0
+    mark.drafted == distance_to(line.points, marked[k])
+      and mark.moved == 0
+      and mark.added_at is none
   }
 }
 

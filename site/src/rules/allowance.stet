@@ -265,3 +265,32 @@ pub proof fn whole_verdicts_are_fair(spans: [Span], tolerance: WholeTolerance) {
 
   sums_are_close(spans)
 }
+
+// Whether two halves are sewn as the whole was. Each has its percentage or its blank, and they have
+// its millimeters between them, as evenly as tenths allow.
+pub spec fn is_shared_by(whole: Allowance?, near: Allowance?, far: Allowance?) -> Bool {
+  given = whole else return near is none and far is none
+  if given.unit != :mm { return near == whole and far == whole }
+
+  (some(a), some(b)) = (near, far) else return false
+  (every half in [a, b] {
+    half.handling == given.handling and half.side == given.side and half.unit == :mm
+  })
+    and a.amount.units + b.amount.units == given.amount.units
+    and 0 <= a.amount.units - b.amount.units <= 1
+}
+
+pub spec fn are_halves_of(whole: Span, near: Span, far: Span) -> Bool {
+  near.first + far.first == whole.first
+    and near.second + far.second == whole.second
+    and 0 <= far.first - near.first <= 1
+    and 0 <= far.second - near.second <= 1
+    and is_shared_by(whole.allowance, near.allowance, far.allowance)
+}
+
+// Halving a span that meets never makes an error, and the halves' true errors add up to the span's.
+pub proof fn halves_are_fair(whole: Span, near: Span, far: Span, tolerance: Tolerance) {
+  require are_halves_of(whole, near, far)
+  claim if not whole.is_off(tolerance) { not near.is_off(tolerance) and not far.is_off(tolerance) }
+  claim extra_on_first(near) + extra_on_first(far) == extra_on_first(whole)
+}

@@ -49,7 +49,7 @@ pub fn Edge.measure(points: [Point], marked: [Size]) -> Edge {
   }
 
   claim if succeeds {
-    every mark in result.marks { mark.moved == 0 }
+    every mark in result.marks { mark.moved == 0 and mark.added_at is none }
   }
 
   along = distances(points)
@@ -125,10 +125,26 @@ pub fn Edge.as_drafted(self) -> Edge {
   Edge { points: @points, marks }
 }
 
+// Whether this is the same line as `before`, with the same marks and one more. That's halfway along
+// the span to the micrometer, both as it is and as it was drafted.
+pub spec fn Edge.is_notched_from(self, before: Edge, span: Size) -> Bool {
+  (from, notch, to) = (before.marks[span], @marks[span + 1], before.marks[span + 1])
+  @points == before.points
+    and @marks.size == before.marks.size + 1
+    and (every i, mark in before.marks {
+      @marks[if i <= span { i } else { i + 1 }] == mark
+    })
+    and notch.added_at is not none
+    and 0 <= from.position() + to.position() - 2 * notch.position() <= 1
+    and 0 <= from.drafted + to.drafted - 2 * notch.drafted <= 1
+}
+
 // Returns this edge with a notch halfway along a span. It's none if the span was drafted too short
 // to hold one, since the edge then couldn't be put back.
 pub fn Edge.notched(self, span: Size) -> Edge? {
   require span + 1 < @marks.size and @span_length(span) >= 2
+  claim (result is none) == (@marks[span + 1].drafted - @marks[span].drafted == 1)
+  claim if result is some(edge) { edge.is_notched_from(self, span) }
 
   (from, to) = (@marks[span], @marks[span + 1])
   if to.drafted - from.drafted < 2 { return none }

@@ -1,6 +1,6 @@
 // What the technician intends for one span in every size.
 import json { Json }
-import ./allowance { Allowance, Amount, Handling, Side, Unit }
+import ./allowance { Allowance, Amount, Handling, Side, Unit, is_shared_by }
 
 // `by_size` has an entry for each of the seam's sizes, which is none if it was left blank.
 pub type Amounts = shared(Amount) | by_size(List<Amount?>)
@@ -132,6 +132,14 @@ pub fn GradedAllowance.for_sizes(self, sources: [Size?]) -> GradedAllowance {
 // Returns the allowances for the two halves of this span. A percentage holds for each, but
 // millimeters are shared out, and the first half gets an odd tenth.
 pub fn GradedAllowance.halves(self) -> (GradedAllowance, GradedAllowance) {
+  claim every count: Size {
+    if @fits(count) {
+      result.0.fits(count) and result.1.fits(count) and every size in 0..count {
+        is_shared_by(@in_size(size), result.0.in_size(size), result.1.in_size(size))
+      }
+    }
+  }
+
   if @unit != :mm { return (self, self) }
   (@map_amounts(amount => amount - smaller_half(amount)), @map_amounts(smaller_half))
 }

@@ -1,9 +1,12 @@
 // Two pieces that are sewn together, in every size.
 import json { Json }
-import ./allowance { Side, Span, Tolerance, WholeTolerance, are_set, is_whole_off }
+import ./allowance {
+  Side, Span, Tolerance, WholeTolerance, are_halves_of, are_set, halves_are_fair, is_shared_by,
+  is_whole_off,
+}
 import ./edge { Edge, Obstacle }
 import ./graded { GradedAllowance }
-import ./names { find_namesake, is_only_one_like, unused_mid_name }
+import ./names { find_namesake, has_one_like, is_only_one_like, unused_mid_name }
 import ./units { Mm, to_microns }
 
 const usual_tolerance: Tolerance = 1.0
@@ -470,6 +473,12 @@ pub fn Seam.put_back(edit self, side: Side) {
 
   claim if succeeds { not @piece(side).is_corrected() }
 
+  // An added notch is kept, and is still known to be new.
+  claim @mark_names == old @mark_names
+  claim every size, edge in @piece(side).edges {
+    every i, mark in edge.marks { mark.is_added() == was.edges[size].marks[i].is_added() }
+  }
+
   if @piece(side).is_locked { fail Refusal.locked }
 
   edges = @piece(side).edges.map(edge => edge.as_drafted())
@@ -484,9 +493,56 @@ pub type NotchRefusal =
   | too_short(size: Size, side: Side)
   | drafted_too_short(size: Size, side: Side)
 
+spec fn Piece.takes_notch(self, span: Size) -> Bool {
+  not @is_locked and every edge in @edges { has_room_for_notch(edge, span) }
+}
+
+spec fn has_room_for_notch(edge: Edge, span: Size) -> Bool {
+  (from, to) = (edge.marks[span], edge.marks[span + 1])
+  to.position() - from.position() >= 10_000 and to.drafted - from.drafted >= 2
+}
+
+spec fn Piece.is_notched_from(self, before: Piece, span: Size) -> Bool {
+  @name == before.name
+    and @is_locked == before.is_locked
+    and every size, edge in @edges { edge.is_notched_from(before.edges[size], span) }
+}
+
+// Whether `names` is `before` with a name put in the span, which is like none that it had.
+spec fn has_new_name(names: [Text], before: [Text], span: Size, name: Str) -> Bool {
+  names[span + 1] == name and not has_one_like(before, name) and every i, earlier in before {
+    names[if i <= span { i } else { i + 1 }] == earlier
+  }
+}
+
+// Whether this is `before` with a notch halfway along the span, and with nothing else changed.
+pub spec fn Seam.is_notched_from(self, before: Seam, span: Size) -> Bool {
+  @sizes == before.sizes
+    and @tolerance == before.tolerance
+    and @whole_tolerance == before.whole_tolerance
+    and @mark_names.size == before.mark_names.size + 1
+    and @first.is_notched_from(before.first, span)
+    and @second.is_notched_from(before.second, span)
+    and (every side: Side {
+      has_new_name(@names_on(side), before.names_on(side), span, @mark_names[span + 1])
+    })
+    and (every i, allowance in before.allowances {
+      i == span or @allowances[if i < span { i } else { i + 1 }] == allowance
+    })
+    and every size in 0..@sizes.size {
+      is_shared_by(
+        before.allowances[span].in_size(size),
+        @allowances[span].in_size(size),
+        @allowances[span + 1].in_size(size),
+      )
+    }
+}
+
 // Adds a notch halfway along a span, to both pieces in every size, or else to none.
 pub fn Seam.add_notch(edit self, span: Size) {
   require span < @allowances.size
+  claim succeeds == ((old @first).takes_notch(span) and (old @second).takes_notch(span))
+  claim if fails { identical(self, old self) } else { @is_notched_from(old self, span) }
 
   if @first.is_locked { fail NotchRefusal.locked(:first) }
   if @second.is_locked { fail NotchRefusal.locked(:second) }
@@ -508,10 +564,33 @@ pub fn Seam.add_notch(edit self, span: Size) {
 }
 
 fn Seam.notched_edge(self, side: Side, size: Size, span: Size) -> Edge {
+  require size < @sizes.size and span < @allowances.size
+  claim succeeds == has_room_for_notch(@piece(side).edges[size], span)
+  claim if succeeds { result.is_notched_from(@piece(side).edges[size], span) }
+
   edge = @piece(side).edges[size]
   if edge.span_length(span) < to_microns(min_span_to_halve) {
     fail NotchRefusal.too_short(size, side)
   }
 
   edge.notched(span) else fail NotchRefusal.drafted_too_short(size, side)
+}
+
+// A new notch leaves every other span just as it was, and makes no error in a span that met.
+pub proof fn a_notch_spoils_no_span(before: Seam, after: Seam, span: Size, size: Size) {
+  require span < before.span_count() and size < before.sizes.size
+  require after.is_notched_from(before, span)
+
+  spec was = before.walk(size)
+  spec now = after.walk(size)
+  claim every i, other in was {
+    i == span or now[if i < span { i } else { i + 1 }] == other
+  }
+
+  claim are_halves_of(was[span], now[span], now[span + 1])
+  claim if not was[span].is_off(before.tolerance) {
+    not now[span].is_off(after.tolerance) and not now[span + 1].is_off(after.tolerance)
+  }
+
+  halves_are_fair(was[span], now[span], now[span + 1], before.tolerance)
 }

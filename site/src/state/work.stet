@@ -54,6 +54,7 @@ pub data Outdated {}
 pub fn set_allowance(span: Size, allowance: GradedAllowance) {
   claim never uses Seam.correct
   claim never uses Seam.put_back
+  claim never uses Seam.add_notch
 
   seen = copy @seam
   change(it => {
@@ -71,6 +72,7 @@ pub fn set_allowance(span: Size, allowance: GradedAllowance) {
 pub fn load_allowances(table: Str) {
   claim never uses Seam.correct
   claim never uses Seam.put_back
+  claim never uses Seam.add_notch
 
   change(it => {
     allowances = read_allowances(table, it)
