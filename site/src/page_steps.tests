@@ -85,3 +85,19 @@ pub fn paste_allowances(tab: BrowserTab, table: Str) {
   tab.click("Load allowances")
   tab.paste("Or paste the table", table)
 }
+
+pub fn allowance_table(rows: Str) -> Text { "size,from,to,intent,piece,amount,unit\n{rows}\n" }
+
+pub fn use_allowances(tab: BrowserTab, rows: Str) {
+  paste_allowances(tab, allowance_table(rows))
+  tab.click("Use these allowances")
+}
+
+// The points can only be exported once something has moved.
+pub fn exported_points(tab: BrowserTab) -> Text {
+  tab.click("Let Band yield")
+  enter(tab, "Move End", "0.5")
+  tab.click("Apply correction")
+  tab.click("Export points")
+  (tab.downloads().last() else panic("it was just exported")).text()
+}

@@ -155,3 +155,16 @@ test "there's nothing to overrule unless the names tell in every size" {
   ]
   expect load(sources, Options { overrules_names: true }) == load(sources)
 }
+
+test "a numbered notch keeps its number, and a repeat or a made-up name gives way" {
+  (notches, names) = each(
+    ("30:1 50:x 80:2", "Notch 1|Notch 2 (2)|Notch 2"),
+    ("10:7 20:7 30:7 40:2", "Notch 7|Notch 7 (2)|Notch 7 (3)|Notch 2"),
+    ("10:1 20:x 30:2 40:2", "Notch 1|Notch 2 (3)|Notch 2|Notch 2 (2)"),
+    ("10:x 20:01", "Notch 1 (2)|Notch 01"),
+    ("30:1 60:1", "Notch 1|Notch 2"),
+    ("30:2 60:2", "Notch 1|Notch 2"),
+  )
+  stops = "0 {notches} 150"
+  expect load([pair(stops, stops)]).seam.mark_names.join("|") == "Start|{names}|End"
+}

@@ -1,6 +1,7 @@
 import test_tabs { BrowserTab, css, open_tab }
 import ../page_steps {
-  enter, figures, graded_table, paste_allowances, straight_lines, summary, walking_table,
+  allowance_table, enter, exported_points, figures, graded_table, paste_allowances, paste_table,
+  straight_lines, summary, use_allowances, walking, walking_table,
 }
 
 with test_tabs
@@ -100,4 +101,18 @@ test "a table goes by the sizes that another tab has just loaded" {
   tab.store(:local, "seam", theirs, is_heard: false)
   tab.click("Use these allowances")
   expect figures(tab).join(" ") == expected
+}
+
+test "a double notch leaves the next notch its name, so a row can't land inside it by mistake" {
+  marks = "Start → Notch 1 → Notch 2 → Notch 2 (2) → Notch 3 → End"
+  tab = walking("0 30:1 60:2 66:2 120:3 154", "0 30:1 60:2 66:2 116:3 150")
+  paste_allowances(tab, allowance_table("M,Notch 2,Notch 3,gather,Cup,4,mm"))
+  expect tab.texts(css("dialog .danger"))
+    == ["Line 2: this seam has no span from “Notch 2” to “Notch 3”. Its marks are {marks}."]
+  tab.click("Cancel")
+
+  use_allowances(tab, "M,Notch 2 (2),Notch 3,gather,Cup,4,mm")
+  expect figures(tab) == List<Text>.filled(5, "0.0")
+  paste_table(tab, exported_points(tab))
+  expect tab.texts(css(".found p"))[1] == marks
 }
