@@ -129,6 +129,18 @@ fn is_named(labels: [Text], mark: Size) -> Bool {
   is_telling(labels, mark) and labels[mark].to_int() is none
 }
 
+// Whether a tech pack would mean the notch with this label by `name`.
+fn answers_to(label: Str, name: Str) -> Bool {
+  name.equals_no_case_ascii(label)
+    or (label.to_int() is some(number) and (name == "Notch {label}" or name == "Notch {number}"))
+}
+
+// Whether the technician gave this name or number to another notch, and not to this one.
+fn is_anothers(labels: [Text], notch: Size, name: Str) -> Bool {
+  not answers_to(labels[notch], name)
+    and labels[1..labels.size - 1].any(label => answers_to(label, name))
+}
+
 // Makes up a name for a mark that has none, or only a number.
 fn stand_in(labels: [Text], mark: Size, taken: [Text]) -> Text {
   claim not taken.has(result)
@@ -160,6 +172,8 @@ fn mark_names(labels: [Text]) -> List<Text> {
   claim every i in 0..result.size {
     every j in 0..i { result[j] != result[i] }
   }
+
+  claim every notch in 1..labels.size - 1 { not is_anothers(labels, notch, result[notch]) }
 
   var names: List<Text> =
     List.filled_by(labels.size, mark => if is_named(labels, mark) { labels[mark] } else { "" })

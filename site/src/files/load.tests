@@ -1,3 +1,5 @@
+import random
+
 // Writes a straight trace from stops such as "0 30:a 100", which has the notch "a" at 30 mm.
 fn rows(piece: Str, size: Str, stops: Str) -> Text {
   stops.words()
@@ -167,4 +169,29 @@ test "a numbered notch keeps its number, and a repeat or a made-up name gives wa
   )
   stops = "0 {notches} 150"
   expect load([pair(stops, stops)]).seam.mark_names.join("|") == "Start|{names}|End"
+}
+
+test "whatever the labels, a name that she gave finds one of her own notches or none" (seed: u32) {
+  var rng = random.new(seed), labels = List<Text>()
+  pool: List<Text> = ["1", "2", "3", "4", "x", "a", "Notch 2", "notch 3", "Notch 2 (2)"]
+  for _ in 0..2 + rng.below(5) { labels.push(pool[rng.below(pool.size)]) }
+  names = mark_names([Text("")] + labels + [Text("")])[1..=labels.size]
+
+  given = labels.map(label => if label.size == 1 and label[0].is_digit() {
+    "Notch {label}"
+  } else {
+    label
+  })
+
+  for i, name in names {
+    if given.any(it => it.equals_no_case_ascii(name)) { expect given[i].equals_no_case_ascii(name) }
+  }
+
+  // Unless they're all alike, and so are counted, each number is in use, and only by its own.
+  if labels.all(label => label == labels[0]) { return }
+  for i, label in labels {
+    if given[i] != label {
+      expect names[i].starts_with(given[i]) and names.has(given[i])
+    }
+  }
 }
