@@ -129,6 +129,14 @@ fn is_named(labels: [Text], mark: Size) -> Bool {
   is_telling(labels, mark) and labels[mark].to_int() is none
 }
 
+// One number on every notch is just a tick, as in a column of ones and zeros.
+fn is_numbered(labels: [Text], mark: Size) -> Bool {
+  notches = labels[1..labels.size - 1]
+  0 < mark < labels.size - 1
+    and labels[mark].to_int() is not none
+    and (notches.size == 1 or notches.any(label => label != labels[mark]))
+}
+
 // Whether a tech pack would mean the notch with this label by `name`.
 fn answers_to(label: Str, name: Str) -> Bool {
   name.equals_no_case_ascii(label)
@@ -143,18 +151,20 @@ fn is_anothers(labels: [Text], notch: Size, name: Str) -> Bool {
 
 // Makes up a name for a mark that has none, or only a number.
 fn stand_in(labels: [Text], mark: Size, taken: [Text]) -> Text {
-  claim not taken.has(result)
+  claim result != "" and not taken.has(result)
+  claim if 0 < mark < labels.size - 1 { not is_anothers(labels, mark, result) }
 
-  plain: Text = if mark == 0 {
+  is_notch = 0 < mark < labels.size - 1
+  plain: Text = if is_notch {
+    "Notch {if is_numbered(labels, mark) { labels[mark] } else { "{mark}" }}"
+  } else if mark == 0 {
     "Start"
-  } else if mark == labels.size - 1 {
-    "End"
   } else {
-    "Notch {if is_telling(labels, mark) { labels[mark] } else { "{mark}" }}"
+    "End"
   }
 
   var name = plain, uses = 1
-  while taken.has(name) {
+  while taken.has(name) or (is_notch and is_anothers(labels, mark, name)) {
     uses += 1
     name = "{plain} ({uses})"
   }
@@ -177,19 +187,30 @@ fn mark_names(labels: [Text]) -> List<Text> {
 
   var names: List<Text> =
     List.filled_by(labels.size, mark => if is_named(labels, mark) { labels[mark] } else { "" })
+
+  // The numbered notches go first, so that a double notch's second half is always its "(2)".
   for mark in 0..labels.size {
-    invariant every i in 0..labels.size {
-      if is_named(labels, i) { names[i] == labels[i] }
-    }
+    invariant are_fair_so_far(labels, names)
 
-    invariant every i in 0..mark {
-      every j in 0..labels.size {
-        if j != i and (j < mark or is_named(labels, j)) { names[j] != names[i] }
-      }
-    }
+    if is_numbered(labels, mark) { names[mark] = stand_in(labels, mark, names) }
+  }
 
-    if not is_named(labels, mark) { names[mark] = stand_in(labels, mark, names) }
+  for mark in 0..labels.size {
+    invariant are_fair_so_far(labels, names) and every i in 0..mark { names[i] != "" }
+
+    if names[mark].is_empty() { names[mark] = stand_in(labels, mark, names) }
   }
 
   names
+}
+
+// What `mark_names` claims, of the marks that aren't still blank.
+spec fn are_fair_so_far(labels: [Text], names: [Text]) -> Bool {
+  names.size == labels.size and every i, name in names {
+    (if is_named(labels, i) { name == labels[i] })
+      and if name != "" {
+        (every j in 0..i { names[j] != name })
+          and if 0 < i < labels.size - 1 { not is_anothers(labels, i, name) }
+      }
+  }
 }
