@@ -1,5 +1,6 @@
 // Puts the traces from one or more tables together as a seam.
 import ../rules/edge { Edge }
+import ../rules/labels { Label, labels_on }
 import ../rules/line { distance_to }
 import ../rules/seam { Piece, Seam }
 import ./pairing { Line, Pairing, mark_labels, marked_points }
@@ -76,13 +77,25 @@ fn seam_from(pairing: Pairing, second_mark_names: List<Text>?) -> Seam fails Unu
   }
 
   sizes = pairing.first.map(line => line.size)
+  names = mark_names(mark_labels(pairing.first[0]))
   Seam(
     sizes,
-    mark_names(mark_labels(pairing.first[0])),
+    names,
     piece_from(pairing.first),
     piece_from(pairing.second),
     second_mark_names: second_mark_names,
+    labels: own_labels(pairing, names),
   )
+}
+
+// Exported points have the page's names for labels, and those say nothing of hers.
+fn own_labels(pairing: Pairing, names: [Text]) -> List<Label> {
+  first = pairing.first.map(line => mark_labels(line))
+  second = pairing.second.map(line => mark_labels(line))
+  if (first + second).all(written => written == names) { return [] }
+
+  all = first.flat_map(it => labels_on(:first, it)) + second.flat_map(it => labels_on(:second, it))
+  Set.of(all).keys()
 }
 
 fn piece_from(lines: [Line]) -> Piece {

@@ -1,6 +1,8 @@
 // Loads random patterns and then their revisions, to see where an allowance ends up.
+import csv
 import json
 import random
+import ../page_steps { cup_and_band }
 import ../rules/graded { GradedAllowance }
 import ../rules/seam { Seam, inherited }
 import ./export { points_table }
@@ -34,6 +36,10 @@ fn random_table(edit rng: random.Rng, pattern: Pattern, labels: [Text], is_rever
   table_from(rows)
 }
 
+fn labels_in(table: Str) -> List<Text> {
+  csv.rows(table, ',').map(row => row[4]).filter(label => label != "")
+}
+
 fn gathered_and_saved(take seam: Seam) -> Seam {
   seam.set_allowance(0, GradedAllowance { handling: :gathered, amounts: :shared(6), unit: :mm })
   json.try_decode<Seam>(json.encode(seam)) else panic("the saved seam can't be read")
@@ -50,9 +56,13 @@ test "a revision from the other end takes no allowance, if any line's labels sho
   if goes_by_export { seam = inherited(loaded(points_table(seam)), seam) }
   expect seam.has_settings()
 
-  revision = loaded(random_table(edit rng, pattern, labels, is_reversed: true))
+  table = random_table(edit rng, pattern, labels, is_reversed: true)
+  revision = loaded(table)
   lower = labels.map(label => label.lower_ascii())
-  is_kept = lower == lower.reversed() and revision.mark_names == seam.mark_names
+
+  // A table that's labeled just as the exported points are can't be told from them.
+  is_kept = (lower == lower.reversed() and revision.mark_names == seam.mark_names)
+    or labels_in(table) == labels_in(points_table(seam))
   expect inherited(revision, seam).has_settings() == is_kept
 }
 
@@ -69,4 +79,41 @@ test "a revision from the same end keeps its allowances, whichever lines label t
     seam = inherited(revision, seam)
     expect seam.has_settings()
   }
+}
+
+fn straight(cup: Str, band: Str) -> Seam { loaded(cup_and_band(cup, band)) }
+
+test "a label that moves along the seam stops the allowances, and one that's new doesn't" {
+  (before, after, is_kept) = each(
+    ("0:1 30:x 100:2", "0:2 30:x 100:3", false),
+    ("0 20:X 40:Y 60:yes 100", "0 20:Y 40:X 60:yes 100", false),
+    ("0 20:x 40:x 100", "0 20:x 40:2 100", true),
+    ("0:1 30:x 100:25", "0:1 30:X 100:31", true),
+  )
+  expect straight(after, after).is_revision_of(straight(before, before)) == is_kept
+}
+
+test "ends that are labeled for how a line was drawn don't outweigh the notches or the first piece" {
+  (forward, backward) = ("0:1 10:a 30:b 100:2", "0:2 10:a 30:b 100:1")
+  expect straight(backward, backward).is_revision_of(straight(forward, forward))
+
+  cup = "0:1 10:x 100:2"
+  expect straight(cup, "0:8 10:x 100:7").is_revision_of(straight(cup, "0:7 10:x 100:8"))
+}
+
+test "labels stay on their marks when a notch is added" {
+  var seam = straight("0:1 100:2", "0:1 100:2")
+  seam.add_notch(0)
+  (forward, backward) = ("0:1 50:m 100:2", "100:2 50:m 0:1")
+  revisions =
+    [forward, backward].map(it => loaded(cup_and_band(it, it).replace(",m\n", ",Mid 1\n")))
+  expect revisions.map(revision => revision.is_revision_of(seam)) == [true, false]
+}
+
+test "a seam that was saved without its labels takes its own table as a revision" {
+  seam = straight("0:1 46:2 106:3", "0:1 40:2 100:3")
+  older = json.encode(seam).replace(`"labels":`, `"unknown":`)
+  opened = json.try_decode<Seam>(older) else panic("the saved seam can't be read")
+  expect opened.labels == [] and opened.mark_names == seam.mark_names
+  expect opened.walk(0) == seam.walk(0) and inherited(seam, opened) == seam
 }

@@ -42,6 +42,8 @@ pub fn GradedAllowance.fits(self, size_count: Int) -> Bool {
 }
 
 pub fn GradedAllowance.amount_in(self, size: Size) -> Amount? {
+  require if @amounts is :by_size(amounts) { size < amounts.size }
+  claim never panics
   claim if @amounts is :shared(amount) { result == amount }
   claim if @amounts is :by_size(amounts) { result == amounts[size] }
 

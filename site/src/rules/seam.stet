@@ -6,6 +6,7 @@ import ./allowance {
 }
 import ./edge { Edge, Obstacle }
 import ./graded { GradedAllowance }
+import ./labels { Label, labels_on, relabeled_side, with_earlier, with_notch_in }
 import ./names { find_namesake, has_one_like, is_only_one_like, unused_mid_name }
 import ./units { Mm, to_microns }
 
@@ -19,10 +20,12 @@ Piece is Json
 
 // Other files can't write the pieces, so the only ways to change one are in this file.
 // `second_mark_names` has the second piece's own name for each mark, if it was paired against them.
+// `labels` is empty if they were just the marks' names, or if an older page saved the seam.
 pub type Seam {
   pub readonly sizes: List<Text>,
   pub readonly mark_names: List<Text>,
   pub readonly second_mark_names: List<Text>? = none,
+  pub readonly labels: List<Label> = [],
   pub readonly first: Piece,
   pub readonly second: Piece,
   pub readonly allowances: List<GradedAllowance>,
@@ -80,13 +83,14 @@ pub fn Seam.new(
   first: Piece,
   second: Piece,
   second_mark_names: List<Text>? = none,
+  labels: List<Label> = [],
 ) -> Seam {
   require sizes.size >= 1 and mark_names.size >= 2
   require first.fits(sizes.size, mark_names.size) and second.fits(sizes.size, mark_names.size)
   require if second_mark_names is some(names) { names.size == mark_names.size }
 
   allowances = List.filled(mark_names.size - 1, GradedAllowance {})
-  Seam { sizes, mark_names, second_mark_names, first, second, allowances }
+  Seam { sizes, mark_names, second_mark_names, labels, first, second, allowances }
 }
 
 pub fn Seam.piece(self, side: Side) -> read Piece {
@@ -207,11 +211,23 @@ fn Seam.has_piece_of(self, side: Side, earlier: Seam, from: Side) -> Bool {
     and earlier.piece(from.other()).name != name
 }
 
-// Whether two seams name the same pieces and marks, as a pattern and its revision do.
+// Returns the piece whose labels show that these marks aren't an earlier seam's of the same names.
+fn Seam.relabeled_since(self, earlier: Seam) -> Side? {
+  before: List<Label> = if earlier.labels.is_empty() {
+    Side.all.flat_map(side => labels_on(side, earlier.mark_names))
+  } else {
+    earlier.labels
+  }
+
+  relabeled_side(@labels, before, @span_count())
+}
+
+// Whether two seams have the same pieces and marks, as a pattern and its revision do.
 pub fn Seam.is_revision_of(self, other: Seam) -> Bool {
   @has_piece_of(:first, other, :first)
     and @has_piece_of(:second, other, :second)
     and @mark_names == other.mark_names
+    and @relabeled_since(other) is none
 }
 
 fn Seam.inherits_lock(self, side: Side, earlier: Seam) -> Bool {
@@ -265,6 +281,7 @@ pub fn Seam.inherit(edit self, earlier: Seam) {
   spec is_revision = (old self).has_piece_of(:first, earlier, :first)
     and (old self).has_piece_of(:second, earlier, :second)
     and old @mark_names == earlier.mark_names
+    and (old self).relabeled_since(earlier) is none
   claim @allowances
     == if is_revision { (old self).allowances_from(earlier) } else { old @allowances }
   claim @tolerance == if is_revision { earlier.tolerance } else { old @tolerance }
@@ -276,6 +293,7 @@ pub fn Seam.inherit(edit self, earlier: Seam) {
     @allowances = @allowances_from(earlier)
     @tolerance = earlier.tolerance
     @whole_tolerance = earlier.whole_tolerance
+    @labels = with_earlier(@labels, earlier.labels)
   }
 }
 
@@ -299,6 +317,7 @@ pub proof fn case_is_ignored(earlier: Seam, loaded: Seam, side: Side) {
   spec is_revision = loaded.first.name.lower_ascii() == earlier.first.name.lower_ascii()
     and loaded.second.name.lower_ascii() == earlier.second.name.lower_ascii()
     and loaded.mark_names == earlier.mark_names
+    and loaded.relabeled_since(earlier) is none
   claim after.allowances
     == if is_revision { loaded.allowances_from(earlier) } else { loaded.allowances }
   claim after.tolerance == if is_revision { earlier.tolerance } else { loaded.tolerance }
@@ -377,6 +396,7 @@ pub spec fn Seam.is_corrected_from(self, before: Seam, correction: Correction) -
   @sizes == before.sizes
     and @mark_names == before.mark_names
     and @second_mark_names == before.second_mark_names
+    and @labels == before.labels
     and @allowances == before.allowances
     and @tolerance == before.tolerance
     and @whole_tolerance == before.whole_tolerance
@@ -559,6 +579,7 @@ pub fn Seam.add_notch(edit self, span: Size) {
   @second.edges = second_edges
   @mark_names.insert(span + 1, name)
   if edit @second_mark_names is some(names) { names.insert(span + 1, name) }
+  @labels = with_notch_in(@labels, span)
   @allowances[span] = first_half
   @allowances.insert(span + 1, second_half)
 }
