@@ -132,3 +132,11 @@ test "any exported sheet loads onto its own pieces, and gives the same figures" 
     expect other.walk(size).map(span => span.miss()) == seam.walk(size).map(span => span.miss())
   }
 }
+
+test "an inch mark in a note is plain text, but ditto marks refuse the table" {
+  table =
+    header.replace("\n", ",note\n") + "S,Start,a,gather,Cup,4,mm,#\nM,Start,a,gather,Cup,7,mm,#\n"
+  expect read(table.replace("#", `3/8" elastic`))
+    == [(0, GradedAllowance { handling: :gathered, amounts: :by_size([4, 7]), unit: :mm })]
+  expect refusal(table.replace("#", `"`)).starts_with("Line 2: ")
+}

@@ -33,3 +33,31 @@ test "a mistake is explained, with its line" {
 test "no text makes the reader panic" (text: Text, has_header: Bool) {
   _ = refusal(if has_header { "piece,size,x,y,notch\n{text}" } else { text })
 }
+
+fn noted(first: Str, repeat: Str) -> Text {
+  """
+    piece|size|x|y|notch|note
+    Cup|S|0|0||{first}
+    Cup|S|30|40||{repeat}
+    Cup|S|60|40||{repeat}
+    Cup|S|90|0||
+    Band|S|0|0||
+    Band|S|130|0||
+    """
+}
+
+test "two ditto marks refuse the table, where they would swallow a point" {
+  expect refusal(noted("curve", `"`).replace("|", each(",", "\t", ";"))).starts_with("Line 3: ")
+}
+
+test "an inch mark is plain text, and a quoted note may run over two lines" {
+  (first, repeat) =
+    each(("curve", `3/8" elastic`), ("curve", ` "`), ("\"clip\nhere\"", "same"), (`"a|""b"""`, ""))
+  cup = read_traces(noted(first, repeat).replace("|", each(",", "\t", ";")), :mm)[0]
+  expect cup.points.map(point => point.x / 1000) == [0, 30, 60, 90]
+}
+
+test "the line that's named is the one where the quoted cell starts" {
+  table = "note,piece,size,x,y,notch\n\n\"a\nb\",Cup,S,0,0,\"\n,Cup,S,9,0,3/8\" tape\n"
+  expect refusal(table.replace("\n", each("\n", "\r\n", "\r"))).starts_with("Line 4: ")
+}
