@@ -7,6 +7,7 @@ import ../rules/graded { GradedAllowance }
 import ../rules/names { find_name }
 import ../rules/seam { Seam }
 import ../rules/units { Mm }
+import ./quotes { strict_csv }
 import ./sheet { allowance_columns, intent_word, whole_seam }
 import ./traces { Unusable }
 
@@ -94,7 +95,7 @@ fn problem_at(line: Size, problem: Str) -> Unusable {
 
 // The columns are found here, since a named reader would refuse two other columns of one name.
 fn read_rows(text: Str, separator: csv.Separator) -> List<Row> {
-  repaired = csv.repair(text, separator)
+  repaired = strict_csv(text, separator)
   var reader = csv.reader(repaired, separator)
   _ = reader.next()
   headings = reader.row.map(cell => unicode.trim(cell).lower_ascii())
@@ -116,6 +117,13 @@ fn read_rows(text: Str, separator: csv.Separator) -> List<Row> {
     // A decimal comma would split an amount in two, and its first half would be taken.
     if reader.row.size > headings.size {
       fail problem_at(reader.line, "there are more cells than the first row has columns.")
+    }
+
+    // Two ditto marks in a row make one cell of all that's between them, and shift what follows.
+    if reader.row.size < headings.size
+        and reader.row.find_where(cell => cell.bytes.first() == separator) is some(ditto)
+        and columns.any(column => column > ditto) {
+      fail problem_at(reader.line, "two quote marks join several cells. Write the notes out.")
     }
 
     cells = columns.map(column => Text(unicode.trim(reader.row.get(column) else "")))

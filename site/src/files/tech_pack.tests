@@ -140,3 +140,20 @@ test "an inch mark in a note is plain text, but ditto marks refuse the table" {
     == [(0, GradedAllowance { handling: :gathered, amounts: :by_size([4, 7]), unit: :mm })]
   expect refusal(table.replace("#", `"`)).starts_with("Line 2: ")
 }
+
+test "two ditto marks in one row refuse the table, unless all seven columns come before them" {
+  (columns, first, second) = each(
+    (
+      "note,size,from,to,intent,piece,amount,unit,by",
+      "a,S,a,End,flat,,,,b",
+      `",M,Start,a,flat,,,,"`,
+    ),
+    (
+      "size,from,to,intent,piece,unit,note,amount,by",
+      "S,a,End,flat",
+      `M,Start,a,pull,Cup,mm,",4,"`,
+    ),
+  )
+  expect refusal("{columns}\n{first}\n{second}\n").starts_with("Line 3: ")
+  expect read(header.replace("\n", ",note,by\n") + `S,a,End,flat,,,,","`).size == 1
+}

@@ -2,6 +2,7 @@
 import csv
 import unicode
 import ../rules/line { Coordinate, Point, max_coordinate }
+import ./quotes { strict_csv }
 
 pub const column_names: List<Text> = ["piece", "size", "x", "y", "notch"]
 
@@ -50,7 +51,7 @@ pub fn read_traces(text: Str, unit: FileUnit) -> List<Trace> fails Unusable {
 
 fn read_rows(text: Str, unit: FileUnit) -> List<Trace> {
   separator = csv.guess_separator(text)
-  repaired = csv.repair(text, separator)
+  repaired = strict_csv(text, separator)
   var reader = csv.named_reader(repaired, separator)
   reader.rename_columns(name => name.trim().lower_ascii())
   if column_names.first_where(name => not reader.names.has(name)) is some(missing) {
