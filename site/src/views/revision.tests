@@ -1,12 +1,15 @@
 // What the dialog keeps of a seam when its pieces are loaded again, and what it warns of.
-import test_tabs { BrowserTab, css }
+import test_tabs { BrowserTab, css, open_tab }
 import ../page_steps {
-  cup_and_band, exported_points, figures, paste_table, use_allowances, walking,
+  cup_and_band, exported_points, figures, paste_table, straight_lines, use_allowances, walking,
 }
 
 with test_tabs
 
 const not_kept = "The allowances and tolerances won’t be kept, since the pieces or marks aren’t the same ones in the same order."
+
+const has_corrections =
+  "This replaces a seam that has corrections, so export them first if you need them."
 
 fn warnings(tab: BrowserTab) -> List<Text> { tab.texts(css("dialog .warning")) }
 
@@ -51,4 +54,83 @@ test "nor does one that runs from Y to X" {
   use_allowances(tab, "M,Start,Notch 1,gather,Cup,6,mm")
   expect revise(tab, cup_and_band("106 76:Y 36:X 0", band)) == [not_kept]
   expect figures(tab) == ["0.0", "0.0", "+6.0"]
+}
+
+fn goes(change: Str) -> Text { "{change} mm. Check the unit and the direction." }
+
+test "the dialog warns of a revision in inches that's read as millimeters" {
+  table = cup_and_band("0 4:a 9", "0 4:a 9.5")
+  tab = open_tab("/")
+  paste_table(tab, table)
+  tab.type("The points are in", "Inches")
+  tab.click("Walk these pieces")
+  expect figures(tab) == ["0.0", "−12.7"]
+
+  paste_table(tab, table)
+  expect warnings(tab) == [goes("Band’s a → End in M goes from 139.7 to 5.5")]
+  tab.type("The points are in", "Inches")
+  expect warnings(tab) == []
+}
+
+test "it warns of a piece that isn't turned round again, but not of the exported points" {
+  table = cup_and_band("0 30:1 80:2 150", "0 70:1 120:2 150")
+  overrule = "Turn Band round, and pair the marks by their order"
+  tab = open_tab("/")
+  paste_table(tab, table)
+  tab.click(overrule)
+  tab.click("Walk these pieces")
+
+  paste_table(tab, table)
+  expect warnings(tab) == [goes("Band’s Start → Notch 1 in M goes from 30.0 to 70.0")]
+  tab.click(overrule)
+  expect warnings(tab) == []
+  tab.click("Cancel")
+
+  paste_table(tab, exported_points(tab))
+  expect warnings(tab) == [has_corrections]
+}
+
+test "it warns of that too when only the second piece's ends are labeled" {
+  table = cup_and_band("0 30:x 100", "0:front 70:x 100:back")
+  tab = open_tab("/")
+  paste_table(tab, table)
+  tab.click("Band is listed from the other end")
+  tab.click("Walk these pieces")
+
+  paste_table(tab, table)
+  expect warnings(tab) == [goes("Band’s Start → Notch 1 in M goes from 30.0 to 70.0")]
+}
+
+test "it takes over 10.0 mm as shown, in a size that both have, and doesn't stop the load" {
+  tab = walking("0 100", "0 100")
+  tab.click("Load pieces")
+  for table in [
+    cup_and_band("0 100", "0 110"),
+    cup_and_band("0 89.95", "0 110.04"),
+    cup_and_band("0 50:a 150", "0 50:a 150"),
+    straight_lines([
+      ("Cup", "L", "0 150"), ("Cup", "M", "0 100"), ("Band", "L", "0 150"), ("Band", "M", "0 100"),
+    ]),
+  ] {
+    tab.type("Or paste the table", table)
+    expect warnings(tab) == [] and tab.is_enabled("Walk these pieces")
+  }
+
+  tab.click("Cancel")
+  expect revise(tab, cup_and_band("0 100", "0 110.1"))
+    == [goes("Band’s Start → End in M goes from 100.0 to 110.1")]
+  expect figures(tab) == ["−10.1"]
+}
+
+test "it goes by the lengths as they're applied, and not as drafted or previewed" {
+  tab = walking("0 100", "0 112")
+  tab.click("Let Band yield")
+  paste_table(tab, cup_and_band("0 100", "0 112"))
+  expect warnings(tab) == []
+  tab.click("Cancel")
+
+  tab.click("Apply correction")
+  paste_table(tab, cup_and_band("0 100", "0 112"))
+  expect warnings(tab)
+    == [goes("Band’s Start → End in M goes from 100.0 to 112.0"), has_corrections]
 }
