@@ -1,7 +1,9 @@
 // What the dialog keeps of a seam when its pieces are loaded again, and what it warns of.
+import random
 import test_tabs { BrowserTab, css, open_tab }
 import ../page_steps {
   cup_and_band, exported_points, figures, paste_table, straight_lines, use_allowances, walking,
+  walking_table,
 }
 
 with test_tabs
@@ -133,4 +135,59 @@ test "it goes by the lengths as they're applied, and not as drafted or previewed
   paste_table(tab, cup_and_band("0 100", "0 112"))
   expect warnings(tab)
     == [goes("Band’s Start → End in M goes from 100.0 to 112.0"), has_corrections]
+}
+
+// Has the lengths of two spans in tenths of a millimeter, by piece and size.
+type Drafts = Map<(Text, Text), (Int, Int)>
+
+// The lengths are chosen to tie often, and to differ by just 10.0 or 10.1.
+fn random_drafts(edit rng: random.Rng, sizes: [Text], lengths: [Int]) -> Drafts {
+  var drafts = Drafts()
+  for piece in ["Cup", "Band"] {
+    for size in sizes {
+      drafts[(piece, size)] = (rng.sample(lengths, 1)[0], rng.sample(lengths, 1)[0])
+    }
+  }
+
+  drafts
+}
+
+fn mm(tenths: Int) -> Text { "{tenths / 10}.{tenths % 10}" }
+
+fn table_of(drafts: Drafts) -> Text {
+  var table = "piece,size,x,y,notch\n"
+  for (piece, size), (first, second) in drafts {
+    for stop in ["0,0,", "{mm(first)},0,a", "{mm(first + second)},0,"] {
+      table.add("{piece},{size},{stop}\n")
+    }
+  }
+
+  table
+}
+
+test "in any revision, the dialog names the first of the largest changes, if it's over 10.0 mm" {
+  set_time_limit(120s)
+  var rng = random.new(1), warned = 0
+  before = random_drafts(edit rng, ["S", "M", "L"], [500, 500, 501])
+  tab = walking_table(table_of(before))
+  tab.click("Load pieces")
+  for _ in 0..30 {
+    sizes: List<Text> = rng.sample(["S", "M", "L", "XL"], 1 + rng.below(3))
+    after = random_drafts(edit rng, sizes, [500, 500, 500, 500, 500, 400, 600, 601, 380, 620])
+    var expected = List<Text>(), largest = 100
+    for (piece, size), now in after {
+      was = before.get((piece, size)) else continue
+      for (span, from, to) in [("Start → a", was.0, now.0), ("a → End", was.1, now.1)] {
+        if (to - from).abs() <= largest { continue }
+        largest = (to - from).abs()
+        expected = [goes("{piece}’s {span} in {size} goes from {mm(from)} to {mm(to)}")]
+      }
+    }
+
+    tab.type("Or paste the table", table_of(after))
+    expect warnings(tab) == expected and tab.is_enabled("Walk these pieces")
+    warned += expected.size
+  }
+
+  expect 0 < warned < 30
 }
