@@ -222,12 +222,18 @@ fn Seam.relabeled_since(self, earlier: Seam) -> Side? {
   relabeled_side(@labels, before, @span_count())
 }
 
-// Whether two seams have the same pieces and marks, as a pattern and its revision do.
-pub fn Seam.is_revision_of(self, other: Seam) -> Bool {
+// Whether two seams have the same pieces, and the same spans along the first. The second may run the
+// other way, as when it wasn't turned round again.
+pub fn Seam.has_spans_of(self, other: Seam) -> Bool {
   @has_piece_of(:first, other, :first)
     and @has_piece_of(:second, other, :second)
     and @mark_names == other.mark_names
-    and @relabeled_since(other) is none
+    and @relabeled_since(other) != :first
+}
+
+// Whether two seams have the same pieces and marks, as a pattern and its revision do.
+pub fn Seam.is_revision_of(self, other: Seam) -> Bool {
+  @has_spans_of(other) and @relabeled_since(other) is none
 }
 
 fn Seam.inherits_lock(self, side: Side, earlier: Seam) -> Bool {

@@ -8,6 +8,7 @@ import ../files/load { Loaded, Options, Source, load }
 import ../files/samples { Sample, is_untouched_sample }
 import ../files/traces { FileUnit }
 import ../rules/allowance { Side }
+import ../rules/revision { largest_change }
 import ../rules/seam { Seam, inherited }
 import ../rules/units { to_mm }
 import ../state/work
@@ -136,6 +137,7 @@ view Findings(loaded: Loaded, edit options: Options, edit keeps_settings: Bool) 
   live seam = loaded.seam
   live length = to_mm(@seam.walk(0).sum(span => Int(span.first)))
   live has_own_settings = work.seam.has_settings() and not is_untouched_sample(work.seam)
+  live change = largest_change(@seam, work.seam)
   live unset_sizes = sizes_not_set(inherited(@seam, work.seam))
 
   <div class="alert success found" role="status">
@@ -144,6 +146,12 @@ view Findings(loaded: Loaded, edit options: Options, edit keeps_settings: Bool) 
     <p>"{@seam.first.name} is {@length} mm long in {@seam.sizes[0]}."</p>
   </div>
   if loaded.warning is some(warning) { <p class="alert warning" role="alert">{warning}</p> }
+  if @change is some(change) {
+    <p class="alert warning" role="alert">
+      "{@seam.piece(change.side).name}’s {@seam.span_name(change.span)} in {@seam.sizes[change.size]} "
+      "goes from {change.was} to {change.now} mm. Check the unit and the direction."
+    </p>
+  }
   if loaded.is_direction_known {
     <label>
       <input type="checkbox" checked={edit @options.overrules_names}/>

@@ -184,7 +184,8 @@ test "in any revision, the dialog names the first of the largest changes, if it'
       }
     }
 
-    tab.type("Or paste the table", table_of(after))
+    tab.add_file("revision.csv", "text/csv", table_of(after).bytes)
+    tab.drop_files(css(".drop-zone"), ["revision.csv"])
     expect warnings(tab) == expected and tab.is_enabled("Walk these pieces")
     warned += expected.size
   }
