@@ -222,8 +222,8 @@ fn Seam.relabeled_since(self, earlier: Seam) -> Side? {
   relabeled_side(@labels, before, @span_count())
 }
 
-// Whether two seams have the same pieces, and the same spans along the first. The second may run the
-// other way, as when it wasn't turned round again.
+// Whether two seams have the same pieces, and the same spans along the first. The second may run
+// the other way, as when it wasn't turned round again.
 pub fn Seam.has_spans_of(self, other: Seam) -> Bool {
   @has_piece_of(:first, other, :first)
     and @has_piece_of(:second, other, :second)
