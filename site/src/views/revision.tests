@@ -2,8 +2,8 @@
 import random
 import test_tabs { BrowserTab, css, open_tab }
 import ../page_steps {
-  cup_and_band, exported_points, figures, paste_table, straight_lines, use_allowances, walking,
-  walking_table,
+  cup_and_band, enter, exported_points, figures, graded_seam, graded_table, paste_table,
+  straight_lines, use_allowances, walking, walking_table,
 }
 
 with test_tabs
@@ -191,4 +191,38 @@ test "in any revision, the dialog names the first of the largest changes, if it'
   }
 
   expect 0 < warned < 30
+}
+
+fn small_alone() -> BrowserTab {
+  walking_table(straight_lines([("Cup", "S", "0 104"), ("Band", "S", "0 100")]))
+}
+
+fn medium_alone() -> Text {
+  straight_lines([("Cup", "M", "0 117"), ("Band", "M", "0 110")])
+}
+
+test "a table's amount for the only size isn't used for the sizes that a revision adds" {
+  tab = small_alone()
+  use_allowances(tab, "S,Start,End,gather,Cup,4,mm")
+  expect tab.is_checked("By size for Start → End") and figures(tab) == ["0.0"]
+  expect revise(tab, graded_table()) == [
+    "M, L will have no amount where a span is by size, and will be “Not set” until you give one.",
+  ]
+  expect figures(tab) == ["0.0", "Not set", "Not set"]
+}
+
+test "an amount that's typed for the only size, with By size off, holds for every size" {
+  tab = small_alone()
+  tab.type("Intent for Start → End", "Gather Cup")
+  tab.type("Unit for Start → End", "mm")
+  enter(tab, "Amount for Start → End", "4")
+  expect revise(tab, graded_table()) == [] and figures(tab) == ["0.0", "+3.0", "+6.0"]
+  expect revise(tab, medium_alone()) == []
+}
+
+test "the dialog names the sizes whose amounts a revision would lose" {
+  tab = graded_seam(["4", "7", "10"])
+  expect revise(tab, medium_alone())
+    == ["S’s and L’s amounts by size won’t be kept, since the revision leaves them out."]
+  expect figures(tab) == ["0.0"]
 }
