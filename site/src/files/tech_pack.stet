@@ -82,6 +82,11 @@ pub fn read_allowances(text: Str, seam: Seam) -> Map<Size, GradedAllowance> fail
 }
 
 fn Found.allowance(self) -> GradedAllowance {
+  // A size that a revision adds isn't judged on an amount that the table gave for just one other.
+  claim if @sewing.handling != :flat and result.amounts is :shared(shared) {
+    @amounts.size >= 2 and every amount in @amounts { amount == shared }
+  }
+
   Sewing { handling, side, unit } = @sewing
   if handling == :flat { return GradedAllowance {} }
   GradedAllowance { handling, side, amounts: :by_size(@amounts), unit }.shared_if_even(

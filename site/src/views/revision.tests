@@ -2,7 +2,7 @@
 import random
 import test_tabs { BrowserTab, css, open_tab }
 import ../page_steps {
-  cup_and_band, enter, exported_points, figures, graded_seam, graded_table, paste_table,
+  amounts_in, cup_and_band, enter, exported_points, figures, graded_seam, graded_table, paste_table,
   straight_lines, use_allowances, walking, walking_table,
 }
 
@@ -225,4 +225,24 @@ test "the dialog names the sizes whose amounts a revision would lose" {
   expect revise(tab, medium_alone())
     == ["S’s and L’s amounts by size won’t be kept, since the revision leaves them out."]
   expect figures(tab) == ["0.0"]
+}
+
+test "whichever sizes a revision has, each amount by size is either kept or said to be lost" {
+  set_time_limit(120s)
+  (sizes, amounts) = (["S", "M", "L"], ["4.0", "", "0.0"])
+  tab = graded_seam(amounts)
+  for chosen in 1..8 {
+    kept = List.filled_by(3, i => i).filter(i => (chosen >> i) & 1 == 1).reversed()
+    names = kept.map(i => sizes[i].lower_ascii())
+    rows =
+      names.map(size => "Cup,{size},0,0,\nCup,{size},99,0,\nBand,{size},0,0,\nBand,{size},99,0,\n")
+    said = revise(tab, "piece,size,x,y,notch\n{rows.join("")}")
+      .filter(it => it.contains("won’t be kept"))
+    expect amounts_in(tab, names.map(name => name[..])) == kept.map(i => Text(amounts[i]))
+    for i, size in sizes {
+      expect said.any(it => it.contains("{size}’s")) == (amounts[i] != "" and not kept.has(i))
+    }
+
+    tab.click("Undo")
+  }
 }
