@@ -106,6 +106,18 @@ pub fn harm(spoiled: Int, worsened: Int) -> Text {
   sentences.join(" ")
 }
 
+pub fn amounts_lost(sizes: [Text]) -> Text {
+  owners = sizes.map(size => "{size}’s")
+  last = owners.size - 1
+  (listed, pronoun): (Text, Str) = if last == 0 {
+    (owners[0], "it")
+  } else {
+    ("{owners[..last].join(", ")} and {owners[last]}", "them")
+  }
+
+  "{listed} amounts by size won’t be kept, since the revision leaves {pronoun} out."
+}
+
 pub const new_notch = "new notch"
 
 // Says which way a mark moves, by its neighbor or by what happens to the edge.

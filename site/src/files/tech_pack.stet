@@ -89,9 +89,9 @@ fn Found.allowance(self) -> GradedAllowance {
 
   Sewing { handling, side, unit } = @sewing
   if handling == :flat { return GradedAllowance {} }
-  GradedAllowance { handling, side, amounts: :by_size(@amounts), unit }.shared_if_even(
-    @amounts.size
-  )
+
+  by_size = GradedAllowance { handling, side, amounts: :by_size(@amounts), unit }
+  if @amounts.size > 1 { by_size.shared_if_even(@amounts.size) } else { by_size }
 }
 
 fn problem_at(line: Size, problem: Str) -> Unusable {

@@ -90,3 +90,27 @@ pub fn largest_change(seam: Seam, earlier: Seam) -> LengthChange? {
 
 // What a change has to exceed to be named in place of this one.
 fn to_beat(largest: LengthChange?) -> Mm { largest?.amount() else max_quiet_change }
+
+// Whether a size has an amount of its own in any span, even in one that's flat for now.
+fn has_own_amount(seam: Seam, size: Size) -> Bool {
+  seam.allowances.any(it => it.amounts is :by_size(amounts) and amounts[size] is not none)
+}
+
+// Returns the earlier seam's sizes whose own amounts the revision has no size for.
+pub fn sizes_left_out(seam: Seam, earlier: Seam) -> List<Size> {
+  claim every from in 0..earlier.sizes.size {
+    result.has(from)
+      == (seam.is_revision_of(earlier)
+        and has_own_amount(earlier, from)
+        and every size in 0..seam.sizes.size {
+          find_namesake(seam.sizes, size, earlier.sizes) != from
+        })
+  }
+
+  if not seam.is_revision_of(earlier) { return [] }
+
+  sources = List.filled_by(seam.sizes.size, size => find_namesake(seam.sizes, size, earlier.sizes))
+  List
+    .filled_by(earlier.sizes.size, from => Size(from))
+    .filter(from => has_own_amount(earlier, from) and not sources.has(from))
+}

@@ -67,9 +67,9 @@ test "an exported sheet is loaded from its file, and brings the gathering back" 
 
   tab.drop_files(css(".drop-zone"), ["sheet.csv"])
   expect tab.texts(css("dialog .alert p"))
-    == ["Start → a: Cup gathered 10% of shorter", "a → End: Sewn flat"]
+    == ["Start → a: Cup gathered by size, in % of shorter", "a → End: Sewn flat"]
   tab.click("Use these allowances")
-  expect figures(tab) == ["0.0", "−3.0"] and tab.value("Amount for Start → a") == "10.0"
+  expect figures(tab) == ["0.0", "−3.0"] and tab.value("Amount for Start → a in S") == "10.0"
 }
 
 test "a table leaves other spans and the corrections alone, and keeps none of its own span's amounts" {

@@ -8,10 +8,11 @@ import ../files/load { Loaded, Options, Source, load }
 import ../files/samples { Sample, is_untouched_sample }
 import ../files/traces { FileUnit }
 import ../rules/allowance { Side }
-import ../rules/revision { largest_change }
+import ../rules/revision { largest_change, sizes_left_out }
 import ../rules/seam { Seam, inherited }
 import ../rules/units { to_mm }
 import ../state/work
+import ../words
 
 type Reading = empty | unusable(Text) | usable(Loaded)
 
@@ -139,6 +140,7 @@ view Findings(loaded: Loaded, edit options: Options, edit keeps_settings: Bool) 
   live has_own_settings = work.seam.has_settings() and not is_untouched_sample(work.seam)
   live change = largest_change(@seam, work.seam)
   live unset_sizes = sizes_not_set(inherited(@seam, work.seam))
+  live left_out = sizes_left_out(@seam, work.seam).map(size => work.seam.sizes[size])
 
   <div class="alert success found" role="status">
     <p><b>"{@seam.first.name} along {@seam.second.name}"</b>", in {@seam.sizes.join(", ")}"</p>
@@ -185,6 +187,9 @@ view Findings(loaded: Loaded, edit options: Options, edit keeps_settings: Bool) 
       "{@unset_sizes.join(", ")} will have no amount where a span is by size, and will be “Not set” "
       "until you give one."
     </p>
+  }
+  if @keeps_settings and not @left_out.is_empty() {
+    <p class="warning">{words.amounts_lost(@left_out)}</p>
   }
   for side in Side.all {
     if @seam.loses_lock(work.seam, side) {

@@ -282,8 +282,10 @@ fn regraded() -> Text {
 test "in a revision, amounts follow the sizes' names, and the dialog says that a new size has none" {
   tab = graded_seam(["4.0", "7.0", "10.0"])
   paste_table(tab, regraded())
-  expect tab.texts(css("dialog .warning"))
-    == ["XL will have no amount where a span is by size, and will be “Not set” until you give one."]
+  expect tab.texts(css("dialog .warning")) == [
+    "XL will have no amount where a span is by size, and will be “Not set” until you give one.",
+    "M’s amounts by size won’t be kept, since the revision leaves it out.",
+  ]
   tab.click("Keep the allowances, tolerances and locks")
   expect tab.texts(css("dialog .warning")) == []
   tab.click("Keep the allowances, tolerances and locks")
