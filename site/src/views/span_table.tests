@@ -1,4 +1,4 @@
-import test_tabs { css }
+import test_tabs { css, open_tab }
 import ../page_steps { choose_size, enter, graded_seam, graded_seam_gathered_by_7, walking }
 
 with test_tabs
@@ -32,5 +32,13 @@ test "a span's two lines of fields stand clear of its row's borders" {
   expect controls.size == 4
   for box in controls {
     expect box.y >= row.y + 6.0 and box.y + box.height <= row.y + row.height - 6.0
+  }
+}
+
+test "the first sample's Result column shows without scrolling sideways" {
+  tab = open_tab("/")
+  for width in [800, 1200] {
+    tab.resize(width, 900)
+    expect not tab.overflows_horizontally(css("#spans"))
   }
 }
