@@ -1,5 +1,8 @@
 import test_tabs { css, open_tab }
-import ../page_steps { choose_size, enter, graded_seam, graded_seam_gathered_by_7, walking }
+import ../files/samples { Sample }
+import ../page_steps {
+  choose_size, enter, graded_seam, graded_seam_gathered_by_7, open_sample, walking,
+}
 
 with test_tabs
 
@@ -40,5 +43,22 @@ test "the first sample's Result column shows without scrolling sideways" {
   for width in [800, 1200] {
     tab.resize(width, 900)
     expect not tab.overflows_horizontally(css("#spans"))
+  }
+}
+
+test "so does every sample's, at any width, with each figure whole and a preview open" {
+  set_time_limit(120s)
+  sample = each(Sample.cup_seam, :wire_line, :leg_elastic)
+  tab = open_tab("/")
+  open_sample(tab, sample.label)
+  tab.click("Let {sample.seam().first.name} yield")
+  for width in [360, 640, 704, 736, 768, 769, 850, 1000, 1183, 1184, 1230, 1280, 1600] {
+    tab.resize(width, 900)
+    expect not tab.overflows_horizontally(css("#spans"))
+    cells = tab.bounding_boxes(css("#spans td:has(.was)"))
+    for i, was in tab.bounding_boxes(css("#spans .was")) { expect was.x >= cells[i].x }
+    for i, now in tab.bounding_boxes(css("#spans .was + span")) {
+      expect now.x + now.width <= cells[i].x + cells[i].width
+    }
   }
 }
