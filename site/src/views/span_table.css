@@ -5,6 +5,14 @@
 .span-title { display: grid; justify-items: start; gap: 0.25rem; padding-block: 0.3rem; }
 .span-title button { white-space: nowrap; }
 
+/* The columns need 834 pixels. With less, the lengths give way, so that Result stays in view. */
+@media (48rem < width < 56rem) or (74rem <= width < 82rem) {
+  .spans :global(table) { min-width: 0; }
+  .spans :global(th:is(:nth-child(3), :nth-child(4))) { width: 4.25rem; }
+  .spans :global(td:has(.was)) { white-space: normal; }
+  .was { white-space: nowrap; }
+}
+
 /* On a phone each row is a card. */
 @media (width < 40rem) {
   .spans { margin-inline: 0; padding-inline: 1rem; }
