@@ -5,6 +5,8 @@ import ./traces { Unusable }
 // Rewrites a table as strict CSV, with the same lines. `csv.repair` can't do all of this, since it
 // refuses a quote mark after a space, and doesn't tell where a quoted cell starts.
 pub fn strict_csv(text: Str, separator: csv.Separator) -> Text fails Unusable {
+  if not text.has('"') { return csv.repair(text, separator) }
+
   table = text.strip_prefix("\u{feff}") else text
   var out = "", start = 0
   while start < table.size {
