@@ -48,7 +48,7 @@ fn end_of_quotes(table: Str, start: Size) -> Size {
   end
 }
 
-fn is_line_break(byte: u8) -> Bool { byte is '\r' | '\n' }
+pub fn is_line_break(byte: u8) -> Bool { byte is '\r' | '\n' }
 
 fn line_of(table: Str, at: Size) -> Int {
   1 + table[..at].replace("\r\r\n", "\n").replace("\r\n", "\n").bytes.count(is_line_break)

@@ -7,7 +7,7 @@ import ../rules/graded { GradedAllowance }
 import ../rules/names { find_name }
 import ../rules/seam { Seam }
 import ../rules/units { Mm }
-import ./quotes { strict_csv }
+import ./quotes { is_line_break, strict_csv }
 import ./sheet { allowance_columns, intent_word, whole_seam }
 import ./traces { Unusable }
 
@@ -131,6 +131,13 @@ fn read_rows(text: Str, separator: csv.Separator) -> List<Row> {
       fail problem_at(reader.line, "two quote marks join several cells. Write the notes out.")
     }
 
+    if has_joined_row(reader.row, intent_column: columns[3]) {
+      fail problem_at(
+        reader.line,
+        "two quote marks join this row to the next. Write the notes out.",
+      )
+    }
+
     cells = columns.map(column => Text(unicode.trim(reader.row.get(column) else "")))
     if cells.all(cell => cell.is_empty()) { continue }
     [size, from, to, intent, piece, amount, unit] = cells else panic("there are seven columns")
@@ -138,6 +145,20 @@ fn read_rows(text: Str, separator: csv.Separator) -> List<Row> {
   }
 
   rows
+}
+
+// Ditto marks at the end of one row and the start of the next make a cell of the line break. If
+// both rows are short, the only sign is an intent where the second row would have its own.
+fn has_joined_row(cells: [Text], intent_column: Size) -> Bool {
+  for start in 1..cells.size - intent_column {
+    intent = unicode.trim(cells[start + intent_column])
+    if cells[start].bytes.any(is_line_break)
+        and Handling.all.any(it => intent.equals_no_case_ascii(intent_word(it))) {
+      return true
+    }
+  }
+
+  false
 }
 
 // The sheet puts a ' before a name that a spreadsheet would change or run, such as 007.

@@ -157,3 +157,9 @@ test "two ditto marks in one row refuse the table, unless all seven columns come
   expect refusal("{columns}\n{first}\n{second}\n").starts_with("Line 3: ")
   expect read(header.replace("\n", ",note,by\n") + `S,a,End,flat,,,,","`).size == 1
 }
+
+test "a ditto mark that ends one short row and another that starts the next refuse the table" {
+  columns = "note,size,from,to,intent,piece,amount,unit,a,b,c,d,e\n"
+  expect refusal("{columns},S,Start,a,flat,,,,\"\n\",S,a,End,flat\n").starts_with("Line 2: ")
+  expect read("{columns}\"a\nb\",S,Start,a,flat,,,,\"\n\",1,2,3,4\n").size == 1
+}
