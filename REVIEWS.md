@@ -1,5 +1,8 @@
 # Reviews
 
+Since these reviews, the first one's bugs 1, 2 and 5 and the second's bug 1 have been fixed.
+README.md has the other bugs under Limits, and says what the page does today.
+
 ## 2027-01-09, of 221d181
 
 Tried on the built page in Chromium, with real keys, clicks, taps, files and downloads:
