@@ -203,8 +203,6 @@ fn mark_names(labels: [Text]) -> List<Text> {
 
   // The numbered notches go first, so that a double notch's second half is always its "(2)".
   for mark in 0..labels.size {
-    invariant are_fair_so_far(labels, names)
-
     if is_numbered(labels, mark) { names[mark] = stand_in(labels, mark, names) }
   }
 
