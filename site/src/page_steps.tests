@@ -1,5 +1,7 @@
 // Steps and readings that the page's tests share.
+import csv
 import test_tabs { BrowserTab, css, open_tab }
+import ./files/fixtures { cup_and_band, straight_lines }
 
 pub fn enter(tab: BrowserTab, field: Str, text: Str) {
   tab.type(field, text)
@@ -23,24 +25,6 @@ pub fn paste_table(tab: BrowserTab, table: Str) {
   tab.paste("Or paste the table", table)
 }
 
-// Writes straight lines, each from its piece, its size and stops such as "0 30:a 100", which has
-// the notch "a" at 30 mm.
-pub fn straight_lines(lines: [(Str, Str, Str)]) -> Text {
-  var table = "piece,size,x,y,notch\n"
-  for (piece, size, stops) in lines {
-    for stop in stops.words() {
-      (x, label) = stop.cut(':')
-      table.add("{piece},{size},{x},0,{label else ""}\n")
-    }
-  }
-
-  table
-}
-
-pub fn cup_and_band(cup: Str, band: Str) -> Text {
-  straight_lines([("Cup", "M", cup), ("Band", "M", band)])
-}
-
 pub fn walking_table(table: Str) -> BrowserTab {
   tab = open_tab("/")
   paste_table(tab, table)
@@ -48,7 +32,9 @@ pub fn walking_table(table: Str) -> BrowserTab {
   tab
 }
 
-pub fn walking(cup: Str, band: Str) -> BrowserTab { walking_table(cup_and_band(cup, band)) }
+pub fn walking(cup: Str, band: Str, size: Str = "M") -> BrowserTab {
+  walking_table(cup_and_band(cup, band, size))
+}
 
 // Each span's figure in Every size.
 pub fn figures(tab: BrowserTab) -> List<Text> { tab.texts(css("#grid .now")) }
@@ -93,11 +79,21 @@ pub fn use_allowances(tab: BrowserTab, rows: Str) {
   tab.click("Use these allowances")
 }
 
+// Presses a button that exports, and returns the file's text.
+pub fn exported(tab: BrowserTab, button: Str) -> Text {
+  tab.click(button)
+  (tab.downloads().last() else panic("nothing was exported")).text()
+}
+
+// The first of these is the headings.
+pub fn exported_rows(tab: BrowserTab, button: Str) -> List<Text> {
+  csv.rows(exported(tab, button), ',').map(row => row.join(","))
+}
+
 // The points can only be exported once something has moved.
 pub fn exported_points(tab: BrowserTab) -> Text {
   tab.click("Let Band yield")
   enter(tab, "Move End", "0.5")
   tab.click("Apply correction")
-  tab.click("Export points")
-  (tab.downloads().last() else panic("it was just exported")).text()
+  exported(tab, "Export points")
 }

@@ -2,15 +2,14 @@ import random
 import ../rules/line { Point }
 import ../rules/plan { Plan }
 import ../rules/seam { Correction }
+import ./fixtures { seam_in }
 import ./load { Options, Source, load }
 import ./patterns { Pattern, mm, random_pattern, table_from }
 import ./samples { Sample }
 
-fn loaded(text: Str) -> Seam { load([Source { name: "a.csv", text }]).seam }
-
 // The wing turns a corner at its notch, and the band is straight.
 fn corrected_wing() -> Seam {
-  var seam = loaded("""
+  var seam = seam_in("""
     piece,size,x,y,notch
     Wing,S,0,0,
     Wing,S,30,40,Peak
@@ -60,7 +59,7 @@ test "corrected points load again with the same lengths" (
     Plan { side, hold: :mark(if holds_end { seam.span_count() } else { 0 }) }.correction(seam)
   )
 
-  var again = loaded(points_table(seam))
+  var again = seam_in(points_table(seam))
   again.inherit(seam)
   for size in 0..seam.sizes.size {
     expect again.meets(size)
@@ -317,5 +316,5 @@ test "any pattern's added notches are exported once for each piece and size, whe
     }
   }
 
-  expect loaded(points_table(job.seam)).is_revision_of(job.seam)
+  expect seam_in(points_table(job.seam)).is_revision_of(job.seam)
 }

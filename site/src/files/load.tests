@@ -1,21 +1,11 @@
 import random
+import ./fixtures { cup_and_band, point_table, straight_rows }
 
-// Writes a straight trace from stops such as "0 30:a 100", which has the notch "a" at 30 mm.
-fn rows(piece: Str, size: Str, stops: Str) -> Text {
-  stops.words()
-    .list()
-    .map(stop => {
-      (x, label) = stop.cut(':')
-      "{piece},{size},{x},0,{label else ""}\n"
-    })
-    .join("")
+fn source(rows: Str) -> Source { Source { name: "a.csv", text: point_table(rows) } }
+
+fn pair(cup: Str, band: Str) -> Source {
+  Source { name: "a.csv", text: cup_and_band(cup, band, size: "S") }
 }
-
-fn source(body: Str) -> Source {
-  Source { name: "a.csv", text: "piece,size,x,y,notch\n{body}" }
-}
-
-fn pair(cup: Str, band: Str) -> Source { source(rows("Cup", "S", cup) + rows("Band", "S", band)) }
 
 fn band_lengths(loaded: Loaded) -> List<Int> { loaded.seam.walk(0).map(span => span.second / 1000) }
 
@@ -25,8 +15,8 @@ fn refusal(sources: [Source]) -> Text {
 }
 
 test "each piece can come from its own file, with its sizes in any order" {
-  cup = source(rows("Cup", "S", "0 30:a 100") + rows("Cup", "M", "0 35:a 110"))
-  band = source(rows("Band", "M", "0 36:A 110") + rows("Band", "S", "0 32:A 100"))
+  cup = source(straight_rows("Cup", "S", "0 30:a 100") + straight_rows("Cup", "M", "0 35:a 110"))
+  band = source(straight_rows("Band", "M", "0 36:A 110") + straight_rows("Band", "S", "0 32:A 100"))
   seam = load([cup, band]).seam
   expect seam.sizes == ["S", "M"] and seam.mark_names == ["Start", "a", "End"]
   expect seam.walk(0).map(span => span.miss()) == [-2, 2]
@@ -50,10 +40,10 @@ test "one named end is enough to turn a piece round, but not if the other end di
 }
 
 test "ends meet by name even if the first size doesn't name its own" {
-  named = rows("Cup", "M", "0:front 10:x 100:back")
-    + rows("Band", "M", "0:back 90:x 100:front")
-    + rows("Cup", "L", "0:back 90:x 100:front")
-    + rows("Band", "L", "0:front 10:x 100:back")
+  named = straight_rows("Cup", "M", "0:front 10:x 100:back")
+    + straight_rows("Band", "M", "0:back 90:x 100:front")
+    + straight_rows("Cup", "L", "0:back 90:x 100:front")
+    + straight_rows("Band", "L", "0:front 10:x 100:back")
   loaded = load([pair("0 10:x 100", "0 10:x 100"), source(named)])
   expect not loaded.is_direction_known
   for size in 0..3 {
@@ -64,7 +54,9 @@ test "ends meet by name even if the first size doesn't name its own" {
 
 test "if only the second piece names its ends, its sizes all turn the same way" (turns: Bool) {
   small = pair("0 10:x 100", "0:front 10:x 100:back")
-  medium = source(rows("Cup", "M", "0 10:x 100") + rows("Band", "M", "0:back 90:x 100:front"))
+  medium = source(
+    straight_rows("Cup", "M", "0 10:x 100") + straight_rows("Band", "M", "0:back 90:x 100:front")
+  )
   loaded = load([small, medium], Options { turns_second: turns })
   expect not loaded.is_direction_known
   for size in 0..2 {
@@ -110,10 +102,12 @@ test "notches that can't be paired one to one, in order, are refused" {
 
 test "what isn't two pieces in every size is refused" {
   good = pair("0 100", "0 100")
-  expect refusal([source(rows("Cup", "S", "0 9"))])
+  expect refusal([source(straight_rows("Cup", "S", "0 9"))])
     == "A seam needs two pieces, and this has 1: Cup."
-  expect refusal([good, source(rows("Wing", "S", "0 9"))]).ends_with("has 3: Cup, Band, Wing.")
-  expect refusal([good, source(rows("Cup", "M", "0 9"))]) == "Band has no points in size M."
+  expect refusal([good, source(straight_rows("Wing", "S", "0 9"))])
+    .ends_with("has 3: Cup, Band, Wing.")
+  expect refusal([good, source(straight_rows("Cup", "M", "0 9"))])
+    == "Band has no points in size M."
   expect refusal([good, good]) == "Cup in size S is given twice."
   expect refusal([pair("0", "0 100")]) == "Cup in size S has only one point."
   expect refusal([pair("5 5", "0 100")]).ends_with("has two notches or ends in the same place.")
@@ -134,7 +128,7 @@ test "a point whose cell says that it has no notch doesn't divide a span" {
 }
 
 test "rows that are pasted twice into one table aren't walked as one long line" {
-  once = rows("Cup", "S", "0 30:a 100") + rows("Band", "S", "0 30:a 103")
+  once = straight_rows("Cup", "S", "0 30:a 100") + straight_rows("Band", "S", "0 30:a 103")
   expect refusal([source(once + once)]) == "Cup in size S is given twice."
 }
 
@@ -153,7 +147,7 @@ test "an overruled piece's unnamed marks are counted from the point that it list
 test "there's nothing to overrule unless the names tell in every size" {
   sources = [
     pair("0:front 10:x 100", "0:front 10:x 100"),
-    source(rows("Cup", "M", "0 10:x 100") + rows("Band", "M", "0 10:x 100")),
+    source(straight_rows("Cup", "M", "0 10:x 100") + straight_rows("Band", "M", "0 10:x 100")),
   ]
   expect load(sources, Options { overrules_names: true }) == load(sources)
 }

@@ -2,14 +2,11 @@
 import csv
 import json
 import random
-import ../page_steps { cup_and_band }
 import ../rules/graded { GradedAllowance }
 import ../rules/seam { Seam, inherited }
 import ./export { points_table }
-import ./load { Source, load }
+import ./fixtures { cup_and_band, seam_in }
 import ./patterns { Pattern, random_pattern, table_from }
-
-fn loaded(text: Str) -> Seam { load([Source { name: "a.csv", text }]).seam }
 
 // Most of these give a mark a made-up name, which is the same from either end.
 fn random_labels(edit rng: random.Rng, count: Size) -> List<Text> {
@@ -52,12 +49,13 @@ test "a revision from the other end takes no allowance, if any line's labels sho
   var rng = random.new(seed)
   pattern = random_pattern(edit rng)
   labels = random_labels(edit rng, pattern.marks.size)
-  var seam = gathered_and_saved(loaded(random_table(edit rng, pattern, labels, is_reversed: false)))
-  if goes_by_export { seam = inherited(loaded(points_table(seam)), seam) }
+  var seam =
+    gathered_and_saved(seam_in(random_table(edit rng, pattern, labels, is_reversed: false)))
+  if goes_by_export { seam = inherited(seam_in(points_table(seam)), seam) }
   expect seam.has_settings()
 
   table = random_table(edit rng, pattern, labels, is_reversed: true)
-  revision = loaded(table)
+  revision = seam_in(table)
   lower = labels.map(label => label.lower_ascii())
 
   // A table that's labeled just as the exported points are can't be told from them.
@@ -72,16 +70,17 @@ test "a revision from the same end keeps its allowances, whichever lines label t
   var rng = random.new(seed)
   pattern = random_pattern(edit rng)
   labels = random_labels(edit rng, pattern.marks.size)
-  var seam = gathered_and_saved(loaded(random_table(edit rng, pattern, labels, is_reversed: false)))
+  var seam =
+    gathered_and_saved(seam_in(random_table(edit rng, pattern, labels, is_reversed: false)))
   for _ in 0..3 {
-    revision = loaded(random_table(edit rng, pattern, labels, is_reversed: false))
+    revision = seam_in(random_table(edit rng, pattern, labels, is_reversed: false))
     if revision.mark_names != seam.mark_names { continue }
     seam = inherited(revision, seam)
     expect seam.has_settings()
   }
 }
 
-fn straight(cup: Str, band: Str) -> Seam { loaded(cup_and_band(cup, band)) }
+fn straight(cup: Str, band: Str) -> Seam { seam_in(cup_and_band(cup, band)) }
 
 test "a label that moves along the seam stops the allowances, and one that's new doesn't" {
   (before, after, is_kept) = each(
@@ -106,7 +105,7 @@ test "labels stay on their marks when a notch is added" {
   seam.add_notch(0)
   (forward, backward) = ("0:1 50:m 100:2", "100:2 50:m 0:1")
   revisions =
-    [forward, backward].map(it => loaded(cup_and_band(it, it).replace(",m\n", ",Mid 1\n")))
+    [forward, backward].map(it => seam_in(cup_and_band(it, it).replace(",m\n", ",Mid 1\n")))
   expect revisions.map(revision => revision.is_revision_of(seam)) == [true, false]
 }
 

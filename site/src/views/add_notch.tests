@@ -1,15 +1,11 @@
-import csv
 import test_tabs { BrowserTab, css, open_tab }
+import ../files/fixtures { cup_and_band, straight_lines }
 import ../page_steps {
-  choose_size, enter, figures, graded_seam, paste_allowances, paste_table, straight_lines,
-  walking_table,
+  choose_size, enter, exported, exported_rows, figures, graded_seam, paste_allowances, paste_table,
+  walking, walking_table,
 }
 
 with test_tabs
-
-fn table_in_s(cup: Str, band: Str) -> Text {
-  straight_lines([("Cup", "S", cup), ("Band", "S", band)])
-}
 
 fn add_notch(tab: BrowserTab, span: Str = "Start → End") { tab.click("Add notch in {span}") }
 
@@ -20,17 +16,8 @@ fn lengths(tab: BrowserTab) -> List<Text> {
   [tab.texts(css(".first-length")).join(" "), tab.texts(css(".second-length")).join(" ")]
 }
 
-fn exported(tab: BrowserTab, button: Str) -> Text {
-  tab.click(button)
-  (tab.downloads().last() else panic("nothing was exported")).text()
-}
-
-fn exported_rows(tab: BrowserTab, button: Str) -> List<Text> {
-  csv.rows(exported(tab, button), ',')[1..].map(row => row.join(","))
-}
-
 test "a notch halves a span's error, is one step of Undo, and is saved" {
-  tab = walking_table(table_in_s("0 100", "0 103"))
+  tab = walking("0 100", "0 103", size: "S")
   add_notch(tab)
   expect lengths(tab) == ["50.0 50.0", "51.5 51.5"]
   expect figures(tab) == ["−1.5", "−1.5"] and tab.texts(css("#grid .whole")) == ["−3.0"]
@@ -44,14 +31,14 @@ test "a notch halves a span's error, is one step of Undo, and is saved" {
 }
 
 test "a notch that has been moved is still listed and exported once, as new" {
-  tab = walking_table(table_in_s("0 100", "0 103"))
+  tab = walking("0 100", "0 103", size: "S")
   add_notch(tab)
   tab.click("Let Band yield")
   expect tab.value("Move Mid 1") == "-1.5" and tab.value("Move End") == "-3.0"
   tab.click("Apply correction")
   expect tab.texts(css(".changes p"))
     == ["Cup Mid 1: new notch", "Band Mid 1: new notch", "Band End: 3.0 mm, trims the edge"]
-  expect exported_rows(tab, "Export all sizes") == [
+  expect exported_rows(tab, "Export all sizes")[1..] == [
     "S,Cup,Mid 1,,new notch,,,50.000,0.000,meets",
     "S,Band,Mid 1,,new notch,,,50.000,0.000,meets",
     "S,Band,End,3.0,trims the edge,103.000,0.000,100.000,0.000,meets",
@@ -64,7 +51,7 @@ test "a notch follows the stitching line, and is exported though nothing is corr
   )
   add_notch(tab)
   expect not tab.is_visible("Put Band back as it was loaded")
-  expect exported_rows(tab, "Export all sizes") == [
+  expect exported_rows(tab, "Export all sizes")[1..] == [
     "S,Cup,Mid 1,,new notch,,,24.000,32.000,meets",
     "S,Band,Mid 1,,new notch,,,40.000,0.000,meets",
   ]
@@ -100,7 +87,7 @@ test "an elastic is quartered in every size, and is pulled in each quarter" {
 }
 
 test "a notch goes by the applied marks, and stays halfway when its piece is put back" {
-  tab = walking_table(table_in_s("0 100", "0 104"))
+  tab = walking("0 100", "0 104", size: "S")
   tab.click("Let Band yield")
   tab.click("Apply correction")
   add_notch(tab)
@@ -111,7 +98,7 @@ test "a notch goes by the applied marks, and stays halfway when its piece is put
 }
 
 test "a preview is dropped, and doesn't place the notch" {
-  tab = walking_table(table_in_s("0 100", "0 104"))
+  tab = walking("0 100", "0 104", size: "S")
   tab.click("Let Band yield")
   expect tab.is_visible("Preview, not applied")
   add_notch(tab)
@@ -143,11 +130,11 @@ test "a span under 10 mm in one size is refused in all, and a name is taken in a
 
 test "a notch has one name on both pieces, though the second was turned against its names" {
   tab = open_tab("/")
-  paste_table(tab, table_in_s("0 30:1 80:2 150", "0 70:1 120:2 150"))
+  paste_table(tab, cup_and_band("0 30:1 80:2 150", "0 70:1 120:2 150", size: "S"))
   tab.click("Turn Band round, and pair the marks by their order")
   tab.click("Walk these pieces")
   add_notch(tab, "Start → Notch 1")
-  expect exported_rows(tab, "Export all sizes") == [
+  expect exported_rows(tab, "Export all sizes")[1..] == [
     "S,Cup,Mid 1,,new notch,,,15.000,0.000,meets",
     "S,Band,Mid 1,,new notch,,,135.000,0.000,meets",
   ]
@@ -156,7 +143,7 @@ test "a notch has one name on both pieces, though the second was turned against 
 
 test "a lock refuses a notch, and the refusal leaves a preview open" {
   (locked, free) = each(("Cup", "Band"), ("Band", "Cup"))
-  tab = walking_table(table_in_s("0 100", "0 104"))
+  tab = walking("0 100", "0 104", size: "S")
   tab.click("Lock {locked}")
   tab.click("Let {free} yield")
   before = tab.stored(:local, "seam")
@@ -168,7 +155,7 @@ test "a lock refuses a notch, and the refusal leaves a preview open" {
 }
 
 test "an added notch can be kept in place, and the walk stays where it was and stops at it" {
-  tab = walking_table(table_in_s("0 100", "0 104"))
+  tab = walking("0 100", "0 104", size: "S")
   expect tab.is_visible("At End")
   add_notch(tab)
   expect tab.is_visible("At End")
@@ -207,7 +194,7 @@ test "a mistyped amount doesn't pass to the span that takes its row" {
 }
 
 test "nothing lands on the wrong span when another tab has just added a notch" {
-  tab = walking_table(table_in_s("0 40:a 100", "0 40:a 104"))
+  tab = walking("0 40:a 100", "0 40:a 104", size: "S")
   add_notch(tab, "Start → a")
   theirs = tab.stored(:local, "seam") else panic("it was just saved")
   tab.click("Undo")

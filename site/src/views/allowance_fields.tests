@@ -1,7 +1,8 @@
 import test_tabs { BrowserTab, css }
+import ../files/fixtures { straight_lines }
 import ../page_steps {
   amounts_in, choose_size, enter, figures, graded_seam, graded_seam_gathered_by_7, summary,
-  verdicts, straight_lines, walking_table,
+  verdicts, walking_table,
 }
 
 with test_tabs

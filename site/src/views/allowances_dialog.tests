@@ -1,7 +1,7 @@
 import test_tabs { BrowserTab, css, open_tab }
 import ../page_steps {
   allowance_table, enter, exported_points, figures, graded_table, paste_allowances, paste_table,
-  straight_lines, summary, use_allowances, walking, walking_table,
+  summary, use_allowances, walking, walking_table,
 }
 
 with test_tabs
@@ -50,7 +50,7 @@ test "one bad line refuses the whole table" {
 }
 
 test "an exported sheet is loaded from its file, and brings the gathering back" {
-  tab = walking_table(straight_lines([("Cup", "S", "0 55:a 105"), ("Band", "S", "0 50:a 103")]))
+  tab = walking("0 55:a 105", "0 50:a 103", size: "S")
   tab.type("Intent for Start → a", "Gather Cup")
   enter(tab, "Amount for Start → a", "10")
   tab.click("Export sheet")

@@ -1,7 +1,7 @@
 import csv
 import test_tabs { BrowserTab, css, open_tab }
 import ../page_steps {
-  enter, figures, graded_seam, open_sample, paste_table, straight_lines, summary, walking_table,
+  enter, exported_rows, figures, graded_seam, open_sample, paste_table, summary, walking,
 }
 
 with test_tabs
@@ -85,27 +85,17 @@ test "a preview doesn't change the points that are exported" {
   expect tab.downloads()[1].text() == tab.downloads()[0].text()
 }
 
-fn notched_seam() -> BrowserTab {
-  walking_table(straight_lines([("Cup", "S", "0 55:a 105"), ("Band", "S", "0 50:a 103")]))
-}
-
 fn gathered_by_a_tenth() -> BrowserTab {
-  tab = notched_seam()
+  tab = walking("0 55:a 105", "0 50:a 103", size: "S")
   tab.type("Intent for Start → a", "Gather Cup")
   enter(tab, "Amount for Start → a", "10")
   tab
 }
 
-fn sheet_rows(tab: BrowserTab) -> List<Text> {
-  tab.click("Export sheet")
-  downloads = tab.downloads()
-  csv.rows(downloads[downloads.size - 1].text(), ',').map(row => row.join(","))
-}
-
 test "the sheet is offered with nothing applied, and a preview doesn't change it" {
   tab = gathered_by_a_tenth()
   if each(false, true) { tab.click("Let Band yield") }
-  expect sheet_rows(tab) == [
+  expect exported_rows(tab, "Export sheet") == [
     "size,from,to,intent,piece,amount,unit,first_mm,second_mm,allowance_mm,left_mm,tolerance_mm,result",
     "S,Start,a,gather,Cup,10.0,% of shorter,55.0,50.0,5.0,0.0,1.0,meets",
     "S,a,End,flat,,,,50.0,53.0,0.0,-3.0,1.0,off",
@@ -119,7 +109,7 @@ test "a piece is put back though its size is not set, and the sheet leaves the b
   tab.click("Let Band yield")
   expect tab.value("Move End") == "-3.0"
   tab.click("Apply correction")
-  expect sheet_rows(tab)[2] == "S,a,End,flat,,,,50.0,50.0,0.0,0.0,1.0,meets"
+  expect exported_rows(tab, "Export sheet")[2] == "S,a,End,flat,,,,50.0,50.0,0.0,0.0,1.0,meets"
 
   tab.click("By size for Start → a")
   enter(tab, "Amount for Start → a in S", "")
@@ -131,7 +121,7 @@ test "a piece is put back though its size is not set, and the sheet leaves the b
   expect tab.texts(css(".recheck > *"))[1..] == ["Still off", "Span 3.0 → 3.0", "Seam not set"]
   expect tab.texts(css("#advice"))
     == ["1 size would be off. 1 size is not set, so no move is suggested there."]
-  expect sheet_rows(tab)[1..] == [
+  expect exported_rows(tab, "Export sheet")[1..] == [
     "S,Start,a,gather,Cup,,% of shorter,55.0,50.0,,,1.0,not set",
     "S,a,End,flat,,,,50.0,53.0,0.0,-3.0,1.0,off",
     "S,Start,End,whole seam,,,,105.0,103.0,,,2.0,not set",
@@ -141,7 +131,7 @@ test "a piece is put back though its size is not set, and the sheet leaves the b
 test "the sheet has each size's own amount, and then its whole seam" {
   tab = graded_seam(["4", "8", "8"])
   tab.type("Intent for Start → End", "Pull Band")
-  expect sheet_rows(tab)[1..] == [
+  expect exported_rows(tab, "Export sheet")[1..] == [
     "S,Start,End,pull,Band,4.0,mm,104.0,100.0,4.0,0.0,1.0,meets",
     "S,Start,End,whole seam,,,,104.0,100.0,,0.0,2.0,meets",
     "M,Start,End,pull,Band,8.0,mm,117.0,110.0,8.0,-1.0,1.0,meets",

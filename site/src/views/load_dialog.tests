@@ -1,7 +1,8 @@
 import test_tabs { css, open_tab, role }
+import ../files/fixtures { cup_and_band, straight_lines }
 import ../page_steps {
-  amounts_in, cup_and_band, enter, figures, graded_seam, graded_seam_gathered_by_7, straight_lines,
-  open_sample, paste_table, summary, verdicts, walking,
+  amounts_in, enter, figures, graded_seam, graded_seam_gathered_by_7, open_sample, paste_table,
+  summary, verdicts, walking,
 }
 
 with test_tabs
@@ -208,11 +209,7 @@ test "whatever a revision calls the pieces, each lock is either kept or said to 
   tab.click("Lock Cup")
   tab.click("Lock Band")
   for (first, second) in [("cup", "bAND"), ("BAND", "Wing"), ("Wing", "CUP"), ("Cups", "Bänd")] {
-    paste_table(
-      tab,
-      "piece,size,x,y,notch\n"
-        + [first, second].map(name => "{name},M,0,0,\n{name},M,9,0,\n").join(""),
-    )
+    paste_table(tab, straight_lines([(first, "M", "0 9"), (second, "M", "0 9")]))
     warnings = tab.texts(css("dialog .warning")).join(" ")
     tab.click("Walk these pieces")
     locked = [first, second].filter(name => tab.is_disabled("Let {name} yield"))

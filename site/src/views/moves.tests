@@ -1,9 +1,8 @@
 import random
 import test_tabs { BrowserTab, css, open_blank_tab, open_tab, wait }
 import ../rules/units { Mm }
-import ../page_steps {
-  choose_size, cup_and_band, enter, figures, paste_table, summary, verdicts, walking,
-}
+import ../files/fixtures { cup_and_band }
+import ../page_steps { choose_size, enter, figures, paste_table, summary, verdicts, walking }
 
 with test_tabs
 

@@ -1,9 +1,10 @@
 // What the dialog keeps of a seam when its pieces are loaded again, and what it warns of.
 import random
 import test_tabs { BrowserTab, css, open_tab }
+import ../files/fixtures { cup_and_band, point_table, straight_lines, straight_rows }
 import ../page_steps {
-  amounts_in, cup_and_band, enter, exported_points, figures, graded_seam, graded_table, paste_table,
-  straight_lines, use_allowances, walking, walking_table,
+  amounts_in, enter, exported_points, figures, graded_seam, graded_table, paste_table,
+  use_allowances, walking, walking_table,
 }
 
 with test_tabs
@@ -155,14 +156,11 @@ fn random_drafts(edit rng: random.Rng, sizes: [Text], lengths: [Int]) -> Drafts 
 fn mm(tenths: Int) -> Text { "{tenths / 10}.{tenths % 10}" }
 
 fn table_of(drafts: Drafts) -> Text {
-  var table = "piece,size,x,y,notch\n"
-  for (piece, size), (first, second) in drafts {
-    for stop in ["0,0,", "{mm(first)},0,a", "{mm(first + second)},0,"] {
-      table.add("{piece},{size},{stop}\n")
-    }
-  }
+  lines = drafts.map(((piece, size), (first, second)) => {
+    straight_rows(piece, size, "0 {mm(first)}:a {mm(first + second)}")
+  })
 
-  table
+  point_table(lines.join(""))
 }
 
 test "in any revision, the dialog names the first of the largest changes, if it's over 10.0 mm" {
@@ -193,13 +191,9 @@ test "in any revision, the dialog names the first of the largest changes, if it'
   expect 0 < warned < 30
 }
 
-fn small_alone() -> BrowserTab {
-  walking_table(straight_lines([("Cup", "S", "0 104"), ("Band", "S", "0 100")]))
-}
+fn small_alone() -> BrowserTab { walking("0 104", "0 100", size: "S") }
 
-fn medium_alone() -> Text {
-  straight_lines([("Cup", "M", "0 117"), ("Band", "M", "0 110")])
-}
+fn medium_alone() -> Text { cup_and_band("0 117", "0 110") }
 
 test "a table's amount for the only size isn't used for the sizes that a revision adds" {
   tab = small_alone()
@@ -235,9 +229,8 @@ test "whichever sizes a revision has, each amount by size is either kept or said
     kept = List.filled_by(3, i => i).filter(i => (chosen >> i) & 1 == 1).reversed()
     names = kept.map(i => sizes[i].lower_ascii())
     rows =
-      names.map(size => "Cup,{size},0,0,\nCup,{size},99,0,\nBand,{size},0,0,\nBand,{size},99,0,\n")
-    said = revise(tab, "piece,size,x,y,notch\n{rows.join("")}")
-      .filter(it => it.contains("won’t be kept"))
+      names.map(size => straight_rows("Cup", size, "0 99") + straight_rows("Band", size, "0 99"))
+    said = revise(tab, point_table(rows.join(""))).filter(it => it.contains("won’t be kept"))
     expect amounts_in(tab, names.map(name => name[..])) == kept.map(i => Text(amounts[i]))
     for i, size in sizes {
       expect said.any(it => it.contains("{size}’s")) == (amounts[i] != "" and not kept.has(i))

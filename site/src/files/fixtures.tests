@@ -1,0 +1,27 @@
+// Tables of straight lines for the tests, whose lengths can be read off at a glance.
+import ../rules/seam { Seam }
+import ./load { Source, load }
+
+// Writes one line's rows from stops such as "0 30:a 100", which has the notch "a" at 30 mm.
+pub fn straight_rows(piece: Str, size: Str, stops: Str) -> Text {
+  var rows = ""
+  for stop in stops.words() {
+    (x, label) = stop.cut(':')
+    rows.add("{piece},{size},{x},0,{label else ""}\n")
+  }
+
+  rows
+}
+
+pub fn point_table(rows: Str) -> Text { "piece,size,x,y,notch\n{rows}" }
+
+// Each line is a piece, a size and its stops.
+pub fn straight_lines(lines: [(Str, Str, Str)]) -> Text {
+  point_table(lines.map(((piece, size, stops)) => straight_rows(piece, size, stops)).join(""))
+}
+
+pub fn cup_and_band(cup: Str, band: Str, size: Str = "M") -> Text {
+  straight_lines([("Cup", size, cup), ("Band", size, band)])
+}
+
+pub fn seam_in(table: Str) -> Seam { load([Source { name: "a.csv", text: table }]).seam }
