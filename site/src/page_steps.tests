@@ -1,7 +1,7 @@
 // Steps and readings that the page's tests share.
 import csv
 import test_tabs { BrowserTab, css, open_tab }
-import ./files/fixtures { cup_and_band, straight_lines }
+import ./files/point_tables { cup_and_band, straight_lines }
 
 pub fn enter(tab: BrowserTab, field: Str, text: Str) {
   tab.type(field, text)

@@ -2,7 +2,7 @@ import random
 import ../rules/line { Point }
 import ../rules/plan { Plan }
 import ../rules/seam { Correction }
-import ./fixtures { seam_in }
+import ./point_tables { seam_in }
 import ./load { Options, Source, load }
 import ./patterns { Pattern, mm, random_pattern, table_from }
 import ./samples { Sample }

@@ -1,5 +1,5 @@
 import random
-import ./fixtures { cup_and_band, point_table, straight_rows }
+import ./point_tables { cup_and_band, point_table, straight_rows }
 
 fn source(rows: Str) -> Source { Source { name: "a.csv", text: point_table(rows) } }
 

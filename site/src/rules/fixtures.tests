@@ -1,5 +1,7 @@
 // Straight seams for the rules' tests, whose lengths can be read off at a glance.
+import ./allowance { Amount }
 import ./edge { Edge }
+import ./graded { GradedAllowance }
 import ./line { Point }
 import ./seam { Piece, Seam }
 import ./units { Mm, to_microns }
@@ -22,4 +24,10 @@ pub fn straight_seam(first: [List<Mm>], second: [List<Mm>]) -> Seam {
     Piece { name: "Cup", edges: first.map(lengths => straight_edge(lengths)) },
     Piece { name: "Band", edges: second.map(lengths => straight_edge(lengths)) },
   )
+}
+
+pub fn two_sizes() -> Seam { straight_seam([[52, 60], [62, 5]], [[50, 60], [60, 5]]) }
+
+pub fn gathered_by(amounts: List<Amount?>) -> GradedAllowance {
+  GradedAllowance { handling: :gathered, amounts: :by_size(amounts), unit: :mm }
 }

@@ -1,5 +1,4 @@
-import ./allowance { Amount }
-import ./fixtures { straight_edge, straight_seam }
+import ./fixtures { gathered_by, straight_edge, straight_seam, two_sizes }
 
 test "each size is walked with its own lengths and the seam's allowances" {
   var seam = straight_seam([[50, 66], [62, 77]], [[50, 60], [60, 70]])
@@ -17,8 +16,6 @@ test "each size is walked with its own lengths and the seam's allowances" {
 test "errors that cancel out over the whole seam are still found" {
   expect straight_seam([[53, 47]], [[50, 50]]).count_off(0) == 2
 }
-
-fn two_sizes() -> Seam { straight_seam([[52, 60], [62, 5]], [[50, 60], [60, 5]]) }
 
 test "a correction slides one piece's marks, and they can be put back" {
   var seam = two_sizes()
@@ -61,33 +58,6 @@ test "putting a piece back takes back all of its corrections, and none of its pa
   expect seam.put_back(:first) fails Refusal.locked
 }
 
-test "a revision with another notch keeps its locks, but not the allowances of other spans" {
-  var earlier = two_sizes()
-  earlier.set_locked(:second, true)
-  earlier.set_allowance(1, GradedAllowance { handling: :gathered, amounts: :shared(10) })
-
-  var renotched = straight_seam([[50, 30, 30]], [[50, 30, 30]])
-  renotched.inherit(earlier)
-  expect renotched.second.is_locked and not renotched.first.is_locked
-  expect renotched.allowances == List.filled(3, GradedAllowance {})
-}
-
-test "two pieces whose names differ only in case don't get each other's settings" {
-  edges: List<Edge> = [straight_edge([50])]
-  (small, capital) = (Piece { name: "band", edges }, Piece { name: "BAND", edges })
-  var earlier = Seam(["M"], ["Start", "End"], small, capital)
-  earlier.set_locked(:first, true)
-  earlier.set_allowance(0, GradedAllowance { handling: :gathered, amounts: :shared(10) })
-
-  swapped = inherited(Seam(["M"], ["Start", "End"], capital, small), earlier)
-  expect swapped.second.is_locked and not swapped.first.is_locked
-  expect not swapped.has_settings()
-}
-
-fn gathered_by(amounts: List<Amount?>) -> GradedAllowance {
-  GradedAllowance { handling: :gathered, amounts: :by_size(amounts), unit: :mm }
-}
-
 test "each size is walked with its own amount, and a blank counts unless the span is flat" {
   var seam = straight_seam([[104], [110], [130]], [[100], [110], [120]])
   seam.set_allowance(0, gathered_by([4, none, 8]))
@@ -111,19 +81,6 @@ test "a blank stops a move of any of its size's marks, but not of another size's
   seam.correct(Correction { side: :first, moves: [[0, 1, 0], [0, 0, 0]] })
   seam.put_back(:first)
   expect not seam.is_corrected()
-}
-
-fn in_sizes(sizes: List<Text>) -> Seam {
-  edges = List.filled(sizes.size, straight_edge([50]))
-  Seam(sizes, ["Start", "End"], Piece { name: "Cup", edges }, Piece { name: "Band", edges })
-}
-
-test "in a revision, amounts follow the sizes' names, whose case only counts to tell two apart" {
-  var earlier = in_sizes(["S", "M", "xl", "XL"])
-  earlier.set_allowance(0, gathered_by([1, 2, 3, 4]))
-  expect inherited(in_sizes(["XL", "m", "L", "xl"]), earlier).allowances
-    == [gathered_by([4, 2, none, 3])]
-  expect inherited(in_sizes(["s", "S", "Xl"]), earlier).allowances == [gathered_by([none, 1, none])]
 }
 
 fn misses(seam: Seam, size: Size) -> List<Mm?> { seam.walk(size).map(span => span.miss()) }

@@ -1,5 +1,5 @@
 import test_tabs { BrowserTab, css, open_tab }
-import ../files/fixtures { cup_and_band, straight_lines }
+import ../files/point_tables { cup_and_band, straight_lines }
 import ../page_steps {
   choose_size, enter, exported, exported_rows, figures, graded_seam, paste_allowances, paste_table,
   walking, walking_table,

@@ -1,5 +1,5 @@
 import test_tabs { BrowserTab, css }
-import ../files/fixtures { straight_lines }
+import ../files/point_tables { straight_lines }
 import ../page_steps {
   amounts_in, choose_size, enter, figures, graded_seam, graded_seam_gathered_by_7, summary,
   verdicts, walking_table,

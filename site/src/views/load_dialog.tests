@@ -1,23 +1,16 @@
 import test_tabs { css, open_tab, role }
-import ../files/fixtures { cup_and_band, straight_lines }
-import ../page_steps {
-  amounts_in, enter, figures, graded_seam, graded_seam_gathered_by_7, open_sample, paste_table,
-  summary, verdicts, walking,
-}
+import ../files/point_tables { band_rows, cup_and_band, point_table, straight_rows, wing_rows }
+import ../page_steps { figures, open_sample, paste_table, summary, verdicts, walking }
 
 with test_tabs
-
-// The wing goes round a corner in steps of 50 mm, so it's 100 mm long and only 60 mm across.
-const wing = "piece,size,x,y,notch\nWing,M,0,0,\nWing,M,30,40,x\nWing,M,60,0,\n"
-const band = "piece,size,x,y,notch\nBand,M,0,0,\nBand,M,47,0,x\nBand,M,97,0,\n"
 
 const overrule = "Turn Band round, and pair the marks by their order"
 
 test "two files are loaded, and measured along their stitching lines" {
   tab = open_tab("/")
   tab.click("Let Lower cup yield")
-  tab.add_file("wing.csv", "text/csv", wing.bytes)
-  tab.add_file("band.csv", "text/csv", band.bytes)
+  tab.add_file("wing.csv", "text/csv", point_table(wing_rows).bytes)
+  tab.add_file("band.csv", "text/csv", point_table(band_rows).bytes)
   tab.click("Load pieces")
   tab.drop_files(css(".drop-zone"), ["wing.csv"])
   expect tab.is_visible("A seam needs two pieces, and this has 1: Wing.")
@@ -38,7 +31,7 @@ test "two files are loaded, and measured along their stitching lines" {
 
 test "the unit and the second piece's direction can be chosen" {
   tab = open_tab("/")
-  paste_table(tab, wing + band.replace("piece,size,x,y,notch\n", ""))
+  paste_table(tab, point_table(wing_rows + band_rows))
   tab.type("The points are in", "Centimeters")
   expect not tab.is_visible(overrule)
   tab.click("Band is listed from the other end")
@@ -48,7 +41,7 @@ test "the unit and the second piece's direction can be chosen" {
 
 test "a table or a file that can't be used is explained, and leaves the seam alone" {
   tab = open_tab("/")
-  paste_table(tab, "{wing}Band,M,0,0,\nBand,M,97,0,\n")
+  paste_table(tab, point_table(wing_rows + straight_rows("Band", "M", "0 97")))
   expect tab.has_text(role(:alert), "Wing in size M has 1 (x), but Band in size M has none.")
 
   tab.add_file("photo.csv", "text/csv", [0xff, 0xd8, 0xff])
@@ -59,39 +52,6 @@ test "a table or a file that can't be used is explained, and leaves the seam alo
   expect tab.is_disabled("Undo")
   tab.click("Load pieces")
   expect tab.value("Or paste the table") == ""
-}
-
-test "the example loads, and a revision keeps its settings unless that's turned off" {
-  keeps = each(true, false)
-  tab = open_tab("/")
-  enter(tab, "Tolerance", "4.0")
-  enter(tab, "Whole-seam tolerance", "6.0")
-  tab.click("Lock Upper cup")
-  tab.click("Load pieces")
-  tab.click("Download an example")
-  tab.paste("Or paste the table", tab.downloads()[0].text())
-  if not keeps { tab.click("Keep the allowances, tolerances and locks") }
-  tab.click("Walk these pieces")
-
-  expect tab.is_disabled("Let Upper cup yield") == keeps
-  expect tab.value("Tolerance") == if keeps { "4.0" } else { "1.0" }
-  expect tab.value("Whole-seam tolerance") == if keeps { "6.0" } else { "2.0" }
-  expect tab.value("Intent for Inner → Apex") == if keeps { "gather_second" } else { "flat" }
-}
-
-test "a locked piece stays locked when it's loaded again in the other order, unless that's turned off" {
-  keeps = each(true, false)
-  tab = open_tab("/")
-  paste_table(tab, wing + band.replace("piece,size,x,y,notch\n", ""))
-  expect not tab.is_visible("Keep the locks")
-  tab.click("Walk these pieces")
-  tab.click("Lock Band")
-
-  paste_table(tab, band + wing.replace("piece,size,x,y,notch\n", ""))
-  if not keeps { tab.click("Keep the locks") }
-  tab.click("Walk these pieces")
-  expect tab.texts(css("h1")) == ["Band along Wing"]
-  expect tab.is_disabled("Let Band yield") == keeps and tab.is_enabled("Let Wing yield")
 }
 
 test "a sample opens at its first error, and asks before it replaces corrections" {
@@ -137,90 +97,12 @@ test "the dialog warns if the notches' names would sew one piece's front to the 
 
 test "a sample asks before it replaces her own pieces and their gathering" {
   tab = open_tab("/")
-  paste_table(tab, wing + band.replace("piece,size,x,y,notch\n", ""))
+  paste_table(tab, point_table(wing_rows + band_rows))
   tab.click("Walk these pieces")
   tab.type("Intent for Start → Notch 1", "Gather Wing")
   open_sample(tab, "Cup into a locked cradle")
   tab.reload()
   expect tab.texts(css("h1")) == ["Wing along Band"]
-}
-
-test "the dialog says so if pieces in the other order would lose their gathering" {
-  tab = open_tab("/")
-  paste_table(tab, wing + band.replace("piece,size,x,y,notch\n", ""))
-  tab.click("Walk these pieces")
-  tab.type("Intent for Start → Notch 1", "Gather Wing")
-  paste_table(tab, band + wing.replace("piece,size,x,y,notch\n", ""))
-  expect tab.texts(css("dialog .warning")) == [
-    "The allowances and tolerances won’t be kept, since the pieces or marks aren’t the same ones in the same order.",
-  ]
-}
-
-type Work = nothing | allowance | tolerance | whole_tolerance | lock | correction
-
-test "whatever she has done to a seam, the page speaks up before it's lost" {
-  set_time_limit(120s)
-  done = each(Work.nothing, :allowance, :tolerance, :whole_tolerance, :lock, :correction)
-  tab = open_tab("/")
-  match done {
-    :nothing => {}
-    :allowance => enter(tab, "Amount for Inner → Apex", "9")
-    :tolerance => enter(tab, "Tolerance", "0.5")
-    :whole_tolerance => enter(tab, "Whole-seam tolerance", "0.5")
-    :lock => tab.click("Lock Upper cup")
-    :correction => {
-      tab.click("Let Lower cup yield")
-      tab.click("Apply correction")
-    }
-  }
-
-  // The same pieces come back with a notch renamed.
-  paste_table(tab, Sample.cup_seam.table().replace("Apex", "Peak"))
-  warnings = tab.texts(css("dialog .warning")).join(" ")
-  expect warnings.contains("allowances and tolerances won’t be kept") == (done != :nothing)
-  expect warnings.contains("has corrections") == (done == :correction)
-  expect tab.is_visible("Keep the locks") == (done == :lock)
-  tab.click("Cancel")
-
-  open_sample(tab, "Cup into a locked cradle")
-  expect tab.is_visible("Replace this seam with a sample?") == (done != :nothing)
-}
-
-test "a lock and an allowance follow Band to BAND, and the dialog says when a lock can't follow" {
-  table = cup_and_band("0 100:a 200", "0 103:a 200")
-  tab = walking("0 100:a 200", "0 103:a 200")
-  tab.click("Lock Band")
-  tab.type("Intent for Start → a", "Gather Cup")
-  enter(tab, "Amount for Start → a", "5")
-
-  paste_table(tab, table.replace("Band", "BAND"))
-  warnings = tab.texts(css("dialog .warning"))
-  tab.click("Walk these pieces")
-  expect tab.is_disabled("Let BAND yield") and warnings == []
-  expect tab.texts(css("figcaption > *")).last() == "Cup gathered 5% of shorter"
-
-  paste_table(tab, table.replace("Band", "Wing"))
-  expect tab.is_visible("BAND’s lock won’t be kept, since neither piece has its name.")
-}
-
-test "whatever a revision calls the pieces, each lock is either kept or said to be lost" {
-  set_time_limit(120s)
-  tab = walking("0 100", "0 103")
-  tab.click("Lock Cup")
-  tab.click("Lock Band")
-  for (first, second) in [("cup", "bAND"), ("BAND", "Wing"), ("Wing", "CUP"), ("Cups", "Bänd")] {
-    paste_table(tab, straight_lines([(first, "M", "0 9"), (second, "M", "0 9")]))
-    warnings = tab.texts(css("dialog .warning")).join(" ")
-    tab.click("Walk these pieces")
-    locked = [first, second].filter(name => tab.is_disabled("Let {name} yield"))
-    for name in ["Cup", "Band"] {
-      is_kept = locked.any(it => it.equals_no_case_ascii(name))
-      expect is_kept == [first, second].any(it => it.equals_no_case_ascii(name))
-      expect warnings.contains("{name}’s lock won’t be kept") == not is_kept
-    }
-
-    tab.click("Undo")
-  }
 }
 
 test "she can overrule the names, and the correction then names Band's own notch" {
@@ -267,41 +149,4 @@ test "with the names overruled, the first piece's moves say whose mark they're t
   expect tab.texts(css(".moved .direction")) == ["toward Cup’s Start"]
   tab.click("Apply correction")
   expect tab.texts(css(".changes p")) == ["Cup Notch 1: 3.0 mm, toward Cup’s Start"]
-}
-
-fn regraded() -> Text {
-  straight_lines([
-    ("Cup", "l", "0 130"), ("Cup", "XL", "0 143"), ("Cup", "S", "0 104"),
-    ("Band", "l", "0 120"), ("Band", "XL", "0 130"), ("Band", "S", "0 100"),
-  ])
-}
-
-test "in a revision, amounts follow the sizes' names, and the dialog says that a new size has none" {
-  tab = graded_seam(["4.0", "7.0", "10.0"])
-  paste_table(tab, regraded())
-  expect tab.texts(css("dialog .warning")) == [
-    "XL will have no amount where a span is by size, and will be “Not set” until you give one.",
-    "M’s amounts by size won’t be kept, since the revision leaves it out.",
-  ]
-  tab.click("Keep the allowances, tolerances and locks")
-  expect tab.texts(css("dialog .warning")) == []
-  tab.click("Keep the allowances, tolerances and locks")
-
-  tab.click("Walk these pieces")
-  expect amounts_in(tab, ["l", "XL", "S"]) == ["10.0", "", "4.0"]
-  expect figures(tab) == ["0.0", "Not set", "0.0"] and verdicts(tab) == ["Not set"]
-  enter(tab, "Amount for Start → End in XL", "13")
-  expect summary(tab) == "Every span meets, in every size"
-
-  paste_table(tab, straight_lines([("Cup", "xl", "0 143"), ("Band", "xl", "0 130")]))
-  tab.click("Walk these pieces")
-  expect amounts_in(tab, ["xl"]) == ["13.0"]
-}
-
-test "an amount that isn't by size goes to a revision's new size" {
-  tab = graded_seam_gathered_by_7()
-  paste_table(tab, regraded())
-  expect tab.texts(css("dialog .warning")) == []
-  tab.click("Walk these pieces")
-  expect figures(tab) == ["+3.0", "+6.0", "−3.0"]
 }

@@ -1,7 +1,7 @@
 import random
 import test_tabs { BrowserTab, css, open_blank_tab, open_tab, wait }
 import ../rules/units { Mm }
-import ../files/fixtures { cup_and_band }
+import ../files/point_tables { cup_and_band }
 import ../page_steps { choose_size, enter, figures, paste_table, summary, verdicts, walking }
 
 with test_tabs

@@ -1,10 +1,13 @@
 // What the dialog keeps of a seam when its pieces are loaded again, and what it warns of.
 import random
 import test_tabs { BrowserTab, css, open_tab }
-import ../files/fixtures { cup_and_band, point_table, straight_lines, straight_rows }
+import ../files/point_tables {
+  band_rows, cup_and_band, point_table, straight_lines, straight_rows, wing_rows,
+}
+import ../files/samples { Sample }
 import ../page_steps {
-  amounts_in, enter, exported_points, figures, graded_seam, graded_table, paste_table,
-  use_allowances, walking, walking_table,
+  amounts_in, enter, exported_points, figures, graded_seam, graded_seam_gathered_by_7, graded_table,
+  open_sample, paste_table, summary, use_allowances, verdicts, walking, walking_table,
 }
 
 with test_tabs
@@ -22,6 +25,115 @@ fn revise(tab: BrowserTab, table: Str) -> List<Text> {
   seen = warnings(tab)
   tab.click("Walk these pieces")
   seen
+}
+
+test "the example loads, and a revision keeps its settings unless that's turned off" {
+  keeps = each(true, false)
+  tab = open_tab("/")
+  enter(tab, "Tolerance", "4.0")
+  enter(tab, "Whole-seam tolerance", "6.0")
+  tab.click("Lock Upper cup")
+  tab.click("Load pieces")
+  tab.click("Download an example")
+  tab.paste("Or paste the table", tab.downloads()[0].text())
+  if not keeps { tab.click("Keep the allowances, tolerances and locks") }
+  tab.click("Walk these pieces")
+
+  expect tab.is_disabled("Let Upper cup yield") == keeps
+  expect tab.value("Tolerance") == if keeps { "4.0" } else { "1.0" }
+  expect tab.value("Whole-seam tolerance") == if keeps { "6.0" } else { "2.0" }
+  expect tab.value("Intent for Inner → Apex") == if keeps { "gather_second" } else { "flat" }
+}
+
+test "a locked piece stays locked when it's loaded again in the other order, unless that's turned off" {
+  keeps = each(true, false)
+  tab = open_tab("/")
+  paste_table(tab, point_table(wing_rows + band_rows))
+  expect not tab.is_visible("Keep the locks")
+  tab.click("Walk these pieces")
+  tab.click("Lock Band")
+
+  paste_table(tab, point_table(band_rows + wing_rows))
+  if not keeps { tab.click("Keep the locks") }
+  tab.click("Walk these pieces")
+  expect tab.texts(css("h1")) == ["Band along Wing"]
+  expect tab.is_disabled("Let Band yield") == keeps and tab.is_enabled("Let Wing yield")
+}
+
+test "the dialog says so if pieces in the other order would lose their gathering" {
+  tab = open_tab("/")
+  paste_table(tab, point_table(wing_rows + band_rows))
+  tab.click("Walk these pieces")
+  tab.type("Intent for Start → Notch 1", "Gather Wing")
+  paste_table(tab, point_table(band_rows + wing_rows))
+  expect warnings(tab) == [not_kept]
+}
+
+type Work = nothing | allowance | tolerance | whole_tolerance | lock | correction
+
+test "whatever she has done to a seam, the page speaks up before it's lost" {
+  set_time_limit(120s)
+  done = each(Work.nothing, :allowance, :tolerance, :whole_tolerance, :lock, :correction)
+  tab = open_tab("/")
+  match done {
+    :nothing => {}
+    :allowance => enter(tab, "Amount for Inner → Apex", "9")
+    :tolerance => enter(tab, "Tolerance", "0.5")
+    :whole_tolerance => enter(tab, "Whole-seam tolerance", "0.5")
+    :lock => tab.click("Lock Upper cup")
+    :correction => {
+      tab.click("Let Lower cup yield")
+      tab.click("Apply correction")
+    }
+  }
+
+  // The same pieces come back with a notch renamed.
+  paste_table(tab, Sample.cup_seam.table().replace("Apex", "Peak"))
+  said = warnings(tab).join(" ")
+  expect said.contains("allowances and tolerances won’t be kept") == (done != :nothing)
+  expect said.contains("has corrections") == (done == :correction)
+  expect tab.is_visible("Keep the locks") == (done == :lock)
+  tab.click("Cancel")
+
+  open_sample(tab, "Cup into a locked cradle")
+  expect tab.is_visible("Replace this seam with a sample?") == (done != :nothing)
+}
+
+test "a lock and an allowance follow Band to BAND, and the dialog says when a lock can't follow" {
+  table = cup_and_band("0 100:a 200", "0 103:a 200")
+  tab = walking("0 100:a 200", "0 103:a 200")
+  tab.click("Lock Band")
+  tab.type("Intent for Start → a", "Gather Cup")
+  enter(tab, "Amount for Start → a", "5")
+
+  paste_table(tab, table.replace("Band", "BAND"))
+  said = warnings(tab)
+  tab.click("Walk these pieces")
+  expect tab.is_disabled("Let BAND yield") and said == []
+  expect tab.texts(css("figcaption > *")).last() == "Cup gathered 5% of shorter"
+
+  paste_table(tab, table.replace("Band", "Wing"))
+  expect tab.is_visible("BAND’s lock won’t be kept, since neither piece has its name.")
+}
+
+test "whatever a revision calls the pieces, each lock is either kept or said to be lost" {
+  set_time_limit(120s)
+  tab = walking("0 100", "0 103")
+  tab.click("Lock Cup")
+  tab.click("Lock Band")
+  for (first, second) in [("cup", "bAND"), ("BAND", "Wing"), ("Wing", "CUP"), ("Cups", "Bänd")] {
+    paste_table(tab, straight_lines([(first, "M", "0 9"), (second, "M", "0 9")]))
+    said = warnings(tab).join(" ")
+    tab.click("Walk these pieces")
+    locked = [first, second].filter(name => tab.is_disabled("Let {name} yield"))
+    for name in ["Cup", "Band"] {
+      is_kept = locked.any(it => it.equals_no_case_ascii(name))
+      expect is_kept == [first, second].any(it => it.equals_no_case_ascii(name))
+      expect said.contains("{name}’s lock won’t be kept") == not is_kept
+    }
+
+    tab.click("Undo")
+  }
 }
 
 const numbered_band = "0:1 40:2 100:3"
@@ -189,6 +301,43 @@ test "in any revision, the dialog names the first of the largest changes, if it'
   }
 
   expect 0 < warned < 30
+}
+
+fn regraded() -> Text {
+  straight_lines([
+    ("Cup", "l", "0 130"), ("Cup", "XL", "0 143"), ("Cup", "S", "0 104"),
+    ("Band", "l", "0 120"), ("Band", "XL", "0 130"), ("Band", "S", "0 100"),
+  ])
+}
+
+test "in a revision, amounts follow the sizes' names, and the dialog says that a new size has none" {
+  tab = graded_seam(["4.0", "7.0", "10.0"])
+  paste_table(tab, regraded())
+  expect warnings(tab) == [
+    "XL will have no amount where a span is by size, and will be “Not set” until you give one.",
+    "M’s amounts by size won’t be kept, since the revision leaves it out.",
+  ]
+  tab.click("Keep the allowances, tolerances and locks")
+  expect warnings(tab) == []
+  tab.click("Keep the allowances, tolerances and locks")
+
+  tab.click("Walk these pieces")
+  expect amounts_in(tab, ["l", "XL", "S"]) == ["10.0", "", "4.0"]
+  expect figures(tab) == ["0.0", "Not set", "0.0"] and verdicts(tab) == ["Not set"]
+  enter(tab, "Amount for Start → End in XL", "13")
+  expect summary(tab) == "Every span meets, in every size"
+
+  paste_table(tab, straight_lines([("Cup", "xl", "0 143"), ("Band", "xl", "0 130")]))
+  tab.click("Walk these pieces")
+  expect amounts_in(tab, ["xl"]) == ["13.0"]
+}
+
+test "an amount that isn't by size goes to a revision's new size" {
+  tab = graded_seam_gathered_by_7()
+  paste_table(tab, regraded())
+  expect warnings(tab) == []
+  tab.click("Walk these pieces")
+  expect figures(tab) == ["+3.0", "+6.0", "−3.0"]
 }
 
 fn small_alone() -> BrowserTab { walking("0 104", "0 100", size: "S") }

@@ -1,12 +1,50 @@
-// Loads random patterns and then their revisions, to see where an allowance ends up.
+// Loads patterns and then their revisions, to see where a lock or an allowance ends up.
 import csv
 import json
 import random
-import ../rules/graded { GradedAllowance }
-import ../rules/seam { Seam, inherited }
-import ./export { points_table }
-import ./fixtures { cup_and_band, seam_in }
-import ./patterns { Pattern, random_pattern, table_from }
+import ../files/export { points_table }
+import ../files/point_tables { cup_and_band, seam_in }
+import ../files/patterns { Pattern, random_pattern, table_from }
+import ./edge { Edge }
+import ./fixtures { gathered_by, straight_edge, straight_seam, two_sizes }
+import ./graded { GradedAllowance }
+import ./seam { Piece, inherited }
+
+test "a revision with another notch keeps its locks, but not the allowances of other spans" {
+  var earlier = two_sizes()
+  earlier.set_locked(:second, true)
+  earlier.set_allowance(1, GradedAllowance { handling: :gathered, amounts: :shared(10) })
+
+  var renotched = straight_seam([[50, 30, 30]], [[50, 30, 30]])
+  renotched.inherit(earlier)
+  expect renotched.second.is_locked and not renotched.first.is_locked
+  expect renotched.allowances == List.filled(3, GradedAllowance {})
+}
+
+test "two pieces whose names differ only in case don't get each other's settings" {
+  edges: List<Edge> = [straight_edge([50])]
+  (small, capital) = (Piece { name: "band", edges }, Piece { name: "BAND", edges })
+  var earlier = Seam(["M"], ["Start", "End"], small, capital)
+  earlier.set_locked(:first, true)
+  earlier.set_allowance(0, GradedAllowance { handling: :gathered, amounts: :shared(10) })
+
+  swapped = inherited(Seam(["M"], ["Start", "End"], capital, small), earlier)
+  expect swapped.second.is_locked and not swapped.first.is_locked
+  expect not swapped.has_settings()
+}
+
+fn in_sizes(sizes: List<Text>) -> Seam {
+  edges = List.filled(sizes.size, straight_edge([50]))
+  Seam(sizes, ["Start", "End"], Piece { name: "Cup", edges }, Piece { name: "Band", edges })
+}
+
+test "in a revision, amounts follow the sizes' names, whose case only counts to tell two apart" {
+  var earlier = in_sizes(["S", "M", "xl", "XL"])
+  earlier.set_allowance(0, gathered_by([1, 2, 3, 4]))
+  expect inherited(in_sizes(["XL", "m", "L", "xl"]), earlier).allowances
+    == [gathered_by([4, 2, none, 3])]
+  expect inherited(in_sizes(["s", "S", "Xl"]), earlier).allowances == [gathered_by([none, 1, none])]
+}
 
 // Most of these give a mark a made-up name, which is the same from either end.
 fn random_labels(edit rng: random.Rng, count: Size) -> List<Text> {

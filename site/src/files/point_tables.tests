@@ -1,4 +1,4 @@
-// Tables of straight lines for the tests, whose lengths can be read off at a glance.
+// Tables of points for the tests, whose lengths can be read off at a glance.
 import ../rules/seam { Seam }
 import ./load { Source, load }
 
@@ -23,5 +23,9 @@ pub fn straight_lines(lines: [(Str, Str, Str)]) -> Text {
 pub fn cup_and_band(cup: Str, band: Str, size: Str = "M") -> Text {
   straight_lines([("Cup", size, cup), ("Band", size, band)])
 }
+
+// The wing goes round a corner in steps of 50 mm, so it's 100 mm long and only 60 mm across.
+pub const wing_rows = "Wing,M,0,0,\nWing,M,30,40,x\nWing,M,60,0,\n"
+pub const band_rows = "Band,M,0,0,\nBand,M,47,0,x\nBand,M,97,0,\n"
 
 pub fn seam_in(table: Str) -> Seam { load([Source { name: "a.csv", text: table }]).seam }
