@@ -44,7 +44,7 @@ test "nothing that's clicked or typed makes the page panic" {
   tab.run_random_steps(120)
 }
 
-test "nor does it when amounts are by size, and one is blank" {
+test "no click or key makes the page panic when amounts are by size, and one is blank" {
   set_time_limit(120s)
   tab = graded_seam(["4", "", "8"])
   tab.set_frame_rate(5)

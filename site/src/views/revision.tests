@@ -163,7 +163,7 @@ test "a revision that runs from 3 to 1 takes no allowance, even after a reload" 
   expect figures(tab) == ["0.0", "+6.0"] and tab.value("Intent for Start → Notch 2") == "flat"
 }
 
-test "nor does one that runs from Y to X" {
+test "a revision that runs from Y to X takes no allowance" {
   band = "0 30:X 70:Y 100"
   tab = walking("0 36:X 76:Y 106", band)
   use_allowances(tab, "M,Start,Notch 1,gather,Cup,6,mm")
@@ -187,7 +187,7 @@ test "the dialog warns of a revision in inches that's read as millimeters" {
   expect warnings(tab) == []
 }
 
-test "it warns of a piece that isn't turned round again, but not of the exported points" {
+test "the dialog warns of a piece that isn't turned round again, but not of the exported points" {
   table = cup_and_band("0 30:1 80:2 150", "0 70:1 120:2 150")
   overrule = "Turn Band round, and pair the marks by their order"
   tab = open_tab("/")
@@ -205,7 +205,7 @@ test "it warns of a piece that isn't turned round again, but not of the exported
   expect warnings(tab) == [has_corrections]
 }
 
-test "it warns of that too when only the second piece's ends are labeled" {
+test "the dialog warns of a piece that isn't turned round again, if only its own ends are labeled" {
   table = cup_and_band("0 30:x 100", "0:front 70:x 100:back")
   tab = open_tab("/")
   paste_table(tab, table)
@@ -216,7 +216,7 @@ test "it warns of that too when only the second piece's ends are labeled" {
   expect warnings(tab) == [goes("Band’s Start → Notch 1 in M goes from 30.0 to 70.0")]
 }
 
-test "it takes over 10.0 mm as shown, in a size that both have, and doesn't stop the load" {
+test "a length warning takes over 10.0 mm as shown, in a size that both have, and stops no load" {
   tab = walking("0 100", "0 100")
   tab.click("Load pieces")
   for table in [
@@ -237,7 +237,7 @@ test "it takes over 10.0 mm as shown, in a size that both have, and doesn't stop
   expect figures(tab) == ["−10.1"]
 }
 
-test "it goes by the lengths as they're applied, and not as drafted or previewed" {
+test "a length warning goes by the lengths as they're applied, and not as drafted or previewed" {
   tab = walking("0 100", "0 112")
   tab.click("Let Band yield")
   paste_table(tab, cup_and_band("0 100", "0 112"))

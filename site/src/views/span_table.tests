@@ -46,7 +46,7 @@ test "the first sample's Result column shows without scrolling sideways" {
   }
 }
 
-test "so does every sample's, at any width, with each figure whole and a preview open" {
+test "every sample's Result column shows at any width, with each figure whole and a preview open" {
   set_time_limit(120s)
   sample = each(Sample.cup_seam, :wire_line, :leg_elastic)
   tab = open_tab("/")
