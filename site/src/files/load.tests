@@ -165,6 +165,11 @@ test "a numbered notch keeps its number, and a repeat or a made-up name gives wa
   expect load([pair(stops, stops)]).seam.mark_names.join("|") == "Start|{names}|End"
 }
 
+test "only a whole number numbers a notch, and a name that's repeated is counted" {
+  stops = "0 20:2.0 40:2a 60:b 80:b 100"
+  expect load([pair(stops, stops)]).seam.mark_names.join("|") == "Start|2.0|2a|Notch 3|Notch 4|End"
+}
+
 test "whatever the labels, a name that she gave finds one of her own notches or none" (seed: u32) {
   var rng = random.new(seed), labels = List<Text>()
   pool: List<Text> = ["1", "2", "3", "4", "x", "a", "Notch 2", "notch 3", "Notch 2 (2)"]

@@ -128,6 +128,18 @@ test "a span under 10 mm in one size is refused in all, and a name is taken in a
   expect lengths(tab) == List.filled(2, "5.0 5.0 90.0")
 }
 
+test "a span that was drafted 0.001 mm long takes no notch, however much it has been widened" {
+  tab = walking("0 0.001", "0 20", size: "S")
+  tab.click("Let Cup yield")
+  expect tab.value("Move End") == "20.0"
+  tab.click("Apply correction")
+  add_notch(tab)
+  expect tab.is_visible(
+    "No notch was added. In S, Start → End would have no room for one if Cup were put back."
+  )
+  expect span_names(tab) == ["Start → End"]
+}
+
 test "a notch has one name on both pieces, though the second was turned against its names" {
   tab = open_tab("/")
   paste_table(tab, cup_and_band("0 30:1 80:2 150", "0 70:1 120:2 150", size: "S"))

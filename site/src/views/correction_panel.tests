@@ -1,5 +1,7 @@
 import test_tabs { BrowserTab, css, open_tab }
-import ../page_steps { choose_size, enter, figures, graded_seam, summary, walking }
+import ../page_steps {
+  choose_size, enter, figures, graded_seam, graded_table, summary, walking, walking_table,
+}
 
 with test_tabs
 
@@ -56,6 +58,16 @@ test "one size's moves are rechecked in the others, and spoiling them takes a se
   tab.click("Apply anyway")
   expect summary(tab) == "12 spans and 3 whole seams are off, in 5 of 6 sizes"
     and tab.is_enabled("Undo")
+}
+
+test "when one size's moves fall short in the others, the advice is to correct each by its own walk" {
+  tab = walking_table(graded_table())
+  tab.click("Let Band yield")
+  tab.type("Sizes", "All by S’s moves")
+  expect tab.texts(css(".recheck .state")) == ["Meets", "Still off", "Still off"]
+  expect figures(tab) == ["0.0", "+3.0", "+6.0"]
+  expect tab.texts(css("#advice"))
+    == ["2 sizes would be off. Try correcting each size by its own walk."]
 }
 
 test "with both ends held, the page says when notches alone aren't enough" {

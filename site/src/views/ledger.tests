@@ -1,7 +1,8 @@
 import csv
 import test_tabs { BrowserTab, css, open_tab }
 import ../page_steps {
-  enter, exported_rows, figures, graded_seam, open_sample, paste_table, summary, walking,
+  enter, exported, exported_rows, figures, graded_seam, open_sample, paste_table, summary, walking,
+  walking_table,
 }
 
 with test_tabs
@@ -36,6 +37,30 @@ test "applied corrections are listed and exported by size" {
   tab.click("Export all sizes")
   expect rows_in(tab.downloads()[1].text()).map(row => row[..3])
     == ["32B", "34B", "36B", "36B", "38B", "40B", "42B"]
+}
+
+// This is the example in README.md.
+test "Band is trimmed to fit Wing, and only the exports that are for people have a byte-order mark" {
+  tab = walking_table("""
+    piece,size,x,y,notch
+    Wing,34B,0,0,
+    Wing,34B,30,40,Peak
+    Wing,34B,60,0,
+    Band,34B,0,0,
+    Band,34B,50,0,Peak
+    Band,34B,103,0,
+    """)
+  expect figures(tab) == ["0.0", "−3.0"]
+  tab.click("Let Band yield")
+  tab.click("Apply correction")
+  corrections = exported(tab, "Export all sizes")
+  expect corrections.lines() == [
+    "size,piece,mark,move_mm,direction,old_x_mm,old_y_mm,new_x_mm,new_y_mm,recheck",
+    "34B,Band,End,3.0,trims the edge,103.000,0.000,100.000,0.000,meets",
+  ]
+  expect corrections.starts_with("\u{feff}size,")
+  expect exported(tab, "Export sheet").starts_with("\u{feff}size,")
+  expect exported(tab, "Export points").starts_with("piece,")
 }
 
 test "exported points load as a seam that meets" {

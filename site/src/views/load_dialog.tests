@@ -1,6 +1,8 @@
 import test_tabs { css, open_tab, role }
 import ../files/point_tables { band_rows, cup_and_band, point_table, straight_rows, wing_rows }
-import ../page_steps { figures, open_sample, paste_table, summary, verdicts, walking }
+import ../page_steps {
+  figures, open_sample, paste_allowances, paste_table, summary, verdicts, walking,
+}
 
 with test_tabs
 
@@ -52,6 +54,26 @@ test "a table or a file that can't be used is explained, and leaves the seam alo
   expect tab.is_disabled("Undo")
   tab.click("Load pieces")
   expect tab.value("Or paste the table") == ""
+}
+
+test "two columns of one name or a short row refuse a table of points, but not one of allowances" {
+  points = cup_and_band("0 104", "0 100", size: "S")
+  tab = open_tab("/")
+  paste_table(tab, points.replace(",\n", ",,,\n").replace("notch", "notch,note,note"))
+  expect tab.texts(css("dialog .danger"))
+    == ["Pasted table: Line 1: two columns have the same name."]
+  tab.type("Or paste the table", points.replace("Band,S,100,0,", "Band,S,100,0"))
+  expect tab.texts(css("dialog .danger"))
+    == ["Pasted table: Line 5: a row has a different number of cells than the header."]
+  tab.type("Or paste the table", points)
+  tab.click("Walk these pieces")
+
+  paste_allowances(tab, """
+    size,from,to,intent,piece,amount,unit,note,note
+    S,Start,End,gather,Cup,4,mm
+    """)
+  tab.click("Use these allowances")
+  expect figures(tab) == ["0.0"]
 }
 
 test "a sample opens at its first error, and asks before it replaces corrections" {

@@ -216,6 +216,23 @@ test "the dialog warns of a piece that isn't turned round again, if only its own
   expect warnings(tab) == [goes("Band’s Start → Notch 1 in M goes from 30.0 to 70.0")]
 }
 
+test "a second piece that isn't turned round again takes its lock, but no allowance" {
+  table = cup_and_band("0 36:x 106", "0:front 70:x 100:back", size: "S")
+  tab = open_tab("/")
+  paste_table(tab, table)
+  tab.click("Band is listed from the other end")
+  tab.click("Walk these pieces")
+  use_allowances(tab, "S,Start,Notch 1,gather,Cup,6,mm")
+  tab.click("Lock Band")
+  expect figures(tab) == ["0.0", "0.0"]
+
+  paste_table(tab, table)
+  expect warnings(tab) == [goes("Band’s Start → Notch 1 in S goes from 30.0 to 70.0"), not_kept]
+  expect tab.is_checked("Keep the locks")
+  tab.click("Walk these pieces")
+  expect figures(tab) == ["−34.0", "+40.0"] and tab.is_disabled("Let Band yield")
+}
+
 test "a length warning takes over 10.0 mm as shown, in a size that both have, and stops no load" {
   tab = walking("0 100", "0 100")
   tab.click("Load pieces")
@@ -368,6 +385,16 @@ test "the dialog names the sizes whose amounts a revision would lose" {
   expect revise(tab, medium_alone())
     == ["S’s and L’s amounts by size won’t be kept, since the revision leaves them out."]
   expect figures(tab) == ["0.0"]
+}
+
+test "a size that a revision leaves out is named, though its amount is unused in a flat span" {
+  tab = graded_seam(["4", "7", "10"])
+  tab.type("Intent for Start → End", "Sew flat")
+  expect revise(tab, cup_and_band("0 143", "0 130", size: "XL"))
+    == ["S’s, M’s and L’s amounts by size won’t be kept, since the revision leaves them out."]
+  expect figures(tab) == ["+13.0"]
+  tab.type("Intent for Start → End", "Gather Cup")
+  expect figures(tab) == ["Not set"]
 }
 
 test "whichever sizes a revision has, each amount by size is either kept or said to be lost" {
