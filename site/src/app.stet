@@ -4,6 +4,7 @@ import widgets/toasts
 import widgets/tooltips
 import ./files/samples { Sample }
 import ./rules/preview { Preview, spoils_nothing }
+import ./rules/revision
 import ./rules/seam { Seam, respects_lock }
 import ./state/fitting
 import ./state/work
@@ -26,6 +27,9 @@ claim never uses work.open except [TopBar]
 // Nothing unlocks a piece for the technician.
 claim never uses Seam.set_locked except [fitting.toggle_lock, Sample.seam]
 claim never uses fitting.toggle_lock except [correction_panel.PieceChoice]
+
+// Locks and allowances pass to a loaded seam only as `inherited` claims.
+claim never uses Seam.inherit except [revision.inherited]
 
 // A correction that would make any size "Newly off" or "Worse" is only made once she has said yes.
 claim before work.correct(correction) {

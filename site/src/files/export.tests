@@ -1,6 +1,7 @@
 import random
 import ../rules/line { Point }
 import ../rules/plan { Plan }
+import ../rules/revision { inherited, is_revision }
 import ../rules/seam { Correction }
 import ./point_tables { seam_in }
 import ./load { Options, Source, load }
@@ -59,8 +60,7 @@ test "corrected points load again with the same lengths" (
     Plan { side, hold: :mark(if holds_end { seam.span_count() } else { 0 }) }.correction(seam)
   )
 
-  var again = seam_in(points_table(seam))
-  again.inherit(seam)
+  again = inherited(seam_in(points_table(seam)), seam)
   for size in 0..seam.sizes.size {
     expect again.meets(size)
     for i, span in again.walk(size) {
@@ -209,7 +209,7 @@ test "any pattern's exported points load as a revision with the same lengths" (s
   reloaded = load([Source { name: "a.csv", text: points_table(job.seam) }])
   again = reloaded.seam
   expect reloaded.is_direction_known
-    and again.is_revision_of(job.seam)
+    and is_revision(again, job.seam)
     and again.sizes == job.seam.sizes
   for piece, side in Side.all {
     for size in 0..again.sizes.size {
@@ -316,5 +316,5 @@ test "any pattern's added notches are exported once for each piece and size, whe
     }
   }
 
-  expect seam_in(points_table(job.seam)).is_revision_of(job.seam)
+  expect is_revision(seam_in(points_table(job.seam)), job.seam)
 }

@@ -26,17 +26,6 @@ expect find_name(["S", "XL"], each("XL", "xl", "Xl")) == 1
 expect find_name(["xl", "XL"], "XL") == 1 and find_name(["xl", "XL"], "Xl") is none
 expect find_name(["É"], "é") is none
 
-// Finds one of `names` among `earlier`. Either list may have two that only their case tells apart.
-pub fn find_namesake(names: [Text], at: Size, earlier: [Text]) -> Size? {
-  require at < names.size
-
-  found = try find_name(earlier, names[at])
-  if earlier[found] == names[at] or find_name(names, earlier[found]) == at { found } else { none }
-}
-
-expect find_namesake(["l", "S"], 0, ["S", "L"]) == 1
-expect find_namesake(["l", "L"], 0, ["L"]) is none and find_namesake(["l", "L"], 1, ["L"]) == 0
-
 pub spec fn has_one_like(names: [Text], name: Str) -> Bool {
   any other in names { other.lower_ascii() == name.lower_ascii() }
 }

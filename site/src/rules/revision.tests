@@ -8,15 +8,14 @@ import ../files/patterns { Pattern, random_pattern, table_from }
 import ./edge { Edge }
 import ./fixtures { gathered_by, straight_edge, straight_seam, two_sizes }
 import ./graded { GradedAllowance }
-import ./seam { Piece, inherited }
+import ./seam { Piece }
 
 test "a revision with another notch keeps its locks, but not the allowances of other spans" {
   var earlier = two_sizes()
   earlier.set_locked(:second, true)
   earlier.set_allowance(1, GradedAllowance { handling: :gathered, amounts: :shared(10) })
 
-  var renotched = straight_seam([[50, 30, 30]], [[50, 30, 30]])
-  renotched.inherit(earlier)
+  renotched = inherited(straight_seam([[50, 30, 30]], [[50, 30, 30]]), earlier)
   expect renotched.second.is_locked and not renotched.first.is_locked
   expect renotched.allowances == List.filled(3, GradedAllowance {})
 }
@@ -127,15 +126,15 @@ test "a label that moves along the seam stops the allowances, and one that's new
     ("0 20:x 40:x 100", "0 20:x 40:2 100", true),
     ("0:1 30:x 100:25", "0:1 30:X 100:31", true),
   )
-  expect straight(after, after).is_revision_of(straight(before, before)) == is_kept
+  expect is_revision(straight(after, after), straight(before, before)) == is_kept
 }
 
 test "ends that are labeled for how a line was drawn don't outweigh the notches or the first piece" {
   (forward, backward) = ("0:1 10:a 30:b 100:2", "0:2 10:a 30:b 100:1")
-  expect straight(backward, backward).is_revision_of(straight(forward, forward))
+  expect is_revision(straight(backward, backward), straight(forward, forward))
 
   cup = "0:1 10:x 100:2"
-  expect straight(cup, "0:8 10:x 100:7").is_revision_of(straight(cup, "0:7 10:x 100:8"))
+  expect is_revision(straight(cup, "0:8 10:x 100:7"), straight(cup, "0:7 10:x 100:8"))
 }
 
 test "labels stay on their marks when a notch is added" {
@@ -144,7 +143,7 @@ test "labels stay on their marks when a notch is added" {
   (forward, backward) = ("0:1 50:m 100:2", "100:2 50:m 0:1")
   revisions =
     [forward, backward].map(it => seam_in(cup_and_band(it, it).replace(",m\n", ",Mid 1\n")))
-  expect revisions.map(revision => revision.is_revision_of(seam)) == [true, false]
+  expect revisions.map(revision => is_revision(revision, seam)) == [true, false]
 }
 
 test "a seam that was saved without its labels takes its own table as a revision" {

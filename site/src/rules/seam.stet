@@ -6,8 +6,8 @@ import ./allowance {
 }
 import ./edge { Edge, Obstacle }
 import ./graded { GradedAllowance }
-import ./labels { Label, labels_on, relabeled_side, with_earlier, with_notch_in }
-import ./names { find_namesake, has_one_like, is_only_one_like, unused_mid_name }
+import ./labels { Label, with_notch_in }
+import ./names { has_one_like, unused_mid_name }
 import ./units { Mm, to_microns }
 
 const usual_tolerance: Tolerance = 1.0
@@ -196,170 +196,29 @@ pub fn Seam.has_settings(self) -> Bool {
     or @whole_tolerance != usual_whole_tolerance
 }
 
-// Whether the piece on `side` is the one that an earlier seam had on `from`. The case of A to Z
-// only counts where it's all that tells a seam's two pieces apart.
-fn Seam.has_piece_of(self, side: Side, earlier: Seam, from: Side) -> Bool {
-  claim if @piece(side).name == earlier.piece(from).name { result }
-  claim if result {
-    @piece(side).name.lower_ascii() == earlier.piece(from).name.lower_ascii()
+// What a revision keeps of the seam that it replaces, apart from the locks.
+pub data Settings {
+  allowances: List<GradedAllowance>,
+  tolerance: Tolerance,
+  whole_tolerance: WholeTolerance,
+  labels: List<Label>,
+}
+
+// Takes over what revision.stet has found to be this seam's. It can lock a piece, and does nothing
+// else to one.
+pub fn Seam.inherit(edit self, locks: [Side], settings: Settings?) {
+  require if settings is some(kept) {
+    kept.allowances.size == @allowances.size and kept.allowances.all(it => it.fits(@sizes.size))
   }
 
-  (name, earlier_name) = (@piece(side).name, earlier.piece(from).name)
-  if name == earlier_name { return true }
-  name.lower_ascii() == earlier_name.lower_ascii()
-    and @piece(side.other()).name != earlier_name
-    and earlier.piece(from.other()).name != name
-}
-
-// Returns the piece whose labels show that these marks aren't an earlier seam's of the same names.
-fn Seam.relabeled_since(self, earlier: Seam) -> Side? {
-  before: List<Label> = if earlier.labels.is_empty() {
-    Side.all.flat_map(side => labels_on(side, earlier.mark_names))
-  } else {
-    earlier.labels
+  if locks.has(:first) { @first.is_locked = true }
+  if locks.has(:second) { @second.is_locked = true }
+  if settings is some(kept) {
+    @allowances = kept.allowances
+    @tolerance = kept.tolerance
+    @whole_tolerance = kept.whole_tolerance
+    @labels = kept.labels
   }
-
-  relabeled_side(@labels, before, @span_count())
-}
-
-// Whether two seams have the same pieces, and the same spans along the first. The second may run
-// the other way, as when it wasn't turned round again.
-pub fn Seam.has_spans_of(self, other: Seam) -> Bool {
-  @has_piece_of(:first, other, :first)
-    and @has_piece_of(:second, other, :second)
-    and @mark_names == other.mark_names
-    and @relabeled_since(other) != :first
-}
-
-// Whether two seams have the same pieces and marks, as a pattern and its revision do.
-pub fn Seam.is_revision_of(self, other: Seam) -> Bool {
-  @has_spans_of(other) and @relabeled_since(other) is none
-}
-
-fn Seam.inherits_lock(self, side: Side, earlier: Seam) -> Bool {
-  (earlier.first.is_locked and @has_piece_of(side, earlier, :first))
-    or (earlier.second.is_locked and @has_piece_of(side, earlier, :second))
-}
-
-// Whether either of these pieces was locked in an earlier seam.
-pub fn Seam.was_locked_in(self, earlier: Seam) -> Bool {
-  @inherits_lock(:first, earlier) or @inherits_lock(:second, earlier)
-}
-
-// Whether an earlier seam's piece on `from` has a lock that neither of these pieces can take over.
-pub fn Seam.loses_lock(self, earlier: Seam, from: Side) -> Bool {
-  earlier.piece(from).is_locked
-    and not @has_piece_of(:first, earlier, from)
-    and not @has_piece_of(:second, earlier, from)
-}
-
-// An earlier seam's allowances, with the amounts that are by size following the sizes' names.
-fn Seam.allowances_from(self, earlier: Seam) -> List<GradedAllowance> {
-  sources = List.filled_by(@sizes.size, size => find_namesake(@sizes, size, earlier.sizes))
-  earlier.allowances.map(allowance => allowance.for_sizes(sources))
-}
-
-// Takes over the locks of the seam that this one replaces, and if it's a revision of that, the
-// allowances and the tolerances too.
-pub fn Seam.inherit(edit self, earlier: Seam) {
-  claim @first.edges == old @first.edges and @second.edges == old @second.edges
-
-  // A lock follows its piece's name, even if the pieces come in the other order or have new
-  // notches.
-  claim every side: Side {
-    @piece(side).is_locked
-      == (old @piece(side).is_locked or any from: Side {
-        earlier.piece(from).is_locked and (old self).has_piece_of(side, earlier, from)
-      })
-  }
-
-  // A lock is never dropped unless the dialog can say so.
-  claim every from: Side {
-    if earlier.piece(from).is_locked and not (old self).loses_lock(earlier, from) {
-      any side: Side {
-        @piece(side).is_locked
-          and @piece(side).name.lower_ascii() == earlier.piece(from).name.lower_ascii()
-      }
-    }
-  }
-
-  // An allowance only goes to a span between the same marks of the same pieces.
-  spec is_revision = (old self).has_piece_of(:first, earlier, :first)
-    and (old self).has_piece_of(:second, earlier, :second)
-    and old @mark_names == earlier.mark_names
-    and (old self).relabeled_since(earlier) is none
-  claim @allowances
-    == if is_revision { (old self).allowances_from(earlier) } else { old @allowances }
-  claim @tolerance == if is_revision { earlier.tolerance } else { old @tolerance }
-  claim @whole_tolerance == if is_revision { earlier.whole_tolerance } else { old @whole_tolerance }
-
-  if @inherits_lock(:first, earlier) { @first.is_locked = true }
-  if @inherits_lock(:second, earlier) { @second.is_locked = true }
-  if @is_revision_of(earlier) {
-    @allowances = @allowances_from(earlier)
-    @tolerance = earlier.tolerance
-    @whole_tolerance = earlier.whole_tolerance
-    @labels = with_earlier(@labels, earlier.labels)
-  }
-}
-
-// Whether the two pieces' names differ in more than the case of A to Z.
-spec fn has_distinct_names(seam: Seam) -> Bool {
-  seam.first.name.lower_ascii() != seam.second.name.lower_ascii()
-}
-
-// However a revision writes its pieces' names, each piece gets its own lock and no other's, and the
-// gathering isn't lost.
-pub proof fn case_is_ignored(earlier: Seam, loaded: Seam, side: Side) {
-  require has_distinct_names(earlier) and has_distinct_names(loaded)
-
-  spec name = loaded.piece(side).name.lower_ascii()
-  spec after = inherited(loaded, earlier)
-  claim after.piece(side).is_locked
-    == (loaded.piece(side).is_locked or any piece in [earlier.first, earlier.second] {
-      piece.is_locked and piece.name.lower_ascii() == name
-    })
-
-  spec is_revision = loaded.first.name.lower_ascii() == earlier.first.name.lower_ascii()
-    and loaded.second.name.lower_ascii() == earlier.second.name.lower_ascii()
-    and loaded.mark_names == earlier.mark_names
-    and loaded.relabeled_since(earlier) is none
-  claim after.allowances
-    == if is_revision { loaded.allowances_from(earlier) } else { loaded.allowances }
-  claim after.tolerance == if is_revision { earlier.tolerance } else { loaded.tolerance }
-  claim after.whole_tolerance
-    == if is_revision { earlier.whole_tolerance } else { loaded.whole_tolerance }
-}
-
-// In a revision, a size only gets an amount that was given for every size, or for one of its name.
-pub proof fn amounts_follow_names(earlier: Seam, loaded: Seam, span: Size, size: Size) {
-  require loaded.is_revision_of(earlier)
-    and span < earlier.span_count()
-    and size < loaded.sizes.size
-
-  spec name = loaded.sizes[size]
-  spec was = earlier.allowances[span]
-  spec now = inherited(loaded, earlier).allowances[span]
-  claim now.handling == was.handling and now.side == was.side and now.unit == was.unit
-  claim if was.amounts is :shared(_) { now == was }
-  claim if was.amounts is :by_size(amounts) and now.amount_in(size) is not none {
-    any from, other in earlier.sizes {
-      other.lower_ascii() == name.lower_ascii() and amounts[from] == now.amount_in(size)
-    }
-  }
-
-  // It does get that, unless two sizes' names differ only in case.
-  claim every from in 0..earlier.sizes.size {
-    if is_only_one_like(earlier.sizes, from, name) and is_only_one_like(loaded.sizes, size, name) {
-      now.amount_in(size) == was.amount_in(from)
-    }
-  }
-}
-
-pub fn inherited(loaded: Seam, earlier: Seam) -> Seam {
-  var seam = loaded
-  seam.inherit(earlier)
-  seam
 }
 
 pub fn Seam.set_allowance(edit self, span: Size, allowance: GradedAllowance) {

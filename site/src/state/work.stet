@@ -5,6 +5,7 @@ import ../files/samples { Sample }
 import ../files/tech_pack { read_allowances }
 import ../rules/allowance { Side, Tolerance, WholeTolerance }
 import ../rules/graded { GradedAllowance }
+import ../rules/revision { is_revision }
 import ../rules/seam { Correction, Seam }
 
 live store = storage.slot("seam", Sample.cup_seam.seam(), on.outside_change: forget_history())
@@ -49,6 +50,10 @@ pub fn note_change(_before: Seam, _after: Seam) {}
 
 pub data Outdated {}
 
+// Whether another tab has changed the pieces or marks since this one drew `seen`, so that a span's
+// number may mean another span. Moving a mark or loading a revision leaves each span in its place.
+fn have_marks_changed(seen: Seam, now: Seam) -> Bool { not is_revision(now, seen) }
+
 // The allowance was made from the one that was on the page. If another tab has since changed that,
 // or the sizes, saving it would lose an amount or give one to the wrong size.
 pub fn set_allowance(span: Size, allowance: GradedAllowance) {
@@ -58,7 +63,7 @@ pub fn set_allowance(span: Size, allowance: GradedAllowance) {
 
   seen = copy @seam
   change(it => {
-    if not it.is_revision_of(seen)
+    if have_marks_changed(seen, it)
         or it.sizes != seen.sizes
         or it.allowances[span] != seen.allowances[span] {
       fail Outdated {}
@@ -102,7 +107,7 @@ pub fn put_back(side: Side) {
 pub fn add_notch(span: Size) {
   seen = copy @seam
   change(it => {
-    if not it.is_revision_of(seen) { fail Outdated {} }
+    if have_marks_changed(seen, it) { fail Outdated {} }
     it.add_notch(span)
   })
 

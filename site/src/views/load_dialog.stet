@@ -8,8 +8,9 @@ import ../files/load { Loaded, Options, Source, load }
 import ../files/samples { Sample, is_untouched_sample }
 import ../files/traces { FileUnit }
 import ../rules/allowance { Side }
-import ../rules/revision { largest_change, sizes_left_out }
-import ../rules/seam { Seam, inherited }
+import ../rules/length_change { largest_change }
+import ../rules/revision { inherited, is_revision, locks_kept, loses_lock, sizes_left_out }
+import ../rules/seam { Seam }
 import ../rules/units { to_mm }
 import ../state/work
 import ../words
@@ -54,10 +55,8 @@ pub view LoadDialog(on.load: Seam, on.close) {
 
   fn finish() {
     :usable(loaded) = @reading else return
-    var seam = copy loaded.seam
     work.catch_up()
-    if @keeps_settings { seam.inherit(work.seam) }
-    on.load(seam)
+    on.load(if @keeps_settings { inherited(loaded.seam, work.seam) } else { loaded.seam })
   }
 
   <dialog.AlertDialog class="load" aria-labelledby="load-title" on.close={on.close()}>
@@ -172,10 +171,10 @@ view Findings(loaded: Loaded, edit options: Options, edit keeps_settings: Bool) 
       }
     </ul>
   }
-  if @seam.is_revision_of(work.seam) or @seam.was_locked_in(work.seam) {
+  if is_revision(@seam, work.seam) or not locks_kept(@seam, work.seam).is_empty() {
     <label>
       <input type="checkbox" checked={edit @keeps_settings}/>
-      if @seam.is_revision_of(work.seam) {
+      if is_revision(@seam, work.seam) {
         "Keep the allowances, tolerances and locks"
       } else {
         "Keep the locks"
@@ -192,13 +191,13 @@ view Findings(loaded: Loaded, edit options: Options, edit keeps_settings: Bool) 
     <p class="warning">{words.amounts_lost(@left_out)}</p>
   }
   for side in Side.all {
-    if @seam.loses_lock(work.seam, side) {
+    if loses_lock(@seam, work.seam, side) {
       <p class="warning">
         "{work.seam.piece(side).name}’s lock won’t be kept, since neither piece has its name."
       </p>
     }
   }
-  if @has_own_settings and not @seam.is_revision_of(work.seam) {
+  if @has_own_settings and not is_revision(@seam, work.seam) {
     <p class="warning">
       "The allowances and tolerances won’t be kept, since the pieces or marks aren’t the same ones "
       "in the same order."
