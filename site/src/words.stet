@@ -1,6 +1,7 @@
 // How the page words its figures.
 import ./rules/allowance { Amount, Side, Span, Unit }
 import ./rules/graded { GradedAllowance }
+import ./rules/length_change { LengthChange }
 import ./rules/seam { NotchRefusal, Refusal, Seam, min_span_to_halve }
 import ./rules/units { Mm }
 
@@ -36,7 +37,7 @@ pub fn graded_intent(allowance: GradedAllowance, seam: Seam) -> Text {
   match allowance.amounts {
     :shared(amount) => "{sewing} {measure(amount, allowance.unit)}"
     :by_size(amounts) => {
-      blanks = List.filled_by(amounts.size, size => size).filter(size => amounts[size] is none)
+      blanks = seam.size_indexes().filter(size => amounts[size] is none)
       if blanks.is_empty() { return "{sewing} by size, in {allowance.unit.label}" }
       "{sewing} by size, in {allowance.unit.label}, and not set in {blanks.map(size => seam.sizes[size]).join(", ")}"
     }
@@ -49,11 +50,10 @@ pub fn measure(amount: Amount, unit: Unit) -> Text {
 }
 
 pub fn summary(seam: Seam) -> Text {
-  sizes = List.filled_by(seam.sizes.size, size => Size(size))
+  sizes = seam.size_indexes()
   if sizes.all(size => seam.meets(size)) { return "Every span meets, in every size" }
 
-  (off, unset) =
-    (sizes.filter(size => seam.is_off(size)), sizes.filter(size => not seam.is_set(size)))
+  (off, unset) = (sizes.filter(size => seam.is_off(size)), seam.sizes_not_set())
   if unset.is_empty() { return errors(seam, off) }
 
   blanks: Text = if unset is [only] {
@@ -106,8 +106,18 @@ pub fn harm(spoiled: Int, worsened: Int) -> Text {
   sentences.join(" ")
 }
 
-pub fn amounts_lost(sizes: [Text]) -> Text {
-  owners = sizes.map(size => "{size}’s")
+pub fn length_change(change: LengthChange, loaded: Seam) -> Text {
+  span = "{loaded.piece(change.side).name}’s {loaded.span_name(change.span)}"
+  "{span} in {loaded.sizes[change.size]} goes from {change.was} to {change.now} mm. Check the unit and the direction."
+}
+
+pub fn amounts_missing(sizes: [Size], loaded: Seam) -> Text {
+  names = sizes.map(size => loaded.sizes[size]).join(", ")
+  "{names} will have no amount where a span is by size, and will be “Not set” until you give one."
+}
+
+pub fn amounts_lost(sizes: [Size], earlier: Seam) -> Text {
+  owners = sizes.map(size => "{earlier.sizes[size]}’s")
   last = owners.size - 1
   (listed, pronoun): (Text, Str) = if last == 0 {
     (owners[0], "it")
@@ -117,6 +127,15 @@ pub fn amounts_lost(sizes: [Text]) -> Text {
 
   "{listed} amounts by size won’t be kept, since the revision leaves {pronoun} out."
 }
+
+pub fn lock_lost(side: Side, earlier: Seam) -> Text {
+  "{earlier.piece(side).name}’s lock won’t be kept, since neither piece has its name."
+}
+
+pub const settings_lost = "The allowances and tolerances won’t be kept, since the pieces or marks aren’t the same ones in the same order."
+
+pub const corrections_lost =
+  "This replaces a seam that has corrections, so export them first if you need them."
 
 pub const new_notch = "new notch"
 

@@ -236,7 +236,5 @@ pub fn sizes_left_out(loaded: Seam, earlier: Seam) -> List<Size> {
   if not is_revision(loaded, earlier) { return [] }
 
   sources = earlier_sizes(loaded, earlier)
-  List
-    .filled_by(earlier.sizes.size, from => Size(from))
-    .filter(from => has_own_amount(earlier, from) and not sources.has(from))
+  earlier.size_indexes().filter(from => has_own_amount(earlier, from) and not sources.has(from))
 }

@@ -102,6 +102,9 @@ pub fn Seam.names_on(self, side: Side) -> [Text] {
   if side == :second and @second_mark_names is some(names) { names } else { @mark_names }
 }
 
+// A size is known by its place among `sizes`.
+pub fn Seam.size_indexes(self) -> List<Size> { List.filled_by(@sizes.size, size => Size(size)) }
+
 pub fn Seam.span_count(self) -> Size { @allowances.size }
 
 pub fn Seam.span_name(self, span: Size) -> Text { "{@mark_names[span]} → {@mark_names[span + 1]}" }
@@ -145,6 +148,8 @@ pub fn Seam.is_set(self, size: Size) -> Bool {
 
   are_set(@walk(size))
 }
+
+pub fn Seam.sizes_not_set(self) -> List<Size> { @size_indexes().filter(size => not @is_set(size)) }
 
 // Whether a span or the whole seam is out of tolerance. A size that isn't set may neither be off
 // nor meet.

@@ -94,8 +94,8 @@ view HoldChoice(plan: Plan) {
 
 view ScopeChoice(plan: Plan) {
   live scopes = [Scope.each_size]
-    + List.filled_by(work.seam.sizes.size, size => Scope.graded_from(size))
-    + List.filled_by(work.seam.sizes.size, size => Scope.only(size))
+    + work.seam.size_indexes().map(size => Scope.graded_from(size))
+    + work.seam.size_indexes().map(size => Scope.only(size))
 
   <label>
     "Sizes"

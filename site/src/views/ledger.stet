@@ -18,7 +18,7 @@ fn put_back(side: Side) {
 }
 
 pub view Ledger() {
-  live sizes = List.filled_by(work.seam.sizes.size, size => Size(size))
+  live sizes = work.seam.size_indexes()
 
   <section class="sheet ledger" aria-labelledby="ledger-title" tabindex="-1">
     <h2 id="ledger-title">"Corrections"</h2>

@@ -126,20 +126,14 @@ view Instructions() {
   </p>
 }
 
-fn sizes_not_set(seam: Seam) -> List<Text> {
-  List
-    .filled_by(seam.sizes.size, size => Size(size))
-    .filter(size => not seam.is_set(size))
-    .map(size => seam.sizes[size])
-}
-
 view Findings(loaded: Loaded, edit options: Options, edit keeps_settings: Bool) {
   live seam = loaded.seam
   live length = to_mm(@seam.walk(0).sum(span => Int(span.first)))
+  live is_revised = is_revision(@seam, work.seam)
   live has_own_settings = work.seam.has_settings() and not is_untouched_sample(work.seam)
   live change = largest_change(@seam, work.seam)
-  live unset_sizes = sizes_not_set(inherited(@seam, work.seam))
-  live left_out = sizes_left_out(@seam, work.seam).map(size => work.seam.sizes[size])
+  live unset_sizes = inherited(@seam, work.seam).sizes_not_set()
+  live left_out = sizes_left_out(@seam, work.seam)
 
   <div class="alert success found" role="status">
     <p><b>"{@seam.first.name} along {@seam.second.name}"</b>", in {@seam.sizes.join(", ")}"</p>
@@ -148,10 +142,7 @@ view Findings(loaded: Loaded, edit options: Options, edit keeps_settings: Bool) 
   </div>
   if loaded.warning is some(warning) { <p class="alert warning" role="alert">{warning}</p> }
   if @change is some(change) {
-    <p class="alert warning" role="alert">
-      "{@seam.piece(change.side).name}’s {@seam.span_name(change.span)} in {@seam.sizes[change.size]} "
-      "goes from {change.was} to {change.now} mm. Check the unit and the direction."
-    </p>
+    <p class="alert warning" role="alert">{words.length_change(change, @seam)}</p>
   }
   if loaded.is_direction_known {
     <label>
@@ -171,41 +162,23 @@ view Findings(loaded: Loaded, edit options: Options, edit keeps_settings: Bool) 
       }
     </ul>
   }
-  if is_revision(@seam, work.seam) or not locks_kept(@seam, work.seam).is_empty() {
+  if @is_revised or not locks_kept(@seam, work.seam).is_empty() {
     <label>
       <input type="checkbox" checked={edit @keeps_settings}/>
-      if is_revision(@seam, work.seam) {
-        "Keep the allowances, tolerances and locks"
-      } else {
-        "Keep the locks"
-      }
+      if @is_revised { "Keep the allowances, tolerances and locks" } else { "Keep the locks" }
     </label>
   }
   if @keeps_settings and not @unset_sizes.is_empty() {
-    <p class="warning">
-      "{@unset_sizes.join(", ")} will have no amount where a span is by size, and will be “Not set” "
-      "until you give one."
-    </p>
+    <p class="warning">{words.amounts_missing(@unset_sizes, @seam)}</p>
   }
   if @keeps_settings and not @left_out.is_empty() {
-    <p class="warning">{words.amounts_lost(@left_out)}</p>
+    <p class="warning">{words.amounts_lost(@left_out, work.seam)}</p>
   }
   for side in Side.all {
     if loses_lock(@seam, work.seam, side) {
-      <p class="warning">
-        "{work.seam.piece(side).name}’s lock won’t be kept, since neither piece has its name."
-      </p>
+      <p class="warning">{words.lock_lost(side, work.seam)}</p>
     }
   }
-  if @has_own_settings and not is_revision(@seam, work.seam) {
-    <p class="warning">
-      "The allowances and tolerances won’t be kept, since the pieces or marks aren’t the same ones "
-      "in the same order."
-    </p>
-  }
-  if work.seam.is_corrected() {
-    <p class="warning">
-      "This replaces a seam that has corrections, so export them first if you need them."
-    </p>
-  }
+  if @has_own_settings and not @is_revised { <p class="warning">{words.settings_lost}</p> }
+  if work.seam.is_corrected() { <p class="warning">{words.corrections_lost}</p> }
 }

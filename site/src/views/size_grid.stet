@@ -11,8 +11,7 @@ data Row { index: Size, name: Text }
 Row is fields.Fields
 
 pub view SizeGrid() {
-  live rows =
-    List.filled_by(work.seam.sizes.size, index => Row { index, name: work.seam.sizes[index] })
+  live rows = work.seam.size_indexes().map(index => Row { index, name: work.seam.sizes[index] })
 
   // A span's column has the span's number as its field.
   live span_columns = List.filled_by(work.seam.span_count(), span => {

@@ -7,7 +7,7 @@ import ../state/work
 // A tab for each size, which says how many of its spans are off, or that only its whole seam is,
 // and whether it's not set.
 pub view SizeTabs() {
-  live sizes = List.filled_by(work.seam.sizes.size, size => Size(size))
+  live sizes = work.seam.size_indexes()
 
   <tabs.Tabs
     id="sizes"
