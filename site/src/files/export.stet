@@ -7,6 +7,7 @@ import ../rules/edge { Edge, Mark }
 import ../rules/seam { Seam }
 import ../rules/units { Mm }
 import ../words
+import ./tables { for_spreadsheet }
 import ./traces { column_names }
 
 // One mark that's no longer where it was drafted, or a new notch, which has no move.
@@ -80,8 +81,7 @@ pub fn corrections_table(seam: Seam, sizes: [Size]) -> Text {
     for change in changes { out.write_row(describe(seam, size, change) + [recheck]) }
   }
 
-  // Without this mark, Excel misreads names in Sinhala or Tamil.
-  "\u{feff}{out.take_text()}"
+  for_spreadsheet(out.take_text())
 }
 
 fn describe(seam: Seam, size: Size, change: Change) -> List<Text> {

@@ -4,7 +4,8 @@ import ../rules/labels { Label, labels_on }
 import ../rules/line { distance_to }
 import ../rules/seam { Piece, Seam }
 import ./pairing { Line, Pairing, mark_labels, marked_points }
-import ./traces { FileUnit, Unusable, read_traces }
+import ./traces { FileUnit, read_traces }
+import ./unusable { Unusable }
 
 pub data Source { name: Text, text: Text }
 

@@ -1,5 +1,6 @@
 // Finds each piece's line in each size, and turns it so that its marks meet their namesakes.
-import ./traces { Trace, Unusable }
+import ./traces { Trace }
+import ./unusable { Unusable }
 
 // A trace that has enough points to be sewn along.
 pub type Line = Trace where it.points.size >= 2 and it.labels.size == it.points.size

@@ -3,6 +3,7 @@ import csv
 import ../rules/allowance { Handling, Side, Span, whole_length, whole_miss }
 import ../rules/seam { Seam }
 import ../rules/units { Mm, to_mm }
+import ./tables { for_spreadsheet }
 
 // These come first, and are all that it takes to load the allowances again.
 pub const allowance_columns: List<Text> = [
@@ -30,8 +31,7 @@ pub fn sheet_table(seam: Seam) -> Text {
     out.write_row(whole_row(seam, size, spans))
   }
 
-  // Without this mark, Excel misreads names in Sinhala or Tamil.
-  "\u{feff}{out.take_text()}"
+  for_spreadsheet(out.take_text())
 }
 
 fn span_row(seam: Seam, size: Size, index: Size, span: Span) -> List<Text> {

@@ -7,9 +7,10 @@ import ../rules/graded { GradedAllowance }
 import ../rules/names { find_name }
 import ../rules/seam { Seam }
 import ../rules/units { Mm }
-import ./quotes { is_line_break, strict_csv }
+import ./quotes { Layout }
 import ./sheet { allowance_columns, intent_word, whole_seam }
-import ./traces { Unusable }
+import ./tables { Table, read_table }
+import ./unusable { Unusable }
 
 // One row's cells, as they were written.
 data Row {
@@ -36,33 +37,28 @@ data Found {
 
 // Returns the allowance of each span that the table names, by the span's number.
 pub fn read_allowances(text: Str, seam: Seam) -> Map<Size, GradedAllowance> fails Unusable {
-  separator = csv.guess_separator(text)
-  rows = read_rows(text, separator) catch problem {
-    match problem {
-      csv.ParseError(error) => fail problem_at(error.line, "{error.kind.message()}.")
-      Unusable(unusable) => fail unusable
-    }
-  }
+  read_table(text, table => allowances_in(table, seam))
+}
 
-  // Spreadsheets separate cells by semicolons in countries that write a decimal comma.
-  decimal_mark = if separator == ';' { "," } else { "." }
+fn allowances_in(table: Table, seam: Seam) -> Map<Size, GradedAllowance> {
+  rows = read_rows(table)
   var spans = Map<Size, Found>()
   for row in rows {
     if row.intent.equals_no_case_ascii(whole_seam) { continue }
 
     (size, span, sewing) = (row.find_size(seam), row.find_span(seam), row.read_sewing(seam))
-    amount = row.read_amount(sewing.unit, decimal_mark)
+    amount = row.read_amount(sewing.unit, table.decimal_mark())
     blanks: List<Amount?> = List.filled(seam.sizes.size, none)
     edit found = spans.get_or_insert(span, Found { sewing, first_line: row.line, amounts: blanks })
     if found.lines.get(size) is some(earlier) {
-      fail problem_at(
+      fail Unusable.at(
         row.line,
         "{seam.span_name(span)} in {seam.sizes[size]} was already given on line {earlier}.",
       )
     }
 
     if found.sewing != sewing {
-      fail problem_at(
+      fail Unusable.at(
         row.line,
         "{seam.span_name(span)} has another intent, piece or unit on line {found.first_line}. Those are the same in every size.",
       )
@@ -94,50 +90,28 @@ fn Found.allowance(self) -> GradedAllowance {
   if @amounts.size > 1 { by_size.shared_if_even(@amounts.size) } else { by_size }
 }
 
-fn problem_at(line: Size, problem: Str) -> Unusable {
-  Unusable { message: "Line {line}: {problem}" }
-}
-
 // The columns are found here, since a named reader would refuse two other columns of one name.
-fn read_rows(text: Str, separator: csv.Separator) -> List<Row> {
-  repaired = strict_csv(text, separator)
-  var reader = csv.reader(repaired, separator)
+fn read_rows(table: Table) -> List<Row> {
+  var reader = csv.reader(table.text, table.separator)
   _ = reader.next()
   headings = reader.row.map(cell => unicode.trim(cell).lower_ascii())
-  var columns = List<Size>()
-  for name in allowance_columns {
-    columns.push(
-      headings.find(name) else fail problem_at(
-        reader.line,
-        "there’s no “{name}” column. The first row must name size, from, to, intent, piece, amount and unit.",
-      )
-    )
-    if headings.count(heading => heading == name) > 1 {
-      fail problem_at(reader.line, "there’s more than one “{name}” column.")
-    }
+  columns = allowance_columns.map(name => find_column(headings, name, reader.line))
+  layout = Layout {
+    separator: table.separator,
+    width: headings.size,
+    used_columns: columns,
+    telltale_column: find_column(headings, "intent", reader.line),
+    telltale_words: Handling.all.map(handling => Text(intent_word(handling))),
   }
 
   var rows = List<Row>()
   while reader.next() {
     // A decimal comma would split an amount in two, and its first half would be taken.
     if reader.row.size > headings.size {
-      fail problem_at(reader.line, "there are more cells than the first row has columns.")
+      fail Unusable.at(reader.line, "there are more cells than the first row has columns.")
     }
 
-    // Two ditto marks in a row make one cell of all that's between them, and shift what follows.
-    if reader.row.size < headings.size
-        and reader.row.find_where(cell => cell.bytes.first() == separator) is some(ditto)
-        and columns.any(column => column > ditto) {
-      fail problem_at(reader.line, "two quote marks join several cells. Write the notes out.")
-    }
-
-    if has_joined_row(reader.row, intent_column: columns[3]) {
-      fail problem_at(
-        reader.line,
-        "two quote marks join this row to the next. Write the notes out.",
-      )
-    }
-
+    layout.refuse_dittos(reader.row, reader.line)
     cells = columns.map(column => Text(unicode.trim(reader.row.get(column) else "")))
     if cells.all(cell => cell.is_empty()) { continue }
     [size, from, to, intent, piece, amount, unit] = cells else panic("there are seven columns")
@@ -147,18 +121,15 @@ fn read_rows(text: Str, separator: csv.Separator) -> List<Row> {
   rows
 }
 
-// Ditto marks at the end of one row and the start of the next make a cell of the line break. If
-// both rows are short, the only sign is an intent where the second row would have its own.
-fn has_joined_row(cells: [Text], intent_column: Size) -> Bool {
-  for start in 1..cells.size - intent_column {
-    intent = unicode.trim(cells[start + intent_column])
-    if cells[start].bytes.any(is_line_break)
-        and Handling.all.any(it => intent.equals_no_case_ascii(intent_word(it))) {
-      return true
-    }
+fn find_column(headings: [Text], name: Text, line: Size) -> Size {
+  if headings.count(heading => heading == name) > 1 {
+    fail Unusable.at(line, "there’s more than one “{name}” column.")
   }
 
-  false
+  headings.find(name) else fail Unusable.at(
+    line,
+    "there’s no “{name}” column. The first row must name size, from, to, intent, piece, amount and unit.",
+  )
 }
 
 // The sheet puts a ' before a name that a spreadsheet would change or run, such as 007.
@@ -167,7 +138,7 @@ fn find_cell(names: [Text], cell: Str) -> Size? {
 }
 
 fn Row.find_size(self, seam: Seam) -> Size {
-  find_cell(seam.sizes, @size) else fail problem_at(@line, "this seam has no size “{@size}”.")
+  find_cell(seam.sizes, @size) else fail Unusable.at(@line, "this seam has no size “{@size}”.")
 }
 
 fn Row.find_span(self, seam: Seam) -> Size {
@@ -176,7 +147,7 @@ fn Row.find_span(self, seam: Seam) -> Size {
     return span
   }
 
-  fail problem_at(
+  fail Unusable.at(
     @line,
     "this seam has no span from “{@from}” to “{@to}”. Its marks are {seam.mark_names.join(" → ")}.",
   )
@@ -185,11 +156,11 @@ fn Row.find_span(self, seam: Seam) -> Size {
 // A flat span needs no piece or unit, and doesn't use one that's given.
 fn Row.read_sewing(self, seam: Seam) -> Sewing {
   handling = Handling.all.first_where(it => @intent.equals_no_case_ascii(intent_word(it)))
-    else fail problem_at(@line, "the intent should be flat, gather or pull, but is “{@intent}”.")
+    else fail Unusable.at(@line, "the intent should be flat, gather or pull, but is “{@intent}”.")
 
   side = find_cell([seam.first.name, seam.second.name], @piece).map(at => Side.all[at])
   if side is none and (handling != :flat or not @piece.is_empty()) {
-    fail problem_at(
+    fail Unusable.at(
       @line,
       "the piece should be {seam.first.name} or {seam.second.name}, but is “{@piece}”.",
     )
@@ -197,7 +168,7 @@ fn Row.read_sewing(self, seam: Seam) -> Sewing {
 
   unit = Unit.all.first_where(it => @unit.equals_no_case_ascii(it.label))
   if unit is none and (handling != :flat or not @unit.is_empty()) {
-    fail problem_at(@line, "the unit should be mm, % of shorter or % of longer, but is “{@unit}”.")
+    fail Unusable.at(@line, "the unit should be mm, % of shorter or % of longer, but is “{@unit}”.")
   }
 
   if handling != :flat and side is some(handled) and unit is some(chosen) {
@@ -218,7 +189,7 @@ fn Row.read_amount(self, unit: Unit, decimal_mark: Str) -> Amount? {
     return Amount.units(number.units)
   }
 
-  fail problem_at(
+  fail Unusable.at(
     @line,
     "the amount should be from 0 to {unit.limit}, to one decimal place, but is “{@amount}”.",
   )

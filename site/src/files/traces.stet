@@ -2,7 +2,8 @@
 import csv
 import unicode
 import ../rules/line { Coordinate, Point, max_coordinate }
-import ./quotes { strict_csv }
+import ./tables { Table, read_table }
+import ./unusable { Unusable }
 
 pub const column_names: List<Text> = ["piece", "size", "x", "y", "notch"]
 
@@ -14,9 +15,6 @@ pub table FileUnit | label: Str    | microns: F64 {
   cm               | "Centimeters" | 10_000.0
   inch             | "Inches"      | 25_400.0
 }
-
-// `message` says what to mend, in a whole sentence.
-pub data Unusable { message: Text }
 
 // `labels` has each point's notch, or "" if it has none.
 pub data Trace { piece: Text, size: Text, points: List<Point> = [], labels: List<Text> = [] }
@@ -39,20 +37,11 @@ pub fn Trace.is_repeated(self) -> Bool {
 
 // A trace's rows needn't be together, since graded tables often list each point in every size.
 pub fn read_traces(text: Str, unit: FileUnit) -> List<Trace> fails Unusable {
-  read_rows(text, unit) catch problem {
-    match problem {
-      csv.ParseError(error) => fail Unusable {
-        message: "Line {error.line}: {error.kind.message()}.",
-      }
-      Unusable(unusable) => fail unusable
-    }
-  }
+  read_table(text, table => traces_in(table, unit))
 }
 
-fn read_rows(text: Str, unit: FileUnit) -> List<Trace> {
-  separator = csv.guess_separator(text)
-  repaired = strict_csv(text, separator)
-  var reader = csv.named_reader(repaired, separator)
+fn traces_in(table: Table, unit: FileUnit) -> List<Trace> {
+  var reader = csv.named_reader(table.text, table.separator)
   reader.rename_columns(name => name.trim().lower_ascii())
   if column_names.first_where(name => not reader.names.has(name)) is some(missing) {
     fail Unusable {
@@ -60,8 +49,7 @@ fn read_rows(text: Str, unit: FileUnit) -> List<Trace> {
     }
   }
 
-  // Spreadsheets separate cells by semicolons in countries that write a decimal comma.
-  decimal_mark = if separator == ';' { "," } else { "." }
+  decimal_mark = table.decimal_mark()
   var traces = Map<(Text, Text), Trace>()
   while reader.next() {
     if reader.row.all(cell => cell.is_blank()) { continue }
@@ -120,11 +108,9 @@ fn name_in(reader: csv.Reader, column: Str) -> Text {
 
 fn coordinate_in(reader: csv.Reader, column: Str, unit: FileUnit, decimal_mark: Str) -> Coordinate {
   cell = cell_in(reader, column)
-  number = cell.replace(decimal_mark, ".").to_float() else fail Unusable {
-    message: "Line {reader.line}: {column} should be a number, but is “{cell}”.",
-  }
+  number = cell.replace(decimal_mark, ".").to_float()
+    else fail Unusable.at(reader.line, "{column} should be a number, but is “{cell}”.")
 
-  (number * unit.microns).round().to_int(-max_coordinate, max_coordinate) else fail Unusable {
-    message: "Line {reader.line}: {column} is over 10 m from zero. Check the unit.",
-  }
+  (number * unit.microns).round().to_int(-max_coordinate, max_coordinate)
+    else fail Unusable.at(reader.line, "{column} is over 10 m from zero. Check the unit.")
 }
