@@ -2,6 +2,7 @@
 import ../rules/edge { Edge }
 import ../rules/labels { Label, labels_on }
 import ../rules/line { distance_to }
+import ../rules/naming { mark_names, names_as_listed }
 import ../rules/seam { Piece, Seam }
 import ./pairing { Line, Pairing, mark_labels, marked_points }
 import ./traces { FileUnit, read_traces }
@@ -24,7 +25,7 @@ pub fn load(sources: [Source], options: Options = Options {}) -> Loaded fails Un
   if options.overrules_names and pairing.is_direction_known { pairing.overrule() }
 
   own_names: List<Text>? = if pairing.is_overruled {
-    names_as_listed(pairing.second[0], lines)
+    names_as_listed(mark_labels(pairing.second[0]), is_turned: not lines.has(pairing.second[0]))
   } else {
     none
   }
@@ -113,116 +114,5 @@ fn measure(line: Line) -> Edge {
         :coincident(_) => "{line.title()} has two notches or ends in the same place."
       },
     }
-  }
-}
-
-// Names a paired line's marks as its own table would, so that any that are made up count from the
-// point that's listed first.
-fn names_as_listed(paired: Line, lines: [Line]) -> List<Text> {
-  claim result.size == mark_labels(paired).size
-  claim every mark, label in mark_labels(paired) {
-    if is_named(mark_labels(paired), mark) { result[mark] == label }
-  }
-
-  claim every i in 0..result.size {
-    every j in 0..i { result[j] != result[i] }
-  }
-
-  labels = mark_labels(paired)
-  if lines.has(paired) { mark_names(labels) } else { mark_names(labels.reversed()).reversed() }
-}
-
-// A label that's repeated, or is just a tick such as x, doesn't name anything.
-fn is_telling(labels: [Text], mark: Size) -> Bool {
-  is_tick = labels[mark].lower_ascii() is "" | "x" | "y" | "yes" | "true"
-  not is_tick
-    and not labels.size.any_below(other => other != mark and labels[other] == labels[mark])
-}
-
-fn is_named(labels: [Text], mark: Size) -> Bool {
-  is_telling(labels, mark) and labels[mark].to_int() is none
-}
-
-// One number on every notch is just a tick, as in a column of ones and zeros.
-fn is_numbered(labels: [Text], mark: Size) -> Bool {
-  notches = labels[1..labels.size - 1]
-  0 < mark < labels.size - 1
-    and labels[mark].to_int() is not none
-    and (notches.size == 1 or notches.any(label => label != labels[mark]))
-}
-
-// Whether a tech pack would mean the notch with this label by `name`.
-fn answers_to(label: Str, name: Str) -> Bool {
-  name.equals_no_case_ascii(label)
-    or (label.to_int() is some(number) and (name == "Notch {label}" or name == "Notch {number}"))
-}
-
-// Whether the technician gave this name or number to another notch, and not to this one.
-fn is_anothers(labels: [Text], notch: Size, name: Str) -> Bool {
-  not answers_to(labels[notch], name)
-    and labels[1..labels.size - 1].any(label => answers_to(label, name))
-}
-
-// Makes up a name for a mark that has none, or only a number.
-fn stand_in(labels: [Text], mark: Size, taken: [Text]) -> Text {
-  claim result != "" and not taken.has(result)
-  claim if 0 < mark < labels.size - 1 { not is_anothers(labels, mark, result) }
-
-  is_notch = 0 < mark < labels.size - 1
-  plain: Text = if is_notch {
-    "Notch {if is_numbered(labels, mark) { labels[mark] } else { "{mark}" }}"
-  } else if mark == 0 {
-    "Start"
-  } else {
-    "End"
-  }
-
-  var name = plain, uses = 1
-  while taken.has(name) or (is_notch and is_anothers(labels, mark, name)) {
-    uses += 1
-    name = "{plain} ({uses})"
-  }
-
-  name
-}
-
-fn mark_names(labels: [Text]) -> List<Text> {
-  claim result.size == labels.size
-  claim every mark, label in labels {
-    if is_named(labels, mark) { result[mark] == label }
-  }
-
-  // An export says which mark to move by its name, so no two may share one.
-  claim every i in 0..result.size {
-    every j in 0..i { result[j] != result[i] }
-  }
-
-  claim every notch in 1..labels.size - 1 { not is_anothers(labels, notch, result[notch]) }
-
-  var names: List<Text> =
-    List.filled_by(labels.size, mark => if is_named(labels, mark) { labels[mark] } else { "" })
-
-  // The numbered notches go first, so that a double notch's second half is always its "(2)".
-  for mark in 0..labels.size {
-    if is_numbered(labels, mark) { names[mark] = stand_in(labels, mark, names) }
-  }
-
-  for mark in 0..labels.size {
-    invariant are_fair_so_far(labels, names) and every i in 0..mark { names[i] != "" }
-
-    if names[mark].is_empty() { names[mark] = stand_in(labels, mark, names) }
-  }
-
-  names
-}
-
-// What `mark_names` claims, of the marks that aren't still blank.
-spec fn are_fair_so_far(labels: [Text], names: [Text]) -> Bool {
-  names.size == labels.size and every i, name in names {
-    (if is_named(labels, i) { name == labels[i] })
-      and if name != "" {
-        (every j in 0..i { names[j] != name })
-          and if 0 < i < labels.size - 1 { not is_anothers(labels, i, name) }
-      }
   }
 }

@@ -29,20 +29,3 @@ expect find_name(["É"], "é") is none
 pub spec fn has_one_like(names: [Text], name: Str) -> Bool {
   any other in names { other.lower_ascii() == name.lower_ascii() }
 }
-
-// Returns the first of "Mid 1", "Mid 2" and so on that isn't taken, in any case.
-pub fn unused_mid_name(taken: [Text]) -> Text {
-  claim not has_one_like(taken, result)
-  claim any first: Int {
-    first >= 1
-      and result == "Mid {first}"
-      and every earlier in 1..first { has_one_like(taken, "Mid {earlier}") }
-  }
-
-  var number = 1
-  while taken.any(name => name.lower_ascii() == "Mid {number}".lower_ascii()) { number += 1 }
-  "Mid {number}"
-}
-
-expect unused_mid_name(["Start", "Mid", "Mid 10", "End"]) == "Mid 1"
-expect unused_mid_name(["MID 2", "mid 1", "Mid 4"]) == "Mid 3"

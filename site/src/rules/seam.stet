@@ -7,7 +7,8 @@ import ./allowance {
 import ./edge { Edge, Obstacle }
 import ./graded { GradedAllowance }
 import ./labels { Label, with_notch_in }
-import ./names { has_one_like, unused_mid_name }
+import ./names { has_one_like }
+import ./naming { unused_mid_name }
 import ./units { Mm, to_microns }
 
 const usual_tolerance: Tolerance = 1.0
