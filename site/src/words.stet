@@ -1,5 +1,5 @@
 // How the page words its figures.
-import ./rules/allowance { Amount, Side, Span, Unit }
+import ./rules/allowance { Amount, Figure, Side, Span, Unit }
 import ./rules/graded { GradedAllowance }
 import ./rules/length_change { LengthChange }
 import ./rules/seam { NotchRefusal, Refusal, Seam, min_span_to_halve }
@@ -9,18 +9,17 @@ pub fn signed(length: Mm) -> Text {
   if length > 0 { "+{length}" } else if length < 0 { "−{length.abs()}" } else { "0.0" }
 }
 
-pub fn figure(miss: Mm?) -> Text { signed(miss else return "Not set") }
+pub fn signed_figure(figure: Figure) -> Text { signed(figure.miss() else return "Not set") }
 
-pub fn verdict(span: Span, seam: Seam) -> Text {
-  verdict_on(span.miss(), span.is_off(seam.tolerance), seam)
-}
-
-pub fn verdict_on(left_over: Mm?, is_off: Bool, seam: Seam) -> Text {
-  miss = left_over else return "Not set"
-  if miss == 0 { return "Meets exactly" }
-  if not is_off { return "Meets, {miss.abs()} mm apart" }
-  longer: Side = if miss > 0 { :first } else { :second }
-  "{miss.abs()} mm extra on {seam.piece(longer).name}"
+pub fn verdict(figure: Figure, seam: Seam) -> Text {
+  match figure {
+    :not_set => "Not set"
+    :meets(miss) => if miss == 0 { "Meets exactly" } else { "Meets, {miss.abs()} mm apart" }
+    :off(miss) => {
+      longer: Side = if miss > 0 { :first } else { :second }
+      "{miss.abs()} mm extra on {seam.piece(longer).name}"
+    }
+  }
 }
 
 pub fn intent(span: Span, seam: Seam) -> Text {

@@ -1,6 +1,6 @@
 // The sheet, which records how every span of every size is meant to be sewn, and how it measures.
 import csv
-import ../rules/allowance { Handling, Side, Span, whole_length, whole_miss }
+import ../rules/allowance { Figure, Handling, Side, Span, whole_figure, whole_length }
 import ../rules/seam { Seam }
 import ../rules/units { Mm, to_mm }
 import ./tables { for_spreadsheet }
@@ -49,11 +49,12 @@ fn span_row(seam: Seam, size: Size, index: Size, span: Span) -> List<Text> {
     [seam.piece(allowance.side).name, amount, allowance.unit.label]
   }
 
+  figure = span.figure(seam.tolerance)
   names + setting + lengths([span]) + [
     cell(span.intended().map(length => to_mm(length).abs())),
-    cell(span.miss()),
+    cell(figure.miss()),
     cell(seam.tolerance),
-    outcome(span.miss(), span.is_off(seam.tolerance)),
+    result_word(figure),
   ]
 }
 
@@ -68,12 +69,10 @@ fn whole_row(seam: Seam, size: Size, spans: [Span]) -> List<Text> {
     "",
   ]
 
-  names + lengths(spans) + [
-    "",
-    cell(whole_miss(spans)),
-    cell(seam.whole_tolerance),
-    outcome(whole_miss(spans), seam.is_whole_off(size)),
-  ]
+  figure = whole_figure(spans, seam.whole_tolerance)
+  names
+    + lengths(spans)
+    + ["", cell(figure.miss()), cell(seam.whole_tolerance), result_word(figure)]
 }
 
 fn lengths(spans: [Span]) -> List<Text> { Side.all.map(side => cell(whole_length(spans, side))) }
@@ -81,6 +80,8 @@ fn lengths(spans: [Span]) -> List<Text> { Side.all.map(side => cell(whole_length
 // A spreadsheet wouldn't read the page's − as a minus, so numbers are written plainly.
 fn cell(number: Mm?) -> Text { "{number else return ""}" }
 
-fn outcome(miss: Mm?, is_off: Bool) -> Text {
-  if miss is none { "not set" } else if is_off { "off" } else { "meets" }
+table result_word(figure: Figure) -> Str {
+  :meets(_) => "meets"
+  :off(_)   => "off"
+  :not_set  => "not set"
 }

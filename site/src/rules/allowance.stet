@@ -125,10 +125,27 @@ pub fn Span.miss(self) -> Mm? {
   if @allowance is none { none } else { to_mm(@left_over()) }
 }
 
+// What's left over in a span or along a whole seam, and whether that's within its tolerance.
+pub type Figure = meets(Mm) | off(Mm) | not_set
+
 // The verdict goes by the rounded figure, so it never disagrees with what the page shows.
-pub fn Span.is_off(self, tolerance: Tolerance) -> Bool {
-  @miss() is some(miss) and (miss > tolerance or miss < -tolerance)
+fn Figure.of(left_over: Mm?, tolerance: Mm) -> Figure {
+  claim result.miss() == left_over
+
+  miss = left_over else return :not_set
+  if miss > tolerance or miss < -tolerance { :off(miss) } else { :meets(miss) }
 }
+
+pub fn Figure.miss(self) -> Mm? {
+  match self {
+    :meets(miss) | :off(miss) => miss
+    :not_set => none
+  }
+}
+
+pub fn Span.figure(self, tolerance: Tolerance) -> Figure { Figure.of(@miss(), tolerance) }
+
+pub fn Span.is_off(self, tolerance: Tolerance) -> Bool { @figure(tolerance) is :off(_) }
 
 pub fn whole_length(spans: [Span], side: Side) -> Mm {
   to_mm(spans.sum(span => Int(span.length(side))))
@@ -141,8 +158,12 @@ pub fn whole_miss(spans: [Span]) -> Mm? {
   if are_set(spans) { to_mm(spans.sum(span => span.left_over())) } else { none }
 }
 
+pub fn whole_figure(spans: [Span], tolerance: WholeTolerance) -> Figure {
+  Figure.of(whole_miss(spans), tolerance)
+}
+
 pub fn is_whole_off(spans: [Span], tolerance: WholeTolerance) -> Bool {
-  whole_miss(spans) is some(miss) and (miss > tolerance or miss < -tolerance)
+  whole_figure(spans, tolerance) is :off(_)
 }
 
 // The allowance again, without rounding or any of the code above. It's how far the span is from

@@ -6,10 +6,12 @@ import ../state/fitting
 import ../state/walker
 import ../state/work
 import ../words
+import ./tones { tone_of }
 
 pub view CloseUp() {
   live span = walker.spans[walker.place.span]
-  live gap = F64(@span.miss()?.units else 0).abs() / 10.0
+  live figure = @span.figure(work.seam.tolerance)
+  live gap = F64(@figure.miss()?.units else 0).abs() / 10.0
   live scale = magnification(max(@gap, next_slide()))
   live slack = F64(work.seam.tolerance.units) / 10.0 * @scale
   live has_arrived = walker.place.share == 1.0
@@ -18,7 +20,7 @@ pub view CloseUp() {
   <figure class="close-up">
     <p class="piece-name first">{work.seam.first.name}</p>
     <svg viewBox="{-half_width} -52 {2.0 * half_width} 104" role="img" aria-label="Close-up">
-      if @has_arrived and @span.allowance is not none {
+      if @has_arrived and @figure != :not_set {
         <rect class="slack" x={-@slack} y="-52" width={2.0 * @slack} height="104"/>
       }
       <g class="first" transform="scale(1 -1)"><Ruler side={:first} scale={@scale}/></g>
@@ -30,12 +32,8 @@ pub view CloseUp() {
       <small>
         if @has_arrived { "At {@mark_name}" } else { "Walking to {@mark_name}" }
       </small>
-      <strong
-        class.off={@span.is_off(work.seam.tolerance)}
-        class.unset={@span.allowance is none}
-        class.ahead={not @has_arrived}
-      >
-        {words.verdict(@span, work.seam)}
+      <strong class={tone_of(@figure)} class.ahead={not @has_arrived}>
+        {words.verdict(@figure, work.seam)}
       </strong>
       <small>{words.intent(@span, work.seam)}</small>
     </figcaption>

@@ -1,11 +1,12 @@
 // Every span in every size at once, which shows whether an error is in one size or in the grade.
 import fields
 import extra/data_table
-import ../rules/allowance { whole_miss }
+import ../rules/allowance { whole_figure }
 import ../state/fitting
 import ../state/walker
 import ../state/work
-import ../words { figure }
+import ../words { signed_figure }
+import ./tones { tone_of }
 
 data Row { index: Size, name: Text }
 Row is fields.Fields
@@ -53,13 +54,12 @@ view Miss(size: Size, index: Size) {
 
   span = fitting.shown.walk(size).get(index) else return
 
-  before = work.seam.walk(size)[index]
+  before = work.seam.walk(size)[index].figure(work.seam.tolerance)
+  after = span.figure(work.seam.tolerance)
 
   <button
-    class="plain miss"
-    class.off={span.is_off(work.seam.tolerance)}
-    class.unset={span.allowance is none}
-    aria-label="{work.seam.sizes[size]}, {work.seam.span_name(index)}: {words.verdict(span, work.seam)}"
+    class="plain miss {tone_of(after)}"
+    aria-label="{work.seam.sizes[size]}, {work.seam.span_name(index)}: {words.verdict(after, work.seam)}"
     aria-current={size == walker.size and index == walker.place.span}
     on.click={
       walker.choose_size(size)
@@ -67,20 +67,20 @@ view Miss(size: Size, index: Size) {
       Window.scroll_into_view("sizes")
     }
   >
-    if before.miss() != span.miss() { <span class="was">{figure(before.miss())}</span> }
-    <span class="now">{figure(span.miss())}</span>
+    if before != after { <span class="was">{signed_figure(before)}</span> }
+    <span class="now">{signed_figure(after)}</span>
   </button>
 }
 
 view WholeSeam(size: Size) {
   if size >= work.seam.sizes.size { return }
 
-  (before, after) = (whole_miss(work.seam.walk(size)), whole_miss(fitting.shown.walk(size)))
-  is_off = fitting.shown.is_whole_off(size)
+  before = whole_figure(work.seam.walk(size), work.seam.whole_tolerance)
+  after = whole_figure(fitting.shown.walk(size), work.seam.whole_tolerance)
 
-  <span class="miss" class.off={is_off} class.unset={after is none}>
-    if before != after { <span class="was">{figure(before)}</span> }
-    <span class="whole">{figure(after)}</span>
-    if is_off { <span class="sr-only">" off"</span> }
+  <span class="miss {tone_of(after)}">
+    if before != after { <span class="was">{signed_figure(before)}</span> }
+    <span class="whole">{signed_figure(after)}</span>
+    if after is :off(_) { <span class="sr-only">" off"</span> }
   </span>
 }

@@ -3,13 +3,13 @@
 import fields
 import extra/data_table
 import widgets/toasts
-import ../rules/allowance { Side, whole_length, whole_miss }
+import ../rules/allowance { Side, whole_figure, whole_length }
 import ../rules/seam { NotchRefusal }
 import ../rules/units { to_mm }
-import ../state/fitting
 import ../state/walker
 import ../state/work
 import ./allowance_fields { AllowanceFields }
+import ./tones { tone_of }
 import ../words
 
 // The row after the last span is the whole seam's.
@@ -75,25 +75,22 @@ view Cell(index: Size, field: Str) {
     "allowance" => <span class="allowed">
       if span.intended() is some(intended) { "{to_mm(intended).abs()}" }
     </span>
-    else => <span
-      class="verdict"
-      class.off={span.is_off(work.seam.tolerance)}
-      class.unset={span.allowance is none}
-    >
-      {words.verdict(span, work.seam)}
-    </span>
+    else => {
+      figure = span.figure(work.seam.tolerance)
+      <span class="verdict {tone_of(figure)}">{words.verdict(figure, work.seam)}</span>
+    }
   }
 }
 
 view WholeCell(field: Str) {
-  (miss, is_off) = (whole_miss(walker.spans), fitting.shown.is_whole_off(walker.size))
+  figure = whole_figure(walker.spans, work.seam.whole_tolerance)
 
   match field {
     "span" => <b class="whole-row">"Whole seam"</b>
     "first" => <WholeLength side={:first}/>
     "second" => <WholeLength side={:second}/>
-    "verdict" => <span class="verdict whole" class.off={is_off} class.unset={miss is none}>
-      {words.verdict_on(miss, is_off, work.seam)}
+    "verdict" => <span class="verdict whole {tone_of(figure)}">
+      {words.verdict(figure, work.seam)}
     </span>
     else => <span class="unused"></span>
   }
