@@ -2,7 +2,7 @@
 import ./rules/allowance { Amount, Figure, Side, Span, Unit }
 import ./rules/graded { GradedAllowance }
 import ./rules/length_change { LengthChange }
-import ./rules/seam { NotchRefusal, Refusal, Seam, min_span_to_halve }
+import ./rules/seam { NotchRefusal, Refusal, Seam, Standing, min_span_to_halve }
 import ./rules/units { Mm }
 
 pub fn signed(length: Mm) -> Text {
@@ -78,15 +78,13 @@ fn errors(seam: Seam, off: [Size]) -> Text {
   "{subject} off, in {off.size} of {seam.sizes.size.with_noun("size")}"
 }
 
-// Says whether a size meets, or else that it's not set, or what's off in it.
-pub fn standing(seam: Seam, size: Size) -> Text {
-  if seam.meets(size) { return "meets" }
-  if not seam.is_off(size) { return "not set" }
-
-  spans = seam.count_off(size)
-  if not seam.is_set(size) { return "not set, and {spans.with_noun("span")} off" }
-  if spans == 0 { return "whole seam off" }
-  "{spans.with_noun("span")}{if seam.is_whole_off(size) { " and whole seam" } else { "" }} off"
+pub table standing(of_size: Standing) -> Text {
+  :meets             => "meets"
+  :off(0, _)         => "whole seam off"
+  :off(spans, false) => "{spans.with_noun("span")} off"
+  :off(spans, true)  => "{spans.with_noun("span")} and whole seam off"
+  :not_set(0)        => "not set"
+  :not_set(spans)    => "not set, and {spans.with_noun("span")} off"
 }
 
 // Says why Apply asks first, given how many sizes would be "Newly off" and how many "Worse".

@@ -20,6 +20,6 @@ test "the headline tells of blanks, and doesn't count them as errors" {
 
 test "a size with a blank is not set, whether or not another span is off" {
   seam = seam_gathered_by([4, none, none])
-  expect [0, 1, 2].map(size => standing(seam, size))
+  expect [0, 1, 2].map(size => standing(seam.standing(size)))
     == ["meets", "not set", "not set, and 1 span off"]
 }

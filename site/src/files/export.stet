@@ -72,7 +72,7 @@ pub fn corrections_table(seam: Seam, sizes: [Size]) -> Text {
   var out = csv.Writer.for_people(',', [:words, :words, :words])
   out.write_row(correction_columns)
   for size in sizes {
-    recheck = words.standing(seam, size)
+    recheck = words.standing(seam.standing(size))
     changes = changes_in(seam, size)
     if changes.is_empty() {
       out.write_row([seam.sizes[size], "", "", "", "no change", "", "", "", "", recheck])

@@ -2,7 +2,7 @@
 import json { Json }
 import ./allowance {
   Side, Span, Tolerance, WholeTolerance, are_halves_of, are_set, halves_are_fair, is_shared_by,
-  is_whole_off,
+  is_whole_off, whole_figure,
 }
 import ./edge { Edge, Obstacle }
 import ./graded { GradedAllowance }
@@ -168,6 +168,22 @@ pub fn Seam.meets(self, size: Size) -> Bool {
       and every span in @walk(size) { span.allowance is not none and not span.is_off(@tolerance) })
 
   @is_set(size) and not @is_off(size)
+}
+
+// How a size has come out. One that's not set has no whole seam to judge, but its other spans can
+// still be off.
+pub type Standing = meets | off(spans: Int, is_whole_off: Bool) | not_set(spans_off: Int)
+
+pub fn Seam.standing(self, size: Size) -> Standing {
+  require size < @sizes.size
+  claim (result == :meets) == @meets(size)
+
+  spans = @count_off(size)
+  match whole_figure(@walk(size), @whole_tolerance) {
+    :not_set => :not_set(spans)
+    :off(_) => :off(spans, true)
+    :meets(_) => if spans == 0 { :meets } else { :off(spans, false) }
+  }
 }
 
 // Returns the size and the span of the first error, going size by size.

@@ -8,6 +8,7 @@ import ../rules/allowance { Side }
 import ../state/fitting
 import ../state/work
 import ../words
+import ./tones { tone_of_size }
 
 fn download(table: Text, what: Str) {
   Files.download(File([table], "{work.seam.first.name} - {work.seam.second.name} - {what}.csv"))
@@ -65,6 +66,7 @@ pub view Ledger() {
 view SizeEntry(size: Size) {
   name = work.seam.sizes.get(size) else return
   changes = changes_in(work.seam, size)
+  standing = work.seam.standing(size)
 
   <li>
     <b>{name}</b>
@@ -83,10 +85,8 @@ view SizeEntry(size: Size) {
           }
         </p>
       }
-      if not work.seam.meets(size) {
-        <p class="verdict {if work.seam.is_off(size) { "off" } else { "unset" }}">
-          {words.standing(work.seam, size)}
-        </p>
+      if standing != :meets {
+        <p class="verdict {tone_of_size(standing)}">{words.standing(standing)}</p>
       }
     </div>
     <button

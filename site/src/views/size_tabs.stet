@@ -18,16 +18,21 @@ pub view SizeTabs() {
   >
     view label(size) {
       name = work.seam.sizes.get(size) else return
-      off = fitting.shown.count_off(size)
+      standing = fitting.shown.standing(size)
       <span class="size-name">{name}</span>
-      if fitting.shown.meets(size) {
-        <span class="tally" role="img" aria-label="meets"><Icon name={icons.check}/></span>
-      } else if fitting.shown.is_whole_off(size) and off == 0 {
-        <span class="tally off worded">"whole seam"<span class="sr-only">" off"</span></span>
-      } else if off > 0 {
-        <span class="tally off">"{off}"<span class="sr-only">" off"</span></span>
+      match standing {
+        :meets => <span class="tally" role="img" aria-label="meets">
+          <Icon name={icons.check}/>
+        </span>
+        :off(0, _) => <span class="tally off worded">
+          "whole seam"<span class="sr-only">" off"</span>
+        </span>
+        :not_set(0) => {}
+        :off(spans, _) | :not_set(spans) => <span class="tally off">
+          "{spans}"<span class="sr-only">" off"</span>
+        </span>
       }
-      if not fitting.shown.is_set(size) { <span class="tally unset worded">"not set"</span> }
+      if standing is :not_set(_) { <span class="tally unset worded">"not set"</span> }
     }
   </tabs.Tabs>
 }
