@@ -13,13 +13,14 @@ pub fn labels_on(side: Side, written: [Text]) -> List<Label> {
     .filter(label => not label.text.is_empty())
 }
 
-// A label that a revision doesn't use is remembered, since the next one may.
-pub fn with_earlier(labels: [Label], earlier: [Label]) -> List<Label> {
+// Returns a revision's labels, and the earlier ones that it doesn't use, since the next one may.
+pub fn merge_labels(labels: [Label], earlier: [Label]) -> List<Label> {
   used = Set.of(labels.map(label => (label.side, label.text)))
   labels + earlier.filter(label => not used.has((label.side, label.text)))
 }
 
-pub fn with_notch_in(labels: [Label], span: Size) -> List<Label> {
+// The marks past a new notch in `span` are each one further on.
+pub fn labels_after_notch(labels: [Label], span: Size) -> List<Label> {
   labels.map(label => if label.mark > span {
     Label { ..label, mark: label.mark + 1 }
   } else {

@@ -1,7 +1,7 @@
 // What counts as a revision, and what a loaded seam keeps or loses of the earlier one that it
 // replaces.
 import ./allowance { Side }
-import ./labels { Label, labels_on, with_earlier }
+import ./labels { Label, labels_on, merge_labels }
 import ./names { find_name, is_only_one_like }
 import ./seam { Seam, Settings }
 
@@ -60,15 +60,15 @@ fn has_moved(now: [(Int, Text)], before: [(Int, Text)]) -> Bool {
   now.any(place => left.has(place.1) and not past.has(place))
 }
 
+// If none of her labels are known, as when an older page saved the seam, its names stand in.
+fn labels_or_names(seam: Seam) -> List<Label> {
+  if not seam.labels.is_empty() { return seam.labels }
+  Side.all.flat_map(side => labels_on(side, seam.mark_names))
+}
+
 // Marks of the same names are the same marks, unless her labels show that they aren't.
 fn likeness_by_labels(loaded: Seam, earlier: Seam) -> Likeness {
-  last = loaded.span_count()
-  before: List<Label> = if earlier.labels.is_empty() {
-    Side.all.flat_map(side => labels_on(side, earlier.mark_names))
-  } else {
-    earlier.labels
-  }
-
+  (before, last) = (labels_or_names(earlier), loaded.span_count())
   for witness in Witness.all {
     (present, past) = (witness.places(loaded.labels, last), witness.places(before, last))
     if has_moved(present, past) { return witness.if_moved }
@@ -123,7 +123,7 @@ fn settings_kept(loaded: Seam, earlier: Seam) -> Settings {
     allowances: earlier.allowances.map(allowance => allowance.for_sizes(sources)),
     tolerance: earlier.tolerance,
     whole_tolerance: earlier.whole_tolerance,
-    labels: with_earlier(loaded.labels, earlier.labels),
+    labels: merge_labels(loaded.labels, earlier.labels),
   }
 }
 

@@ -6,7 +6,7 @@ import ./allowance {
 }
 import ./edge { Edge, Obstacle }
 import ./graded { GradedAllowance }
-import ./labels { Label, with_notch_in }
+import ./labels { Label, labels_after_notch }
 import ./names { has_one_like }
 import ./naming { unused_mid_name }
 import ./units { Mm, to_microns }
@@ -21,7 +21,7 @@ Piece is Json
 
 // Other files can't write the pieces, so the only ways to change one are in this file.
 // `second_mark_names` has the second piece's own name for each mark, if it was paired against them.
-// `labels` is empty if they were just the marks' names, or if an older page saved the seam.
+// `labels` has those of the technician's labels that are known, which may be none.
 pub type Seam {
   pub readonly sizes: List<Text>,
   pub readonly mark_names: List<Text>,
@@ -195,7 +195,7 @@ pub fn Seam.first_off(self) -> (Size, Size)? {
   none
 }
 
-pub fn Piece.is_corrected(self) -> Bool {
+pub fn Piece.has_moved_marks(self) -> Bool {
   claim result == any edge in @edges {
     any mark in edge.marks { mark.position() != mark.drafted }
   }
@@ -203,11 +203,11 @@ pub fn Piece.is_corrected(self) -> Bool {
   @edges.any(edge => edge.marks.any(mark => mark.position() != mark.drafted))
 }
 
-// Whether there's anything to export: a mark that has moved, or a notch that was added. Every edge
-// gets such a notch, so one is enough to look at.
-pub fn Seam.is_corrected(self) -> Bool {
-  @first.is_corrected()
-    or @second.is_corrected()
+// These are what the page lists and exports as corrections. Every edge gets an added notch, so one
+// is enough to look at.
+pub fn Seam.has_moved_or_added_marks(self) -> Bool {
+  @first.has_moved_marks()
+    or @second.has_moved_marks()
     or @first.edges[0].marks.any(mark => mark.is_added())
 }
 
@@ -378,7 +378,7 @@ pub fn Seam.put_back(edit self, side: Side) {
     }
   }
 
-  claim if succeeds { not @piece(side).is_corrected() }
+  claim if succeeds { not @piece(side).has_moved_marks() }
 
   // An added notch is kept, and is still known to be new.
   claim @mark_names == old @mark_names
@@ -466,7 +466,7 @@ pub fn Seam.add_notch(edit self, span: Size) {
   @second.edges = second_edges
   @mark_names.insert(span + 1, name)
   if edit @second_mark_names is some(names) { names.insert(span + 1, name) }
-  @labels = with_notch_in(@labels, span)
+  @labels = labels_after_notch(@labels, span)
   @allowances[span] = first_half
   @allowances.insert(span + 1, second_half)
 }

@@ -80,7 +80,7 @@ test "a blank stops a move of any of its size's marks, but not of another size's
 
   seam.correct(Correction { side: :first, moves: [[0, 1, 0], [0, 0, 0]] })
   seam.put_back(:first)
-  expect not seam.is_corrected()
+  expect not seam.has_moved_or_added_marks()
 }
 
 fn misses(seam: Seam, size: Size) -> List<Mm?> { seam.walk(size).map(span => span.miss()) }
@@ -149,7 +149,7 @@ test "a piece can be put back while only its added notch is out of place" {
   seam.correct(Correction { side: :second, moves: [[0, -4]] })
   seam.add_notch(0)
   seam.correct(Correction { side: :second, moves: [[0, 0, 4]] })
-  expect seam.second.is_corrected() and not seam.first.is_corrected()
+  expect seam.second.has_moved_marks() and not seam.first.has_moved_marks()
   seam.put_back(:second)
-  expect misses(seam, 0) == [-2, -2] and not seam.second.is_corrected()
+  expect misses(seam, 0) == [-2, -2] and not seam.second.has_moved_marks()
 }

@@ -58,7 +58,7 @@ test "a revision keeps a lock that another tab has just set" {
   paste_table(tab, Sample.cup_seam.table())
   _ = change_elsewhere(tab, locks: true)
   tab.click("Walk these pieces")
-  expect saved(tab).second.is_locked and not saved(tab).is_corrected()
+  expect saved(tab).second.is_locked and not saved(tab).has_moved_or_added_marks()
 }
 
 fn click_if_offered(tab: BrowserTab, control: Str) {

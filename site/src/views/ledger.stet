@@ -23,7 +23,7 @@ pub view Ledger() {
 
   <section class="sheet ledger" aria-labelledby="ledger-title" tabindex="-1">
     <h2 id="ledger-title">"Corrections"</h2>
-    if not work.seam.is_corrected() {
+    if not work.seam.has_moved_or_added_marks() {
       <p class="muted">"None yet. What you apply is listed here by size, ready to export."</p>
     } else {
       if work.seam.second_mark_names is not none {
@@ -37,7 +37,7 @@ pub view Ledger() {
       <p class="warning">"The preview isn’t exported until you apply it."</p>
     }
     <div class="exports">
-      if work.seam.is_corrected() {
+      if work.seam.has_moved_or_added_marks() {
         <button
           class.primary={fitting.plan is none}
           on.click={download(corrections_table(work.seam, @sizes), "corrections")}
@@ -54,7 +54,7 @@ pub view Ledger() {
     </div>
     for side in Side.all {
       piece = work.seam.piece(side)
-      if piece.is_corrected() {
+      if piece.has_moved_marks() {
         <button class="link" disabled={piece.is_locked} on.click={put_back(side)}>
           "Put {piece.name} back as it was loaded"
         </button>

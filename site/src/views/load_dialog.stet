@@ -180,5 +180,5 @@ view Findings(loaded: Loaded, edit options: Options, edit keeps_settings: Bool) 
     }
   }
   if @has_own_settings and not @is_revised { <p class="warning">{words.settings_lost}</p> }
-  if work.seam.is_corrected() { <p class="warning">{words.corrections_lost}</p> }
+  if work.seam.has_moved_or_added_marks() { <p class="warning">{words.corrections_lost}</p> }
 }

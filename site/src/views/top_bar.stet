@@ -19,7 +19,7 @@ action open_sample(sample: Sample) {
   if not is_untouched_sample(work.seam) {
     is_sure = await dialog.confirm(
       "Replace this seam with a sample?",
-      detail: if work.seam.is_corrected() {
+      detail: if work.seam.has_moved_or_added_marks() {
         "It has corrections, so export them first if you need them."
       } else {
         "Its pieces, allowances and locks won’t be kept."
