@@ -78,16 +78,28 @@ fn allowances_in(table: Table, seam: Seam) -> Map<Size, GradedAllowance> {
 }
 
 fn Found.allowance(self) -> GradedAllowance {
+  claim result.fits(@amounts.size) and result.handling == @sewing.handling
+  claim if @sewing.handling != :flat {
+    result.side == @sewing.side
+      and result.unit == @sewing.unit
+      and every size, amount in @amounts { result.amount_in(size) == amount }
+  }
+
   // A size that a revision adds isn't judged on an amount that the table gave for just one other.
-  claim if @sewing.handling != :flat and result.amounts is :shared(shared) {
-    @amounts.size >= 2 and every amount in @amounts { amount == shared }
+  claim if @sewing.handling != :flat {
+    (result.amounts is :shared(_))
+      == (@amounts.size >= 2
+        and every amount in @amounts { amount is not none and amount == @amounts[0] })
   }
 
   Sewing { handling, side, unit } = @sewing
   if handling == :flat { return GradedAllowance {} }
 
-  by_size = GradedAllowance { handling, side, amounts: :by_size(@amounts), unit }
-  if @amounts.size > 1 { by_size.shared_if_even(@amounts.size) } else { by_size }
+  if @amounts.size >= 2 and @amounts[0] is some(first) and @amounts.all(amount => amount == first) {
+    return GradedAllowance { handling, side, amounts: :shared(first), unit }
+  }
+
+  GradedAllowance { handling, side, amounts: :by_size(@amounts), unit }
 }
 
 // The columns are found here, since a named reader would refuse two other columns of one name.

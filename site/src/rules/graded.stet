@@ -111,19 +111,6 @@ pub fn GradedAllowance.with_amount(self, size: Size, amount: Amount?) -> GradedA
   GradedAllowance { ..self, amounts: :by_size(amounts) }
 }
 
-// Returns this with one amount for all, if every size has the same and it isn't a blank.
-pub fn GradedAllowance.shared_if_even(self, size_count: Size) -> GradedAllowance {
-  require @fits(size_count) and size_count >= 1
-  claim result.fits(size_count)
-  claim every size in 0..size_count { result.in_size(size) == @in_size(size) }
-  claim (result.amounts is :shared(_)) == every size in 0..size_count {
-    @amount_in(size) is not none and @amount_in(size) == @amount_in(0)
-  }
-
-  if size_count.any_below(size => @amount_in(size) != @amount_in(0)) { return self }
-  @shared_from(0) else self
-}
-
 // Returns this for another range of sizes. `sources` says which present size each of them is, or
 // that it's new.
 pub fn GradedAllowance.for_sizes(self, sources: [Size?]) -> GradedAllowance {
