@@ -1,8 +1,8 @@
 import csv
 import test_tabs { BrowserTab, css, open_tab }
 import ../page_steps {
-  enter, exported, exported_rows, figures, graded_seam, open_sample, paste_table, summary, walking,
-  walking_table,
+  enter, exported, exported_rows, figures, graded_seam, open_sample, paste_table, summary,
+  use_allowances, walking, walking_table,
 }
 
 with test_tabs
@@ -40,16 +40,18 @@ test "applied corrections are listed and exported by size" {
 }
 
 // This is the example in README.md.
+const wing_and_band = """
+  piece,size,x,y,notch
+  Wing,34B,0,0,
+  Wing,34B,30,40,Peak
+  Wing,34B,60,0,
+  Band,34B,0,0,
+  Band,34B,50,0,Peak
+  Band,34B,103,0,
+  """
+
 test "Band is trimmed to fit Wing, and only the exports that are for people have a byte-order mark" {
-  tab = walking_table("""
-    piece,size,x,y,notch
-    Wing,34B,0,0,
-    Wing,34B,30,40,Peak
-    Wing,34B,60,0,
-    Band,34B,0,0,
-    Band,34B,50,0,Peak
-    Band,34B,103,0,
-    """)
+  tab = walking_table(wing_and_band)
   expect figures(tab) == ["0.0", "−3.0"]
   tab.click("Let Band yield")
   tab.click("Apply correction")
@@ -61,6 +63,16 @@ test "Band is trimmed to fit Wing, and only the exports that are for people have
   expect corrections.starts_with("\u{feff}size,")
   expect exported(tab, "Export sheet").starts_with("\u{feff}size,")
   expect exported(tab, "Export points").starts_with("piece,")
+}
+
+test "if Band's extra length is meant to be gathered, the sheet says that both spans meet" {
+  tab = walking_table(wing_and_band)
+  use_allowances(tab, "34B,Start,Peak,flat,,,\n34B,Peak,End,gather,Band,3,mm")
+  expect figures(tab) == ["0.0", "0.0"]
+  expect exported_rows(tab, "Export sheet")[1..3] == [
+    "34B,Start,Peak,flat,,,,50.0,50.0,0.0,0.0,1.0,meets",
+    "34B,Peak,End,gather,Band,3.0,mm,50.0,53.0,3.0,0.0,1.0,meets",
+  ]
 }
 
 test "exported points load as a seam that meets" {
